@@ -1,0 +1,47 @@
+// The clues, and how they're dealt.
+import random
+
+pub const min_suspects = 3
+pub const max_suspects = 6
+pub const hand_size = 4
+
+pub type Headcount = Int where min_suspects <= it <= max_suspects
+pub type Seat = Int where 0 <= it < max_suspects
+
+// A case against a suspect is complete when it has a clue of every kind.
+pub type Kind = motive | means | opportunity
+
+// Two different clues prove each point, so whoever holds one may be beaten to the deal.
+pub type Version = first | second
+
+pub data Clue { about: Seat, kind: Kind, version: Version }
+
+pub fn seats(headcount: Headcount) -> List<Seat> { List.filled_by(headcount, at => Seat(at)) }
+
+pub fn deck(headcount: Headcount) -> List<Clue> {
+  var all = List<Clue>()
+  for about in seats(headcount) {
+    for kind in Kind.all {
+      for version in Version.all { all.push(Clue { about, kind, version }) }
+    }
+  }
+
+  all
+}
+
+// Returns a hand for each seat, with no clue about its own holder. A third of the deck is left
+// over, so nobody knows whether the case against them can be completed at all.
+pub fn deal(headcount: Headcount, edit rng: random.Rng) -> List<List<Clue>> {
+  var pile = deck(headcount), order = seats(headcount)
+  rng.shuffle(edit pile)
+  rng.shuffle(edit order)  // Whoever draws first skews what's left, so no seat always does.
+
+  var hands = List.filled(headcount, List<Clue>())
+  for seat in order {
+    hand = copy pile.filter(clue => clue.about != seat)[..hand_size]
+    pile.retain(clue => not hand.has(clue))
+    hands[seat] = hand.sorted_by(clue => (clue.about, Int(clue.kind), Int(clue.version)))
+  }
+
+  hands
+}

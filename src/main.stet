@@ -1,0 +1,22 @@
+// Who Cracks First: a game of nerve among the suspects in a pie theft.
+import cli
+import random
+import ./clues { Headcount }
+
+// Plays Who Cracks First, a game of nerve among the suspects in a pie theft.
+data Options {
+  suspects: Headcount = 4,  // how many sit at the table, counting you: 3 to 6
+  seed: Int?,               // replay the game that had this seed
+}
+
+Options is cli.Cli { seed as "--seed N", suspects as "--suspects N" }
+
+fn main() -> u8 {
+  options = cli.read<Options>("who-cracks-first") catch e { return cli.report(e) }
+  var rng = random.new(options.seed else Random.below(1_000_000))
+  for clue in clues.deal(options.suspects, edit rng)[0] {
+    Console.print("You hold the {clue.kind.name} of suspect {clue.about}.")
+  }
+
+  0
+}
