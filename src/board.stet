@@ -1,0 +1,111 @@
+// What everybody at the table knows about one pie theft: the clues that have been surrendered, who
+// is convicted, and what each suspect owes. Nothing here is secret.
+import ./clues { Clue, Headcount, Kind, Seat }
+
+// All of these are days of washing dishes.
+pub const chore_days = 7  // what the cook gives the whole household for a missing pie
+pub const conviction_days = 12
+pub const oath_forfeit = 3
+
+pub type Leniency = Int where 1 <= it <= 6
+pub type Plea = Int where 1 <= it < conviction_days
+
+pub type Verdict = unproven | confessed(Plea) | convicted
+
+pub data Standing {
+  verdict: Verdict = :unproven,
+  is_sworn: Bool = true,  // still bound by the gang's oath of silence
+  forfeits: Int = 0,      // owed to the gang, and none of the detective's business
+}
+
+pub data Deal { informer: Seat, clue: Clue, leniency: Leniency }
+
+pub type Board { pub readonly standings: List<Standing>, pub readonly deals: List<Deal> = [] }
+  // Whoever hasn't confessed is convicted exactly when the case against them is complete.
+  claim every seat, standing in @standings {
+    standing.verdict is :confessed(_)
+      or (standing.verdict is :convicted) == is_complete(@deals, seat)
+  }
+  // No clue is paid for twice, and nor are two clues that prove the same point.
+  claim every later in 0..@deals.size {
+    every earlier in 0..later { not is_same_point(@deals[earlier].clue, @deals[later].clue) }
+  }
+
+spec fn is_same_point(a: Clue, b: Clue) -> Bool { a.about == b.about and a.kind == b.kind }
+
+pub spec fn is_surrendered(deals: [Deal], seat: Int, kind: Kind) -> Bool {
+  any deal in deals { deal.clue.about == seat and deal.clue.kind == kind }
+}
+
+pub spec fn is_complete(deals: [Deal], seat: Int) -> Bool {
+  is_surrendered(deals, seat, :motive)
+    and is_surrendered(deals, seat, :means)
+    and is_surrendered(deals, seat, :opportunity)
+}
+
+pub fn Board.new(headcount: Headcount) -> Board {
+  Board { standings: List.filled(headcount, Standing {}) }
+}
+
+pub fn Board.seats(self) -> List<Seat> { clues.seats(Headcount(@standings.size)) }
+
+pub fn Board.has_on_file(self, seat: Seat, kind: Kind) -> Bool {
+  claim result == is_surrendered(@deals, seat, kind)
+
+  @deals.any(deal => deal.clue.about == seat and deal.clue.kind == kind)
+}
+
+// Returns the kinds of clue that the detective still needs to convict this suspect.
+pub fn Board.missing(self, seat: Seat) -> List<Kind> {
+  Kind.all.filter(kind => not @has_on_file(seat, kind))
+}
+
+pub fn Board.is_open(self, seat: Seat) -> Bool { @standings[seat].verdict is :unproven }
+
+// The detective only pays for a clue that adds to an open case.
+pub fn Board.wants(self, clue: Clue) -> Bool {
+  @is_open(clue.about) and not @has_on_file(clue.about, clue.kind)
+}
+
+pub fn Board.sentence(self, seat: Seat) -> Int {
+  match @standings[seat].verdict {
+    :unproven => 0
+    :confessed(plea) => plea
+    :convicted => conviction_days
+  }
+}
+
+pub fn Board.leniency(self, seat: Seat) -> Int {
+  @deals.sum(deal => if deal.informer == seat { Int(deal.leniency) } else { 0 })
+}
+
+// There's no floor at zero, since that would cut a deal short.
+pub fn Board.days(self, seat: Seat) -> Int {
+  chore_days + @sentence(seat) + @standings[seat].forfeits - @leniency(seat)
+}
+
+// Returns what the gang would make this suspect pay for talking now.
+pub fn Board.forfeit(self, informer: Seat) -> Int {
+  if @standings[informer].is_sworn { oath_forfeit } else { 0 }
+}
+
+pub fn Board.confess(edit self, seat: Seat, plea: Plea) {
+  require @is_open(seat)
+
+  @standings[seat].verdict = :confessed(plea)
+}
+
+pub fn Board.surrender(edit self, deal: Deal) {
+  require @wants(deal.clue)
+  require deal.informer != deal.clue.about
+
+  informer = deal.informer
+  victim = deal.clue.about
+  @standings[informer].forfeits += @forfeit(informer)
+  @standings[informer].is_sworn = false
+  @standings[victim].is_sworn = false
+
+  completes_case = Kind.all.all(kind => kind == deal.clue.kind or @has_on_file(victim, kind))
+  @deals.push(deal)
+  if completes_case { @standings[victim].verdict = :convicted }
+}

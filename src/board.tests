@@ -1,0 +1,48 @@
+fn betrayal(informer: Seat, victim: Seat, kind: Kind, leniency: Leniency = 4) -> Deal {
+  Deal { informer, clue: Clue { about: victim, kind, version: :first }, leniency }
+}
+
+fn all_days(board: Board) -> List<Int> { board.seats().map(seat => board.days(seat)) }
+
+test "it takes all three kinds of clue to convict" {
+  var board = Board.new(3)
+  board.surrender(betrayal(0, 2, :means))
+  board.surrender(betrayal(1, 2, :motive))
+  board.surrender(betrayal(0, 1, :opportunity))
+  expect board.is_open(2) and board.days(2) == 7
+  expect board.missing(2) == [Kind.opportunity]
+
+  board.surrender(betrayal(0, 2, :opportunity))
+  expect board.standings[2].verdict == :convicted and board.days(2) == 19
+}
+
+test "a confession costs its plea, and closes the case" {
+  var board = Board.new(3)
+  board.confess(1, 5)
+  expect all_days(board) == [7, 12, 7]
+  expect not board.wants(Clue { about: 1, kind: each(Kind.all), version: :first })
+}
+
+test "a point that's on file can't be sold again, by either of its clues" {
+  var board = Board.new(3)
+  board.surrender(betrayal(0, 2, :means))
+  expect not board.wants(Clue { about: 2, kind: :means, version: each(clues.Version.all) })
+  expect board.wants(Clue { about: 1, kind: :means, version: :first })
+}
+
+test "the oath is forfeited once, and never by somebody who was betrayed first" {
+  var board = Board.new(3)
+  board.surrender(betrayal(0, 1, :means, 5))
+  expect all_days(board) == [5, 7, 7]
+  board.surrender(betrayal(1, 0, :means, 2))
+  board.surrender(betrayal(0, 1, :motive, 1))
+  expect all_days(board) == [4, 5, 7]
+  expect board.forfeit(2) == 3
+}
+
+test "leniency is paid in full, even below zero" {
+  var board = Board.new(3)
+  board.surrender(betrayal(0, 1, :means, 6))
+  board.surrender(betrayal(0, 2, :means, 6))
+  expect board.days(0) == -2
+}
