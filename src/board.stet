@@ -43,6 +43,19 @@ pub spec fn is_complete(deals: [Deal], seat: Int) -> Bool {
     and is_surrendered(deals, seat, :opportunity)
 }
 
+// A suspect's days, which Board.days is proved to return.
+pub spec fn owed(board: Board, seat: Int) -> Int {
+  standing = board.standings.get(seat) else return 0
+  sentence = match standing.verdict {
+    :unproven => 0
+    :confessed(plea) => plea
+    :convicted => conviction_days
+  }
+
+  earned = board.deals.sum(deal => if deal.informer == seat { Int(deal.leniency) } else { 0 })
+  chore_days + sentence + standing.forfeits - earned
+}
+
 pub fn Board.new(headcount: Headcount) -> Board {
   Board { standings: List.filled(headcount, Standing {}) }
 }
@@ -81,6 +94,8 @@ pub fn Board.leniency(self, seat: Seat) -> Int {
 
 // There's no floor at zero, since that would cut a deal short.
 pub fn Board.days(self, seat: Seat) -> Int {
+  claim result == owed(self, seat)
+
   chore_days + @sentence(seat) + @standings[seat].forfeits - @leniency(seat)
 }
 
@@ -96,7 +111,7 @@ pub fn Board.confess(edit self, seat: Seat, plea: Plea) {
 }
 
 pub fn Board.surrender(edit self, deal: Deal) {
-  require @wants(deal.clue)
+  proved require @wants(deal.clue)
   require deal.informer != deal.clue.about
 
   informer = deal.informer

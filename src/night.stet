@@ -1,0 +1,125 @@
+// One night's interrogation about one pie. This is the only module that can read every hand.
+import random
+import ./board { Board, Deal, owed }
+import ./clues { Clue, Headcount, Seat }
+import ./detective { Detective }
+import ./scene { Betrayal, Move, Scene, View }
+
+pub type Night { pub readonly scene: Scene, hands: List<List<Clue>>, detective: Detective }
+
+// The detective has a generator of his own, so that what he says gives nothing away about the deal.
+pub fn Night.new(take hands: List<List<Clue>>, take detective_rng: random.Rng) -> Night {
+  headcount = Headcount(hands.size)
+  board = Board.new(headcount)
+  var detective = Detective.new(headcount, detective_rng)
+  question = detective.first_question(board)
+  Night { scene: Scene { board, question }, hands, detective }
+}
+
+pub fn Night.view(self, seat: Seat) -> View { View { seat, hand: @hands[seat], scene: @scene } }
+
+// However the other hands are changed, a suspect sees just the same.
+pub proof fn other_hands_are_hidden(a: Night, b: Night, seat: Seat) {
+  require seat < a.hands.size and seat < b.hands.size
+  require identical(a.scene, b.scene) and a.hands[seat] == b.hands[seat]
+
+  claim identical(a.view(seat), b.view(seat))
+}
+
+// Makes a move for the suspect whose turn it is, or fails with a Refusal.
+pub fn Night.play(edit self, move: Move) {
+  spec asked = old @scene.question
+  spec accused = asked.accused
+  spec before = old @scene.board
+
+  claim if fails { identical(self, old self) }
+
+  // A clue that the detective wants is always accepted from the suspect who holds it, at the price
+  // that he named. Its victim is then free to talk, and is asked next.
+  claim if move is :surrender(clue) and not old @scene.is_over {
+    succeeds == ((old @hands)[accused].has(clue) and before.wants(clue))
+  }
+
+  claim if succeeds and move is :surrender(clue) {
+    @scene.board.deals
+        == before.deals + [Deal { informer: accused, clue, leniency: asked.offer.leniency }]
+      and owed(@scene.board, accused)
+        == owed(before, accused) - asked.offer.leniency + before.forfeit(accused)
+      and not @scene.board.standings[clue.about].is_sworn
+      and @scene.mover() == clue.about
+      and not @scene.is_over
+  }
+
+  claim move is :surrender(_) or @scene.board.deals == before.deals
+
+  // A confession costs the plea that was offered, and nobody is put down as confessing otherwise.
+  claim if move is :confess and not old @scene.is_over and asked.offer.plea is some(plea) {
+    succeeds and owed(@scene.board, accused) == owed(before, accused) + plea
+  }
+
+  claim every seat, standing in @scene.board.standings {
+    standing.verdict == before.standings[seat].verdict
+      or (before.standings[seat].verdict is :unproven
+        and (standing.verdict is :convicted or (move is :confess and seat == accused)))
+  }
+
+  // Nobody else's days change, unless this move convicts them.
+  claim every seat, standing in @scene.board.standings {
+    seat == accused
+      or owed(@scene.board, seat)
+        == owed(before, seat)
+          + if standing.verdict == before.standings[seat].verdict {
+            0
+          } else {
+            board.conviction_days
+          }
+  }
+
+  claim move is :confess | :surrender(_) or owed(@scene.board, accused) == owed(before, accused)
+
+  claim if succeeds and not @scene.is_over {
+    @scene.question.offer.leniency != asked.offer.leniency
+  }
+
+  if @scene.refusal(@hands[@scene.mover()], move) is some(refusal) { fail refusal }
+  match move {
+    :stay_silent => {
+      @scene.events.push(:kept_silent(@scene.question))
+      @move_on()
+    }
+    :confess => @confess()
+    :surrender(clue) => @surrender(clue)
+  }
+}
+
+fn Night.confess(edit self) {
+  seat = @scene.question.accused
+  plea = @scene.question.offer.plea else panic("a confession is refused unless there's a plea")
+  @scene.board.confess(seat, plea)
+  @scene.events.push(:confessed(seat, plea))
+  @move_on()
+}
+
+fn Night.surrender(edit self, clue: Clue) {
+  proved require @scene.board.wants(clue)
+
+  question = @scene.question
+  victim = clue.about
+  deal = Deal { informer: question.accused, clue, leniency: question.offer.leniency }
+  forfeit = @scene.board.forfeit(deal.informer)
+  was_victim_sworn = @scene.board.standings[victim].is_sworn
+
+  @hands[deal.informer].retain(held => held != clue)
+  @scene.board.surrender(deal)
+  @scene.events.push(:betrayed(Betrayal { deal, forfeit, was_victim_sworn }))
+  if not @scene.board.is_open(victim) { @scene.events.push(:convicted(victim)) }
+  @scene.question = @detective.turn_on(@scene.board, question, victim)
+}
+
+fn Night.move_on(edit self) {
+  if @detective.move_on(@scene.board, @scene.question) is some(next) {
+    @scene.question = next
+  } else {
+    @scene.is_over = true
+  }
+}

@@ -1,0 +1,78 @@
+import ./clues { Kind }
+import ./helpers { circle_night, clue, dealt_night, keep_silent_until }
+import ./scene { Refusal }
+
+test "if nobody cracks, everybody gets only the cook's week" (headcount: Headcount, seed: Int) {
+  var night = dealt_night(headcount, seed)
+  for _ in 0..3 * headcount { night.play(:stay_silent) }
+  expect night.scene.is_over
+  for seat in clues.seats(headcount) { expect night.scene.board.days(seat) == 7 }
+  expect night.play(:stay_silent) fails Refusal.night_is_over
+}
+
+test "a betrayed suspect answers at once, and owes the gang nothing for it" (seed: Int) {
+  var night = circle_night(seed)
+  keep_silent_until(edit night, 0)
+  night.play(:surrender(clue(1, :means)))
+  expect night.scene.mover() == 1 and night.scene.question.betrayer == 0
+
+  offered = night.scene.question.offer.leniency
+  night.play(:surrender(clue(2, :means)))
+  expect night.scene.board.days(1) == 7 - offered
+  expect night.scene.mover() == 2
+}
+
+test "a clue that's spent, stale, useless or somebody else's is refused" {
+  var night = circle_night()
+  keep_silent_until(edit night, 0)
+  expect night.play(:surrender(clue(2, :means))) fails Refusal.not_in_hand
+  night.play(:surrender(clue(1, :motive)))
+  keep_silent_until(edit night, 2)
+  twin = Clue { about: 1, kind: :motive, version: :second }
+  expect night.play(:surrender(twin)) fails Refusal.already_on_file
+
+  night.play(:surrender(clue(0, :means)))
+  expect night.play(:surrender(clue(1, :motive))) fails Refusal.not_in_hand
+  night.play(:surrender(clue(1, :means)))
+  night.play(:confess)
+  keep_silent_until(edit night, 0)
+  expect night.play(:surrender(clue(1, :opportunity))) fails Refusal.case_is_closed
+}
+
+test "a convict can't confess, but can still talk" {
+  var night = circle_night()
+  for kind in Kind.all {
+    keep_silent_until(edit night, 0)
+    night.play(:surrender(clue(1, kind)))
+  }
+
+  expect night.scene.events.last() == :convicted(1)
+  expect night.play(:confess) fails Refusal.nothing_to_confess
+  night.play(:surrender(clue(2, :means)))
+}
+
+// The totals are kept here from the rules' own words, with none of the board's arithmetic.
+test "any night ends, and its totals match a tally kept by hand" (headcount: Headcount, seed: Int) {
+  var night = dealt_night(headcount, seed), rng = random.stream(seed, 2)
+  var days = List.filled(headcount, 7), freed = Set<Int>(), told = List<Clue>()
+  while not night.scene.is_over {
+    seat = night.scene.mover()
+    offer = night.scene.question.offer
+    view = night.view(seat)
+    expect view.hand.size == night.scene.cards_left(seat)
+    move = try rng.choice(view.legal_moves())
+    night.play(move)
+
+    if move is :confess { days[seat] += try offer.plea }
+    if move is :surrender(given) {
+      expect not told.has(given)
+      told.push(given)
+      days[seat] += (if freed.has(seat) { 0 } else { 3 }) - offer.leniency
+      freed.extend([seat, given.about])
+      kinds = Set.of(told.filter(each => each.about == given.about).map(each => each.kind))
+      if kinds.size == 3 { days[given.about] += 12 }
+    }
+
+    expect clues.seats(headcount).map(each => night.scene.board.days(each)) == days
+  }
+}
