@@ -60,7 +60,8 @@ pub fn Board.new(headcount: Headcount) -> Board {
   Board { standings: List.filled(headcount, Standing {}) }
 }
 
-pub fn Board.seats(self) -> List<Seat> { clues.seats(Headcount(@standings.size)) }
+pub fn Board.headcount(self) -> Headcount { Headcount(@standings.size) }
+pub fn Board.seats(self) -> List<Seat> { clues.seats(@headcount()) }
 
 pub fn Board.has_on_file(self, seat: Seat, kind: Kind) -> Bool {
   claim result == is_surrendered(@deals, seat, kind)

@@ -14,6 +14,8 @@ pub type Kind = motive | means | opportunity
 // Two different clues prove each point, so whoever holds one may be beaten to the deal.
 pub type Version = first | second
 
+pub const per_suspect = Kind.all.size * Version.all.size
+
 pub data Clue { about: Seat, kind: Kind, version: Version }
 
 pub fn seats(headcount: Headcount) -> List<Seat> { List.filled_by(headcount, at => Seat(at)) }
@@ -33,12 +35,11 @@ pub fn deck(headcount: Headcount) -> List<Clue> {
 // over, so nobody knows whether the case against them can be completed at all.
 pub fn deal(headcount: Headcount, edit rng: random.Rng) -> List<List<Clue>> {
   var pile = deck(headcount), order = seats(headcount)
-  rng.shuffle(edit pile)
   rng.shuffle(edit order)  // Whoever draws first skews what's left, so no seat always does.
 
   var hands = List.filled(headcount, List<Clue>())
   for seat in order {
-    hand = copy pile.filter(clue => clue.about != seat)[..hand_size]
+    hand = rng.sample(pile.filter(clue => clue.about != seat), hand_size)
     pile.retain(clue => not hand.has(clue))
     hands[seat] = hand.sorted_by(clue => (clue.about, Int(clue.kind), Int(clue.version)))
   }

@@ -2,7 +2,7 @@
 import random
 import ./board { Board, Deal, owed }
 import ./clues { Clue, Headcount, Seat }
-import ./detective { Detective }
+import ./detective { Detective, Question }
 import ./scene { Betrayal, Move, Scene, View }
 
 pub type Night { pub readonly scene: Scene, hands: List<List<Clue>>, detective: Detective }
@@ -13,7 +13,7 @@ pub fn Night.new(take hands: List<List<Clue>>, take detective_rng: random.Rng) -
   board = Board.new(headcount)
   var detective = Detective.new(headcount, detective_rng)
   question = detective.first_question(board)
-  Night { scene: Scene { board, question }, hands, detective }
+  Night { scene: Scene { board, question, events: [:asked(question)] }, hands, detective }
 }
 
 pub fn Night.view(self, seat: Seat) -> View { View { seat, hand: @hands[seat], scene: @scene } }
@@ -113,13 +113,18 @@ fn Night.surrender(edit self, clue: Clue) {
   @scene.board.surrender(deal)
   @scene.events.push(:betrayed(Betrayal { deal, forfeit, was_victim_sworn }))
   if not @scene.board.is_open(victim) { @scene.events.push(:convicted(victim)) }
-  @scene.question = @detective.turn_on(@scene.board, question, victim)
+  @ask(@detective.turn_on(@scene.board, question, victim))
 }
 
 fn Night.move_on(edit self) {
   if @detective.move_on(@scene.board, @scene.question) is some(next) {
-    @scene.question = next
+    @ask(next)
   } else {
     @scene.is_over = true
   }
+}
+
+fn Night.ask(edit self, question: Question) {
+  @scene.question = question
+  @scene.events.push(:asked(question))
 }

@@ -7,6 +7,7 @@ test "if nobody cracks, everybody gets only the cook's week" (headcount: Headcou
   for _ in 0..3 * headcount { night.play(:stay_silent) }
   expect night.scene.is_over
   for seat in clues.seats(headcount) { expect night.scene.board.days(seat) == 7 }
+  for seat in clues.seats(headcount) { expect night.scene.turns_left(seat) == 0 }
   expect night.play(:stay_silent) fails Refusal.night_is_over
 }
 
@@ -15,6 +16,7 @@ test "a betrayed suspect answers at once, and owes the gang nothing for it" (see
   keep_silent_until(edit night, 0)
   night.play(:surrender(clue(1, :means)))
   expect night.scene.mover() == 1 and night.scene.question.betrayer == 0
+  expect night.scene.turns_left(1) >= 2 and night.scene.turns_left(0) == 2
 
   offered = night.scene.question.offer.leniency
   night.play(:surrender(clue(2, :means)))
@@ -46,7 +48,7 @@ test "a convict can't confess, but can still talk" {
     night.play(:surrender(clue(1, kind)))
   }
 
-  expect night.scene.events.last() == :convicted(1)
+  expect night.scene.events.has(:convicted(1))
   expect night.play(:confess) fails Refusal.nothing_to_confess
   night.play(:surrender(clue(2, :means)))
 }

@@ -6,6 +6,7 @@ import ./detective { Question }
 pub type Move = stay_silent | confess | surrender(Clue)
 
 pub type Event =
+  | asked(Question)
   | kept_silent(Question)
   | confessed(seat: Seat, plea: Plea)
   | betrayed(Betrayal)
@@ -18,7 +19,7 @@ pub data Betrayal { deal: Deal, forfeit: Int, was_victim_sworn: Bool }
 pub data Scene {
   board: Board,
   question: Question,  // once the night is over, the last one that was asked
-  events: List<Event> = [],
+  events: List<Event>,
   is_over: Bool = false,
 }
 
@@ -37,6 +38,13 @@ pub fn Scene.mover(self) -> Seat { @question.accused }
 
 pub fn Scene.cards_left(self, seat: Seat) -> Int {
   clues.hand_size - @board.deals.count(deal => deal.informer == seat)
+}
+
+// Returns how many more times the detective will accuse this suspect unprompted.
+pub fn Scene.turns_left(self, seat: Seat) -> Int {
+  detective.rounds - @events.count(
+    event => event is :asked(asked) and asked.accused == seat and asked.betrayer is none
+  )
 }
 
 // Says why the mover, who holds this hand, can't make this move.

@@ -1,0 +1,92 @@
+// How a computer suspect decides. It's given a View and nothing else, and weighs each move in days.
+import random
+import ./cast { Character }
+import ./clues { Clue, Seat }
+import ./estimate { expected_sentence, leaks }
+import ./scene { Move, View }
+
+// The days by which a suspect's judgment may be off, so that they can't be read like a book.
+const whim = 0.8
+
+pub fn choose(view: View, character: Character, edit rng: random.Rng) -> Move {
+  var best = Move.stay_silent, best_gain = 0.0
+  for move in view.legal_moves() {
+    if move is :stay_silent { continue }
+    gain = gain_from(view, character, move) + whim * (2.0 * rng.float() - 1.0)
+    if gain > best_gain {
+      best = move
+      best_gain = gain
+    }
+  }
+
+  best
+}
+
+// Returns how many days better this move is than silence.
+fn gain_from(view: View, character: Character, move: Move) -> F64 {
+  match move {
+    :stay_silent => 0.0
+    :confess => gain_from_confessing(view, character)
+    :surrender(clue) => gain_from_informing(view, character, clue)
+  }
+}
+
+fn gain_from_confessing(view: View, character: Character) -> F64 {
+  plea = view.scene.question.offer.plea else panic("only a legal move is weighed")
+  chances = leaks(view, view.seat, view.scene.board.missing(view.seat))
+  expected_sentence_if_silent(chances) / character.nerve - F64(plea)
+}
+
+// Silence turns down this plea, but the next betrayal brings another unless it's the last.
+fn expected_sentence_if_silent(chances: [F64]) -> F64 {
+  chances[0] * expected_sentence(chances[1..])
+}
+
+fn gain_from_informing(view: View, character: Character, clue: Clue) -> F64 {
+  scene = view.scene
+  victim = clue.about
+  pay = F64(scene.question.offer.leniency - scene.board.forfeit(view.seat))
+  revenge = if has_betrayed(view, victim) { character.spite } else { 0.0 }
+  pay
+    + revenge
+    + rivalry(view, victim) * damage(view, clue)
+    - backlash(view, victim) / character.nerve
+    - worth_of_waiting(view)
+}
+
+fn has_betrayed(view: View, other: Seat) -> Bool {
+  view.scene.board.deals.any(deal => deal.informer == other and deal.clue.about == view.seat)
+}
+
+// Returns what a day added to this rival's total is worth, next to a day off one's own.
+fn rivalry(view: View, rival: Seat) -> F64 {
+  board = view.scene.board
+  others = board.seats().filter(seat => seat != view.seat)
+  is_ahead = others.all(seat => board.days(rival) <= board.days(seat))
+  (if is_ahead { 1.5 } else { 0.75 }) / F64(others.size)
+}
+
+// Returns how much this clue adds to the sentence that its victim can expect.
+fn damage(view: View, clue: Clue) -> F64 {
+  missing = view.scene.board.missing(clue.about)
+  rest = missing.filter(kind => kind != clue.kind)
+  expected_sentence(leaks(view, clue.about, rest))
+    - expected_sentence(leaks(view, clue.about, missing))
+}
+
+// Returns what it's likely to cost to hand the victim a free turn and a reason to use it.
+fn backlash(view: View, victim: Seat) -> F64 {
+  their_pay = rivalry(view, victim) * 2.0
+  if not view.scene.board.is_open(view.seat) { return their_pay }
+
+  chances = leaks(view, view.seat, view.scene.board.missing(view.seat))
+  setback = expected_sentence(chances[1..]) - expected_sentence(chances)
+  their_pay + estimate.has_something_on(view, victim, view.seat) * setback
+}
+
+// A clue is worth keeping for a better offer, unless there are more clues than turns to sell them.
+fn worth_of_waiting(view: View) -> F64 {
+  turns = view.scene.turns_left(view.seat)
+  for_sale = view.hand.count(clue => view.scene.board.wants(clue))
+  if turns == 0 { 0.0 } else if for_sale > turns { 1.0 } else { 2.0 }
+}

@@ -1,0 +1,56 @@
+import random
+import ./clues { Headcount }
+import ./helpers { circle_night, clue, dealt_night, keep_silent_until }
+
+test "the first estimate is close to how often it's true" {
+  headcount: Headcount = each(3, 4, 6)
+  var estimated = 0.0, actual = 0.0
+  for seed in 0..500 {
+    night = dealt_night(headcount, seed)
+    estimated += has_something_on(night.view(0), 1, 0)
+    if night.view(1).hand.any(held => held.about == 0) { actual += 1.0 }
+  }
+
+  expect (estimated - actual).abs() / 500.0 < 0.05
+}
+
+test "a victim who doesn't hit back looks less dangerous" {
+  var night = circle_night()
+  keep_silent_until(edit night, 0)
+  night.play(:surrender(clue(1, :means)))
+  before = has_something_on(night.view(0), 1, 0)
+  night.play(:stay_silent)
+  expect has_something_on(night.view(0), 1, 0) < before
+}
+
+test "a suspect is sure of their own hand" {
+  view = circle_night().view(0)
+  expect has_piece(view, 0, 2, :motive) == 1.0 and has_piece(view, 0, 2, :means) == 0.0
+}
+
+test "a sentence is never expected to cost more than confessing would" {
+  expect expected_sentence([]) == 12.0
+  expect expected_sentence([0.25]) == 3.0
+  expect expected_sentence([1.0]) == F64(detective.usual_plea(2))
+  expect expected_sentence([1.0, 1.0, 0.0]) == 0.0
+}
+
+test "all night, every estimate is a chance, and never rules out the truth" (
+  headcount: Headcount,
+  seed: Int,
+) {
+  var night = dealt_night(headcount, seed), rng = random.stream(seed, 2)
+  while not night.scene.is_over {
+    view = night.view(night.scene.mover())
+    holder = try rng.choice(clues.seats(headcount))
+    target = try rng.choice(clues.seats(headcount))
+    for kind in view.scene.board.missing(target) {
+      chance = has_piece(view, holder, target, kind)
+      is_true = night.view(holder).hand.any(held => held.about == target and held.kind == kind)
+      expect 0.0 <= chance <= 1.0
+      expect if is_true { chance > 0.0 } else { chance < 1.0 }
+    }
+
+    night.play(try rng.choice(view.legal_moves()))
+  }
+}
