@@ -60,9 +60,9 @@ fn has_betrayed(view: View, other: Seat) -> Bool {
 
 // Returns what a day added to this rival's total is worth, next to a day off one's own.
 fn rivalry(view: View, rival: Seat) -> F64 {
-  board = view.scene.board
-  others = board.seats().filter(seat => seat != view.seat)
-  is_ahead = others.all(seat => board.days(rival) <= board.days(seat))
+  scene = view.scene
+  others = scene.board.seats().filter(seat => seat != view.seat)
+  is_ahead = others.all(seat => scene.total(rival) <= scene.total(seat))
   (if is_ahead { 1.5 } else { 0.75 }) / F64(others.size)
 }
 

@@ -3,17 +3,21 @@ import random
 import ./board { Board, Deal, owed }
 import ./clues { Clue, Headcount, Seat }
 import ./detective { Detective, Question }
-import ./scene { Betrayal, Move, Scene, View }
+import ./scene { Betrayal, Move, PastNight, Scene, View }
 
 pub type Night { pub readonly scene: Scene, hands: List<List<Clue>>, detective: Detective }
 
 // The detective has a generator of his own, so that what he says gives nothing away about the deal.
-pub fn Night.new(take hands: List<List<Clue>>, take detective_rng: random.Rng) -> Night {
+pub fn Night.new(
+  take hands: List<List<Clue>>,
+  take detective_rng: random.Rng,
+  take past: List<PastNight> = [],
+) -> Night {
   headcount = Headcount(hands.size)
   board = Board.new(headcount)
   var detective = Detective.new(headcount, detective_rng)
   question = detective.first_question(board)
-  Night { scene: Scene { board, question, events: [:asked(question)] }, hands, detective }
+  Night { scene: Scene { board, question, events: [:asked(question)], past }, hands, detective }
 }
 
 pub fn Night.view(self, seat: Seat) -> View { View { seat, hand: @hands[seat], scene: @scene } }

@@ -78,3 +78,9 @@ test "any night ends, and its totals match a tally kept by hand" (headcount: Hea
     expect clues.seats(headcount).map(each => night.scene.board.days(each)) == days
   }
 }
+
+// Returns the night with every hand but this seat's replaced.
+pub fn with_other_hands(night: Night, seat: Seat, take hands: List<List<Clue>>) -> Night {
+  hands[seat] = night.hands[seat]
+  Night { ..night, hands }
+}

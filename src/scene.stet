@@ -14,6 +14,8 @@ pub type Event =
 
 pub data Betrayal { deal: Deal, forfeit: Int, was_victim_sworn: Bool }
 
+pub data PastNight { board: Board, events: List<Event> }
+
 // All that has happened in the open. Nothing that depends on an unplayed clue may be added here,
 // because every suspect is shown the whole of it.
 pub data Scene {
@@ -21,6 +23,7 @@ pub data Scene {
   question: Question,  // once the night is over, the last one that was asked
   events: List<Event>,
   is_over: Bool = false,
+  past: List<PastNight>,
 }
 
 // All that one suspect knows.
@@ -35,6 +38,11 @@ pub type Refusal =
 
 // Returns the seat whose move it is.
 pub fn Scene.mover(self) -> Seat { @question.accused }
+
+// Returns a suspect's days over all the nights so far, including this one.
+pub fn Scene.total(self, seat: Seat) -> Int {
+  @past.sum(night => night.board.days(seat)) + @board.days(seat)
+}
 
 pub fn Scene.cards_left(self, seat: Seat) -> Int {
   clues.hand_size - @board.deals.count(deal => deal.informer == seat)

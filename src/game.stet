@@ -1,0 +1,79 @@
+// A whole game: three pies, on three nights, at one table.
+import random
+import ./cast { Character }
+import ./clues { Headcount, Seat }
+import ./computer
+import ./night { Night }
+import ./scene { Move, PastNight }
+
+pub const nights = 3
+pub const player: Seat = 0
+
+pub type Game {
+  pub readonly rivals: List<Character>,  // they sit in order after the player
+  pub readonly night: Night,
+  seed: Int,
+  whims: random.Rng,  // the computer suspects' own, which has never touched a clue
+}
+
+// Each use of chance has its own stream of the seed, so that none can give away another.
+type Stream = casting | whims | dealing | detective
+
+fn stream(seed: Int, purpose: Stream, night: Int = 0) -> random.Rng {
+  random.stream(seed, night * Stream.all.size + Int(purpose))
+}
+
+pub fn Game.new(headcount: Headcount, seed: Int) -> Game {
+  var casting = stream(seed, :casting)
+  rivals = casting.sample(Character.all, headcount - 1).sorted_by(each => Int(each))
+  Game { rivals, night: deal_night(headcount, seed, []), seed, whims: stream(seed, :whims) }
+}
+
+fn deal_night(headcount: Headcount, seed: Int, take past: List<PastNight>) -> Night {
+  var dealing = stream(seed, :dealing, past.size)
+  Night.new(clues.deal(headcount, edit dealing), stream(seed, :detective, past.size), past)
+}
+
+pub fn Game.is_over(self) -> Bool {
+  @night.scene.is_over and @night.scene.past.size + 1 == nights
+}
+
+pub fn Game.start_next_night(edit self) {
+  require @night.scene.is_over and not @is_over()
+
+  scene = @night.scene
+  past = scene.past + [PastNight { board: scene.board, events: scene.events }]
+  @night = deal_night(scene.board.headcount(), @seed, past)
+}
+
+// Makes the player's move, or fails with a Refusal.
+pub fn Game.play(edit self, move: Move) {
+  require @night.scene.mover() == player
+
+  @night.play(move)
+}
+
+pub fn Game.play_computer(edit self) {
+  require @night.scene.mover() != player and not @night.scene.is_over
+
+  // A computer suspect decides from their own view, and never from another seat's.
+  claim before computer.choose(view, _, _) {
+    identical(view, (old @night).view((old @night).scene.mover()))
+  }
+
+  seat = @night.scene.mover()
+  move = computer.choose(@night.view(seat), @rivals[seat - 1], edit @whims)
+  @night.play(move) catch refusal { panic("a computer suspect's move was refused: {refusal}") }
+}
+
+pub fn Game.totals(self) -> List<Int> {
+  @night.scene.board.seats().map(seat => @night.scene.total(seat))
+}
+
+// Suspects who tie for the fewest days share the win.
+pub fn is_winner(totals: [Int], seat: Seat) -> Bool {
+  require seat < totals.size
+  claim result == every other in totals { totals[seat] <= other }
+
+  totals.min() == totals[seat]
+}

@@ -1,0 +1,53 @@
+fn finish_night_in_silence(edit game: Game) {
+  while not game.night.scene.is_over {
+    if game.night.scene.mover() == player { game.play(:stay_silent) } else { game.play_computer() }
+  }
+}
+
+test "a game is three nights, whose days add up" (headcount: Headcount, seed: Int) {
+  var game = Game.new(headcount, seed), expected = List.filled(headcount, 0)
+  expect Set.of(game.rivals).size == headcount - 1
+  for night in 1..=3 {
+    if night > 1 { game.start_next_night() }
+    expect game.night.scene.board.deals.is_empty() and game.night.view(player).hand.size == 4
+    finish_night_in_silence(edit game)
+    for seat in clues.seats(headcount) { expected[seat] += game.night.scene.board.days(seat) }
+    expect game.totals() == expected
+    expect game.is_over() == (night == 3)
+  }
+}
+
+test "each night has a new deal" {
+  var game = Game.new(4, 1)
+  first_hand = game.night.view(player).hand
+  finish_night_in_silence(edit game)
+  game.start_next_night()
+  expect game.night.view(player).hand != first_hand
+}
+
+test "a computer suspect's move doesn't depend on the other hands" (
+  headcount: Headcount,
+  seed: Int,
+  other_seed: Int,
+) {
+  var game = Game.new(headcount, seed), rng = random.new(other_seed)
+  while not game.night.scene.is_over {
+    seat = game.night.scene.mover()
+    if seat == player {
+      game.play(:stay_silent)
+      continue
+    }
+
+    // The twin has the same story so far, but every other hand has been dealt again.
+    var twin = copy game
+    twin.night = night.with_other_hands(game.night, seat, clues.deal(headcount, edit rng))
+    game.play_computer()
+    twin.play_computer()
+    expect twin.night.scene == game.night.scene
+  }
+}
+
+test "the fewest days wins, and a tie is shared" {
+  expect clues.seats(4).map(seat => is_winner([9, -2, 30, 0], seat)) == [false, true, false, false]
+  expect clues.seats(3).map(seat => is_winner([5, 6, 5], seat)) == [true, false, true]
+}
