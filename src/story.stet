@@ -1,0 +1,115 @@
+// Tells what happens at the table, a line at a time.
+import ./board
+import ./cast { Character }
+import ./clues { Clue, Seat }
+import ./detective { Mood, Question }
+import ./evidence
+import ./game { player }
+import ./scene { Betrayal, Event, Scene }
+
+// Knows who sits where.
+pub data Narrator { rivals: List<Character> }
+
+const accusations: List<Text> = [
+  "I can tell by the elbows.",
+  "Nobody innocent owns that many buttons.",
+  "I have a witness. I had a witness. He was here a moment ago.",
+  "My nose is never wrong twice in one evening.",
+  "You have the look of somebody who has recently chewed.",
+  "It's always the one I haven't just accused.",
+  "Where were you on the night of tonight?",
+  "The cat has told me everything.",
+  "These footprints lead straight to... no, those are mine.",
+  "I've drawn a diagram, and you're in it.",
+  "Only the thief would sit in that chair.",
+  "Don't deny it. Or do. Whichever is more suspicious.",
+  "I deduced it in the bath.",
+]
+
+const silences: List<Text> = [
+  "said nothing",
+  "studied the ceiling, and said nothing",
+  "swallowed, and said nothing",
+  "brushed away a crumb, and said nothing",
+  "met his eye, and said nothing",
+]
+
+table aside(mood: Mood) -> Str {
+  :fresh   => "Crumb licked his pencil"
+  :eager   => "Crumb raised the offer"
+  :smug    => "Crumb lowered the offer"
+  :muddled => "Crumb lost his notes"
+}
+
+pub fn days(count: Int) -> Text { count.with_noun("day") }
+
+fn Narrator.character(self, seat: Seat) -> Character? {
+  if seat == player { none } else { @rivals[seat - 1] }
+}
+
+// Names a suspect at the start of a sentence.
+pub fn Narrator.subject(self, seat: Seat) -> Text { @character(seat)?.title else "You" }
+
+// Names a suspect anywhere else.
+pub fn Narrator.object(self, seat: Seat) -> Text { @character(seat)?.title else "you" }
+
+pub fn Narrator.clue(self, clue: Clue) -> Text {
+  whose = if clue.about == player { "your" } else { "{@object(clue.about)}'s" }
+  "{whose} {clue.kind.name} ({evidence.describe(clue, @character(clue.about))})"
+}
+
+// Tells the scene's event at this position. It reads only the events up to there, so it's told the
+// same however much has happened since.
+pub fn Narrator.tell(self, scene: Scene, at: Size) -> List<Text> {
+  earlier = scene.events[..at]
+  variety = at + 5 * scene.past.size + scene.past.sum(night => night.events.size)
+  match scene.events[at] {
+    :asked(question) => round_heading(earlier, question) + @question(question, variety)
+    :kept_silent(question) => ["  {@subject(question.accused)} {pick(silences, variety)}."]
+    :confessed(seat, plea) => ["  {@subject(seat)} CONFESSED, and got {days(plea)}. Case closed."]
+    :betrayed(betrayal) => @betrayal(earlier, betrayal)
+    :convicted(seat) => [
+      "  Motive, means and opportunity! Crumb CONVICTED {@object(seat)}: "
+        + "{days(board.conviction_days)}.",
+    ]
+  }
+}
+
+fn pick(lines: [Text], variety: Int) -> Text { lines[variety % lines.size] }
+
+fn round_heading(earlier: [Event], question: Question) -> List<Text> {
+  if earlier.any(event => event is :asked(asked) and asked.round == question.round) { return [] }
+  ["", "--- Round {question.round} of {detective.rounds} ---"]
+}
+
+fn Narrator.question(self, question: Question, variety: Int) -> List<Text> {
+  whom = @object(question.accused)
+  opening = if question.betrayer is not none {
+    "Crumb wheeled on {whom}. \"Well? Are you going to take that?\""
+  } else if question.offer.plea is none {
+    "Crumb accused {whom} again, and was reminded that he'd closed that case."
+  } else {
+    "Crumb accused {whom}. \"{pick(accusations, variety)}\""
+  }
+
+  plea = if question.offer.plea is some(count) { ", or {days(count)} for confessing" } else { "" }
+  ["", opening, "  {aside(question.mood)}: {days(question.offer.leniency)} off for a clue{plea}."]
+}
+
+fn Narrator.betrayal(self, earlier: [Event], betrayal: Betrayal) -> List<Text> {
+  deal = betrayal.deal
+  verb = if earlier.any(event => event is :betrayed(_)) { "TALKED" } else { "CRACKED FIRST" }
+  var lines: List<Text> = [
+    "  {@subject(deal.informer)} {verb}, and gave up {@clue(deal.clue)} "
+      + "for {days(deal.leniency)} off.",
+  ]
+  if betrayal.forfeit > 0 {
+    lines.push("  The gang's price for that: {days(betrayal.forfeit)}.")
+  }
+
+  if betrayal.was_victim_sworn {
+    lines.push("  That freed {@object(deal.clue.about)} to talk.")
+  }
+
+  lines
+}

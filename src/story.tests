@@ -1,0 +1,51 @@
+import ./clues { Kind }
+import ./helpers { circle_night, clue, keep_silent_until }
+
+const narrator = Narrator { rivals: [:agatha, :basil] }
+
+fn whole_story(scene: Scene) -> List<Text> {
+  List.filled_by(scene.events.size, at => narrator.tell(scene, at)).flat_map(lines => copy lines)
+}
+
+test "no two clues are the same thing" {
+  var seen = Set<Text>()
+  for each in clues.deck(3).filter(each => each.about == 0) {
+    seen.add(evidence.describe(each, none))
+    for character in Character.all { seen.add(evidence.describe(each, character)) }
+  }
+
+  expect seen.size == 6 * (Character.all.size + 1)
+}
+
+test "a betrayal is told with its price, and only the first is a crack" {
+  var night = circle_night()
+  keep_silent_until(edit night, 0)
+  first = days(night.scene.question.offer.leniency)
+  night.play(:surrender(clue(1, :means)))
+  second = days(night.scene.question.offer.leniency)
+  night.play(:surrender(Clue { about: 0, kind: :motive, version: :second }))
+
+  story = whole_story(night.scene).join("\n")
+  expect story.contains("""
+    You CRACKED FIRST, and gave up Agatha's means (a pie-sized knitting bag) for {first} off.
+      The gang's price for that: 3 days.
+      That freed Agatha to talk.
+
+    Crumb wheeled on Agatha.
+    """)
+  expect story.contains(
+    "Agatha TALKED, and gave up your motive (a skipped supper) for {second} off.\n\n"
+  )
+}
+
+test "each round is headed once, and a conviction is announced" {
+  var night = circle_night()
+  for kind in Kind.all {
+    keep_silent_until(edit night, 0)
+    night.play(:surrender(clue(1, kind)))
+  }
+
+  story = whole_story(night.scene)
+  expect story.count(line => line.starts_with("--- Round")) == 3
+  expect story.has("  Motive, means and opportunity! Crumb CONVICTED Agatha: 12 days.")
+}
