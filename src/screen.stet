@@ -1,0 +1,159 @@
+// The tables and menus that the player is shown.
+import unicode
+import unicode/wrapping
+import ./board
+import ./clues { Clue, Kind, Seat }
+import ./game { nights, player }
+import ./scene { Refusal, Scene, View }
+import ./story { Narrator, days }
+
+const width = 79
+const pies: [Str; nights] = ["gooseberry pie", "treacle pie", "prize-winning pork pie"]
+
+// Breaks a line that's too long, and indents the rest of it a little further.
+pub fn wrap(line: Str) -> List<Text> {
+  if line.size <= width { return [line] }
+  indent = " ".repeat(line.size - line.trim_start().size)
+  rows = wrapping.at_spaces(line.trim_start(), F64(width - indent.size - 2), word => F64(word.size))
+  List.filled_by(rows.size, at => indent + (if at == 0 { "" } else { "  " }) + rows[at])
+}
+
+pub fn rules() -> List<Text> {
+  """
+    All of you stole the pie, and Inspector Crumb accuses you one after another.
+    After {nights} pies, whoever has the fewest days of washing dishes wins.
+
+    You hold {clues.hand_size} clues about the others, and they hold some about you. If a
+    motive, a means and an opportunity are all surrendered against you, you're
+    convicted: {board.conviction_days} days. Some clues were never dealt, so you may be quite safe.
+
+    When you're accused, you can stay silent, confess for a shorter sentence, or
+    surrender a clue for days off. Crumb's offer rises while nobody talks.
+
+    You've all sworn to keep quiet, and the gang charges {board.oath_forfeit} days for cracking.
+    But whoever is betrayed is freed from the oath, and gets to answer at once.
+
+    At any time you can type: table, help or quit.
+    """.lines()
+    .map(line => copy line)
+}
+
+pub fn introductions(narrator: Narrator) -> List<Text> {
+  ["You are the lodger. With you at the kitchen table are:"]
+    + narrator.rivals.map(rival => "  {rival.title}, {rival.sketch}.")
+}
+
+pub fn night_opening(narrator: Narrator, view: View) -> List<Text> {
+  night = view.scene.past.size
+  [
+    "",
+    "=== Night {night + 1} of {nights}: the {pies[night]} ===",
+    "The cook gives everybody {days(board.chore_days)} of dishes, and sends for the police.",
+    "You all swear to say nothing. In your pocket you have:",
+  ] + view.hand.map(clue => "  {narrator.clue(clue)}")
+}
+
+pub fn case_files(narrator: Narrator, scene: Scene) -> List<Text> {
+  var rows: List<List<Text>> = [["", "On file", "Oath", "Holds", "Tonight", "Total"]]
+  for seat, standing in scene.board.standings {
+    rows.push([
+      narrator.subject(seat),
+      case_file(scene, seat),
+      if standing.is_sworn { "sworn" } else { "free" },
+      "{scene.cards_left(seat)}",
+      "{scene.board.days(seat)}",
+      "{scene.total(seat)}",
+    ])
+  }
+
+  indented(unicode.format_table(rows, [:left, :left, :left, :right, :right, :right]))
+}
+
+fn case_file(scene: Scene, seat: Seat) -> Text {
+  on_file = Kind.all.filter(kind => scene.board.has_on_file(seat, kind))
+  match scene.board.standings[seat].verdict {
+    :confessed(_) => "CONFESSED"
+    :convicted => "CONVICTED"
+    :unproven if on_file.is_empty() => "nothing"
+    :unproven => on_file.map(kind => kind.name).join(", ")
+  }
+}
+
+fn indented(table_text: Str) -> List<Text> { table_text.lines().map(line => "  {line}") }
+
+// Lists the player's moves, each with all that it would add to their days or take off.
+pub fn menu(narrator: Narrator, view: View) -> List<Text> {
+  var rows: List<List<Text>> = [["s", "stay silent"]]
+  if view.scene.question.offer.plea is some(plea) {
+    rows.push(["c", "confess, and close your case", "+{plea}"])
+  }
+
+  for at, clue in view.hand {
+    rows.push(["{at + 1}", narrator.clue(clue), terms(view, clue)])
+  }
+
+  indented(unicode.format_table(rows, [])) + ["What do you do?"]
+}
+
+fn terms(view: View, clue: Clue) -> Text {
+  scene = view.scene
+  if scene.refusal(view.hand, :surrender(clue)) is not none { return "no use now" }
+  forfeit = scene.board.forfeit(player)
+  var text = "-{scene.question.offer.leniency}"
+  if forfeit > 0 { text.add(", gang +{forfeit}") }
+  if scene.board.missing(clue.about).size == 1 { text.add(", CONVICTS") }
+  text
+}
+
+pub table explain(refusal: Refusal) -> Str {
+  :night_is_over      => "Crumb has gone home."
+  :nothing_to_confess => "Your case is closed, so there's nothing left to confess."
+  :not_in_hand        => "You don't hold that clue."
+  :case_is_closed     => "That case is closed, and Crumb won't pay for more."
+  :already_on_file    => "Crumb has that on file already, and won't pay for it twice."
+}
+
+// `kept` is each seat's unplayed clues, which the player gets to see once they no longer matter.
+pub fn night_closing(narrator: Narrator, scene: Scene, kept: [List<Clue>]) -> List<Text> {
+  var lines: List<Text> = ["", "Crumb put on somebody else's hat, and went home."]
+  for seat, hand in kept {
+    for clue in hand {
+      if clue.about != player { continue }
+      lines.push("  {narrator.subject(seat)} still had {narrator.clue(clue)}.")
+    }
+  }
+
+  if lines.size == 2 { lines.push("  Nobody was holding back anything about you.") }
+  lines + [""] + accounts(narrator, scene)
+}
+
+fn accounts(narrator: Narrator, scene: Scene) -> List<Text> {
+  var rows: List<List<Text>> = [["", "Cook", "Sentence", "Gang", "Leniency", "Tonight", "Total"]]
+  for seat, standing in scene.board.standings {
+    amounts = [
+      board.chore_days,
+      scene.board.sentence(seat),
+      standing.forfeits,
+      -scene.board.leniency(seat),
+      scene.board.days(seat),
+      scene.total(seat),
+    ]
+    rows.push([narrator.subject(seat)] + amounts.map(amount => "{amount}"))
+  }
+
+  indented(unicode.format_table(rows, [:left, :right, :right, :right, :right, :right, :right]))
+}
+
+pub fn ending(narrator: Narrator, totals: [Int]) -> List<Text> {
+  winners = clues.seats(totals.size).filter(seat => game.is_winner(totals, seat))
+  names = winners.map(seat => narrator.subject(seat))
+  last = names[names.size - 1]
+  who = if names.size == 1 { last } else { "{names[..names.size - 1].join(", ")} and {last}" }
+  parting = if game.is_winner(totals, player) {
+    "There's a pie cooling on the windowsill. Nobody would ever know."
+  } else {
+    "You have {days(totals[player])} to think about it. The sink is that way."
+  }
+
+  ["", "=== {who} won, with {days(totals[winners[0]])} of dishes ===", parting]
+}

@@ -1,0 +1,70 @@
+import ./board { Deal }
+import ./detective { Offer }
+import ./helpers { circle_night, clue }
+
+const narrator = Narrator { rivals: [:agatha, :basil] }
+
+// The player has already sold these clues about Agatha, for 4 days each, and is offered 2 more.
+fn view_after(told: [Kind]) -> View {
+  var view = circle_night().view(player)
+  view.scene.question.accused = player
+  view.scene.question.offer = Offer { leniency: 2, plea: 5 }
+  for kind in told {
+    view.scene.board.surrender(Deal { informer: player, clue: clue(1, kind), leniency: 4 })
+    view.hand.retain(held => held != clue(1, kind))
+  }
+
+  view
+}
+
+test "the case files show what's known, and nobody's clues" {
+  expect case_files(narrator, view_after([:motive, :means]).scene) == [
+    "          On file        Oath   Holds  Tonight  Total",
+    "  You     nothing        free       2        2      2",
+    "  Agatha  motive, means  free       4        7      7",
+    "  Basil   nothing        sworn      4        7      7",
+  ]
+}
+
+test "the menu prices every move" {
+  expect menu(narrator, view_after([])) == [
+    "  s  stay silent",
+    "  c  confess, and close your case                  +5",
+    "  1  Agatha's motive (a feud with the cook)        -2, gang +3",
+    "  2  Agatha's means (a pie-sized knitting bag)     -2, gang +3",
+    "  3  Agatha's opportunity (a nap that nobody saw)  -2, gang +3",
+    "  4  Basil's motive (a refused pay rise)           -2, gang +3",
+    "What do you do?",
+  ]
+}
+
+test "the menu says which clue would convict, and which is no use" {
+  var view = view_after([:motive, :means])
+  view.scene.board.confess(2, 5)
+  expect menu(narrator, view)[2..4] == [
+    "  1  Agatha's opportunity (a nap that nobody saw)  -2, CONVICTS",
+    "  2  Basil's motive (a refused pay rise)           no use now",
+  ]
+}
+
+test "the night closes with what was held against you, and the accounts" {
+  scene = view_after(Kind.all).scene
+  expect night_closing(narrator, scene, [[], [clue(2, :means)], [clue(0, :means)]])[2..] == [
+    "  Basil still had your means (a fork in your sock).",
+    "",
+    "          Cook  Sentence  Gang  Leniency  Tonight  Total",
+    "  You        7         0     3       -12       -2     -2",
+    "  Agatha     7        12     0         0       19     19",
+    "  Basil      7         0     0         0        7      7",
+  ]
+}
+
+test "the ending names every winner" {
+  expect ending(narrator, [9, 1, 20])[1] == "=== Agatha won, with 1 day of dishes ==="
+  expect ending(narrator, [4, 4, 4])[1]
+    == "=== You, Agatha and Basil won, with 4 days of dishes ==="
+}
+
+test "a long line is broken, and keeps its indent" {
+  expect wrap("  " + "pie ".repeat(20)) == ["  " + "pie ".repeat(19).trim(), "    pie"]
+}
