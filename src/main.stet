@@ -1,7 +1,8 @@
 // Who Cracks First: a game of nerve among the suspects in a pie theft.
 import cli
-import random
+import io
 import ./clues { Headcount }
+import ./session
 
 // Plays Who Cracks First, a game of nerve among the suspects in a pie theft.
 data Options {
@@ -13,9 +14,8 @@ Options is cli.Cli { seed as "--seed N", suspects as "--suspects N" }
 
 fn main() -> u8 {
   options = cli.read<Options>("who-cracks-first") catch e { return cli.report(e) }
-  var rng = random.new(options.seed else Random.below(1_000_000))
-  for clue in clues.deal(options.suspects, edit rng)[0] {
-    Console.print("You hold the {clue.kind.name} of suspect {clue.about}.")
+  session.run(options.suspects, options.seed else Random.below(1_000_000)) catch e {
+    return io.report(1, "who-cracks-first: {e}")
   }
 
   0

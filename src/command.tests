@@ -1,0 +1,14 @@
+import ./helpers { circle_night, clue }
+
+fn read(line: [u8]) -> Command { parse(line, circle_night().view(0)) }
+
+expect read(each("s", " Silent ", "stay  silent")) == :move(:stay_silent)
+expect read(each("c", "CONFESS")) == :move(:confess)
+expect read(each("2", "surrender 2")) == :move(:surrender(clue(1, :means)))
+expect read(each("q", "quit")) fails Quit {}
+expect read(each("", " \t")) == :blank
+expect read(each("0", "5", "-1", "-9223372036854775808", "1 2", "s s", "pie")) == :unknown
+
+test "any line can be read" (line: [u8]) {
+  _ = read(line) catch Quit(_) { Command.blank }
+}

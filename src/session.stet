@@ -1,0 +1,87 @@
+// Runs a game at the terminal: tells the story, and asks the player for their moves.
+import io
+import ./clues { Headcount }
+import ./command { Command, Quit }
+import ./game { Game, player }
+import ./screen
+import ./story { Narrator }
+
+type Session { game: Game, narrator: Narrator, input: io.Reader }
+
+pub fn run(headcount: Headcount, seed: Int) {
+  game = Game.new(headcount, seed)
+  var session = Session { narrator: Narrator { rivals: game.rivals }, game, input: io.stdin() }
+  say(["WHO CRACKS FIRST (game {seed})", ""])
+  session.play() catch Quit(_) { say(["You slipped out through the scullery window."]) }
+}
+
+fn say(lines: [Text]) {
+  for line in lines {
+    for row in screen.wrap(line) { Console.print(row) }
+  }
+}
+
+fn Session.play(edit self) {
+  say(screen.rules() + [""] + screen.introductions(@narrator))
+  loop {
+    @pause()
+    @play_night()
+    if @game.is_over() { break }
+    @game.start_next_night()
+  }
+
+  say(screen.ending(@narrator, @game.totals()))
+}
+
+// Waits, so that what's on the screen can be read before the night scrolls it away.
+fn Session.pause(edit self) {
+  say(["", "Press Enter to go on."])
+  while @read_command() is :show_table | :help { say(["", "Press Enter to go on."]) }
+}
+
+fn Session.play_night(edit self) {
+  say(screen.night_opening(@narrator, @game.night.view(player)))
+  var told = 0
+  loop {
+    for at in told..@game.night.scene.events.size { say(@narrator.tell(@game.night.scene, at)) }
+    told = @game.night.scene.events.size
+    if @game.night.scene.is_over { break }
+    if @game.night.scene.mover() == player { @take_turn() } else { @game.play_computer() }
+  }
+
+  kept = @game.night.scene.board.seats().map(seat => @game.night.view(seat).hand)
+  say(screen.night_closing(@narrator, @game.night.scene, kept))
+}
+
+// Asks until the player makes a legal move.
+fn Session.take_turn(edit self) {
+  menu = [""] + screen.menu(@narrator, @game.night.view(player))
+  say([""] + screen.case_files(@narrator, @game.night.scene) + menu)
+  loop {
+    match @read_command() {
+      :move(move) => {
+        @game.play(move) catch refusal {
+          say(["{screen.explain(refusal)} What do you do?"])
+          continue
+        }
+
+        return
+      }
+      :show_table | :help | :blank => say(menu)
+      :unknown => say(["That's not one of your choices. Press Enter to see them, or type help."])
+    }
+  }
+}
+
+// Carries out the commands that work at any time, and returns whatever was typed.
+fn Session.read_command(edit self) -> Command {
+  line = @input.read_line() else fail Quit {}
+  typed = command.parse(line, @game.night.view(player))
+  match typed {
+    :help => say(screen.rules())
+    :show_table => say(screen.case_files(@narrator, @game.night.scene))
+    :move(_) | :blank | :unknown => {}
+  }
+
+  typed
+}
