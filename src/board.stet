@@ -6,6 +6,7 @@ import ./clues { Clue, Headcount, Kind, Seat }
 pub const chore_days = 7  // what the cook gives the whole household for a missing pie
 pub const conviction_days = 12
 pub const oath_forfeit = 3
+pub const pact_forfeit = 2
 
 pub type Leniency = Int where 1 <= it <= 6
 pub type Plea = Int where 1 <= it < conviction_days
@@ -15,6 +16,7 @@ pub type Verdict = unproven | confessed(Plea) | convicted
 pub data Standing {
   verdict: Verdict = :unproven,
   is_sworn: Bool = true,  // still bound by the gang's oath of silence
+  partner: Seat? = none,  // in a pact not to inform on each other
   forfeits: Int = 0,      // owed to the gang, and none of the detective's business
 }
 
@@ -25,6 +27,12 @@ pub type Board { pub readonly standings: List<Standing>, pub readonly deals: Lis
   claim every seat, standing in @standings {
     standing.verdict is :confessed(_)
       or (standing.verdict is :convicted) == is_complete(@deals, seat)
+  }
+  // A pact binds both sides, or neither.
+  claim every seat, standing in @standings {
+    if standing.partner is some(other) {
+      other < @standings.size and @standings[other].partner == seat
+    }
   }
   // No clue is paid for twice, and nor are two clues that prove the same point.
   claim every later in 0..@deals.size {
@@ -100,9 +108,20 @@ pub fn Board.days(self, seat: Seat) -> Int {
   chore_days + @sentence(seat) + @standings[seat].forfeits - @leniency(seat)
 }
 
-// Returns what the gang would make this suspect pay for talking now.
-pub fn Board.forfeit(self, informer: Seat) -> Int {
-  if @standings[informer].is_sworn { oath_forfeit } else { 0 }
+// Returns what the gang would make this suspect pay for informing on that one now.
+pub fn Board.forfeit(self, informer: Seat, victim: Seat) -> Int {
+  for_oath = if @standings[informer].is_sworn { oath_forfeit } else { 0 }
+  for_oath + if @are_partners(informer, victim) { pact_forfeit } else { 0 }
+}
+
+pub fn Board.has_pact(self, seat: Seat) -> Bool { @standings[seat].partner is not none }
+pub fn Board.are_partners(self, a: Seat, b: Seat) -> Bool { @standings[a].partner == b }
+
+pub fn Board.make_pact(edit self, a: Seat, b: Seat) {
+  require a != b and not @has_pact(a) and not @has_pact(b)
+
+  @standings[a].partner = b
+  @standings[b].partner = a
 }
 
 pub fn Board.confess(edit self, seat: Seat, plea: Plea) {
@@ -117,9 +136,13 @@ pub fn Board.surrender(edit self, deal: Deal) {
 
   informer = deal.informer
   victim = deal.clue.about
-  @standings[informer].forfeits += @forfeit(informer)
+  @standings[informer].forfeits += @forfeit(informer, victim)
   @standings[informer].is_sworn = false
   @standings[victim].is_sworn = false
+  if @are_partners(informer, victim) {
+    @standings[informer].partner = none
+    @standings[victim].partner = none
+  }
 
   completes_case = Kind.all.all(kind => kind == deal.clue.kind or @has_on_file(victim, kind))
   @deals.push(deal)

@@ -37,7 +37,7 @@ test "the oath is forfeited once, and never by somebody who was betrayed first" 
   board.surrender(betrayal(1, 0, :means, 2))
   board.surrender(betrayal(0, 1, :motive, 1))
   expect all_days(board) == [4, 5, 7]
-  expect board.forfeit(2) == 3
+  expect board.forfeit(2, 0) == 3
 }
 
 test "leniency is paid in full, even below zero" {
@@ -45,4 +45,15 @@ test "leniency is paid in full, even below zero" {
   board.surrender(betrayal(0, 1, :means, 6))
   board.surrender(betrayal(0, 2, :means, 6))
   expect board.days(0) == -2
+}
+
+test "breaking a pact costs the traitor, and frees the partner from it" {
+  var board = Board.new(3)
+  board.make_pact(0, 1)
+  board.surrender(betrayal(0, 2, :means))
+  expect board.are_partners(0, 1) and board.forfeit(1, 0) == 5
+
+  board.surrender(betrayal(0, 1, :means))
+  expect board.standings[0].forfeits == 5
+  expect not board.has_pact(0) and not board.has_pact(1) and board.forfeit(1, 0) == 0
 }

@@ -9,9 +9,10 @@ import ./scene { Move, View }
 const whim = 0.8
 
 pub fn choose(view: View, character: Character, edit rng: random.Rng) -> Move {
-  var best = Move.stay_silent, best_gain = 0.0
+  var best = if view.scene.courted is none { Move.stay_silent } else { Move.reply(false) }
+  var best_gain = 0.0
   for move in view.legal_moves() {
-    if move is :stay_silent { continue }
+    if move is :stay_silent | :reply(false) | :propose(_) { continue }
     gain = gain_from(view, character, move) + whim * (2.0 * rng.float() - 1.0)
     if gain > best_gain {
       best = move
@@ -25,7 +26,7 @@ pub fn choose(view: View, character: Character, edit rng: random.Rng) -> Move {
 // Returns how many days better this move is than silence.
 fn gain_from(view: View, character: Character, move: Move) -> F64 {
   match move {
-    :stay_silent => 0.0
+    :stay_silent | :reply(_) | :propose(_) => 0.0
     :confess => gain_from_confessing(view, character)
     :surrender(clue) => gain_from_informing(view, character, clue)
   }
@@ -45,7 +46,7 @@ fn expected_sentence_if_silent(chances: [F64]) -> F64 {
 fn gain_from_informing(view: View, character: Character, clue: Clue) -> F64 {
   scene = view.scene
   victim = clue.about
-  pay = F64(scene.question.offer.leniency - scene.board.forfeit(view.seat))
+  pay = F64(scene.question.offer.leniency - scene.board.forfeit(view.seat, victim))
   revenge = if has_betrayed(view, victim) { character.spite } else { 0.0 }
   pay
     + revenge

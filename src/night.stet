@@ -35,12 +35,13 @@ pub fn Night.play(edit self, move: Move) {
   spec asked = old @scene.question
   spec accused = asked.accused
   spec before = old @scene.board
+  spec awaits_answer = not old @scene.is_over and old @scene.courted is none
 
   claim if fails { identical(self, old self) }
 
   // A clue that the detective wants is always accepted from the suspect who holds it, at the price
   // that he named. Its victim is then free to talk, and is asked next.
-  claim if move is :surrender(clue) and not old @scene.is_over {
+  claim if move is :surrender(clue) and awaits_answer {
     succeeds == ((old @hands)[accused].has(clue) and before.wants(clue))
   }
 
@@ -48,8 +49,9 @@ pub fn Night.play(edit self, move: Move) {
     @scene.board.deals
         == before.deals + [Deal { informer: accused, clue, leniency: asked.offer.leniency }]
       and owed(@scene.board, accused)
-        == owed(before, accused) - asked.offer.leniency + before.forfeit(accused)
+        == owed(before, accused) - asked.offer.leniency + before.forfeit(accused, clue.about)
       and not @scene.board.standings[clue.about].is_sworn
+      and not @scene.board.are_partners(clue.about, accused)
       and @scene.mover() == clue.about
       and not @scene.is_over
   }
@@ -57,7 +59,7 @@ pub fn Night.play(edit self, move: Move) {
   claim move is :surrender(_) or @scene.board.deals == before.deals
 
   // A confession costs the plea that was offered, and nobody is put down as confessing otherwise.
-  claim if move is :confess and not old @scene.is_over and asked.offer.plea is some(plea) {
+  claim if move is :confess and awaits_answer and asked.offer.plea is some(plea) {
     succeeds and owed(@scene.board, accused) == owed(before, accused) + plea
   }
 
@@ -81,8 +83,13 @@ pub fn Night.play(edit self, move: Move) {
 
   claim move is :confess | :surrender(_) or owed(@scene.board, accused) == owed(before, accused)
 
+  // The offer stands until it's answered, and then it changes.
   claim if succeeds and not @scene.is_over {
-    @scene.question.offer.leniency != asked.offer.leniency
+    if move is :stay_silent | :confess | :surrender(_) {
+      @scene.question.offer.leniency != asked.offer.leniency
+    } else {
+      @scene.question == asked
+    }
   }
 
   if @scene.refusal(@hands[@scene.mover()], move) is some(refusal) { fail refusal }
@@ -93,6 +100,8 @@ pub fn Night.play(edit self, move: Move) {
     }
     :confess => @confess()
     :surrender(clue) => @surrender(clue)
+    :propose(other) => @propose(other)
+    :reply(accepts) => @reply(accepts)
   }
 }
 
@@ -110,14 +119,27 @@ fn Night.surrender(edit self, clue: Clue) {
   question = @scene.question
   victim = clue.about
   deal = Deal { informer: question.accused, clue, leniency: question.offer.leniency }
-  forfeit = @scene.board.forfeit(deal.informer)
+  forfeit = @scene.board.forfeit(deal.informer, victim)
+  broke_pact = @scene.board.are_partners(deal.informer, victim)
   was_victim_sworn = @scene.board.standings[victim].is_sworn
 
   @hands[deal.informer].retain(held => held != clue)
   @scene.board.surrender(deal)
-  @scene.events.push(:betrayed(Betrayal { deal, forfeit, was_victim_sworn }))
+  @scene.events.push(:betrayed(Betrayal { deal, forfeit, was_victim_sworn, broke_pact }))
   if not @scene.board.is_open(victim) { @scene.events.push(:convicted(victim)) }
   @ask(@detective.turn_on(@scene.board, question, victim))
+}
+
+fn Night.propose(edit self, other: Seat) {
+  @scene.events.push(:proposed(@scene.question.accused, other))
+  @scene.has_whispered = true
+  @scene.courted = other
+}
+
+fn Night.reply(edit self, accepts: Bool) {
+  courted = @scene.courted.take() else panic("a reply is refused unless there's a proposal")
+  if accepts { @scene.board.make_pact(@scene.question.accused, courted) }
+  @scene.events.push(:replied(courted, @scene.question.accused, accepts))
 }
 
 fn Night.move_on(edit self) {
@@ -130,5 +152,6 @@ fn Night.move_on(edit self) {
 
 fn Night.ask(edit self, question: Question) {
   @scene.question = question
+  @scene.has_whispered = false
   @scene.events.push(:asked(question))
 }

@@ -53,23 +53,57 @@ test "a convict can't confess, but can still talk" {
   night.play(:surrender(clue(2, :means)))
 }
 
+test "a proposal has to be replied to, and then the same question stands" {
+  var night = circle_night()
+  keep_silent_until(edit night, 0)
+  question = night.scene.question
+  expect night.play(:reply(true)) fails Refusal.nothing_proposed
+  expect night.play(:propose(each(0, 3))) fails Refusal.no_such_suspect
+  night.play(:propose(1))
+  expect night.scene.mover() == 1
+  expect night.play(
+    each(:stay_silent, :confess, :surrender(clue(2, :means)))
+  ) fails Refusal.reply_first
+
+  accepts = each(true, false)
+  night.play(:reply(accepts))
+  expect night.scene.board.are_partners(0, 1) == accepts
+  expect night.scene.mover() == 0 and night.scene.question == question
+  expect night.play(:propose(2)) fails Refusal.already_whispered
+}
+
+test "nobody has two pacts" {
+  var night = circle_night()
+  keep_silent_until(edit night, 0)
+  for move in [Move.propose(1), Move.reply(true), Move.stay_silent] { night.play(move) }
+  keep_silent_until(edit night, 2)
+  expect night.play(:propose(1)) fails Refusal.other_is_in_pact
+  keep_silent_until(edit night, 1)
+  expect night.play(:propose(2)) fails Refusal.already_in_pact
+}
+
 // The totals are kept here from the rules' own words, with none of the board's arithmetic.
 test "any night ends, and its totals match a tally kept by hand" (headcount: Headcount, seed: Int) {
   var night = dealt_night(headcount, seed), rng = random.stream(seed, 2)
   var days = List.filled(headcount, 7), freed = Set<Int>(), told = List<Clue>()
+  var pacts = Set<(Int, Int)>()
   while not night.scene.is_over {
     seat = night.scene.mover()
     offer = night.scene.question.offer
+    accused = night.scene.question.accused
     view = night.view(seat)
     expect view.hand.size == night.scene.cards_left(seat)
     move = try rng.choice(view.legal_moves())
     night.play(move)
 
+    if move is :reply(true) { pacts.extend([(seat, accused), (accused, seat)]) }
     if move is :confess { days[seat] += try offer.plea }
     if move is :surrender(given) {
       expect not told.has(given)
       told.push(given)
       days[seat] += (if freed.has(seat) { 0 } else { 3 }) - offer.leniency
+      if pacts.has((seat, given.about)) { days[seat] += 2 }
+      pacts.retain(pact => pact != (seat, given.about) and pact != (given.about, seat))
       freed.extend([seat, given.about])
       kinds = Set.of(told.filter(each => each.about == given.about).map(each => each.kind))
       if kinds.size == 3 { days[given.about] += 12 }

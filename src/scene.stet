@@ -3,7 +3,12 @@ import ./board { Board, Deal, Plea }
 import ./clues { Clue, Seat }
 import ./detective { Question }
 
-pub type Move = stay_silent | confess | surrender(Clue)
+pub type Move =
+  | stay_silent
+  | confess
+  | surrender(Clue)
+  | propose(Seat)         // a pact, which the accused may whisper before answering
+  | reply(accepts: Bool)  // to a proposal
 
 pub type Event =
   | asked(Question)
@@ -11,8 +16,10 @@ pub type Event =
   | confessed(seat: Seat, plea: Plea)
   | betrayed(Betrayal)
   | convicted(Seat)
+  | proposed(from: Seat, to: Seat)
+  | replied(from: Seat, to: Seat, accepts: Bool)
 
-pub data Betrayal { deal: Deal, forfeit: Int, was_victim_sworn: Bool }
+pub data Betrayal { deal: Deal, forfeit: Int, was_victim_sworn: Bool, broke_pact: Bool }
 
 pub data PastNight { board: Board, events: List<Event> }
 
@@ -22,6 +29,8 @@ pub data Scene {
   board: Board,
   question: Question,  // once the night is over, the last one that was asked
   events: List<Event>,
+  has_whispered: Bool = false,  // the accused gets one whisper for each question
+  courted: Seat? = none,        // who has to reply to a proposal before the question is answered
   is_over: Bool = false,
   past: List<PastNight>,
 }
@@ -35,9 +44,15 @@ pub type Refusal =
   | not_in_hand
   | case_is_closed
   | already_on_file
+  | reply_first
+  | nothing_proposed
+  | no_such_suspect
+  | already_whispered
+  | already_in_pact
+  | other_is_in_pact
 
 // Returns the seat whose move it is.
-pub fn Scene.mover(self) -> Seat { @question.accused }
+pub fn Scene.mover(self) -> Seat { @courted else @question.accused }
 
 // Returns a suspect's days over all the nights so far, including this one.
 pub fn Scene.total(self, seat: Seat) -> Int {
@@ -58,17 +73,31 @@ pub fn Scene.turns_left(self, seat: Seat) -> Int {
 // Says why the mover, who holds this hand, can't make this move.
 pub fn Scene.refusal(self, hand: [Clue], move: Move) -> Refusal? {
   if @is_over { return :night_is_over }
+  if @courted is not none and move is not :reply(_) { return :reply_first }
   match move {
     :stay_silent => none
     :confess => if @question.offer.plea is none { :nothing_to_confess } else { none }
     :surrender(clue) if not hand.has(clue) => :not_in_hand
     :surrender(clue) if not @board.is_open(clue.about) => :case_is_closed
     :surrender(clue) => if @board.wants(clue) { none } else { :already_on_file }
+    :propose(other) => @whisper_refusal(other) else @pact_refusal(other)
+    :reply(_) => if @courted is none { :nothing_proposed } else { none }
   }
 }
 
+fn Scene.whisper_refusal(self, other: Seat) -> Refusal? {
+  if other == @mover() or other >= @board.standings.size { return :no_such_suspect }
+  if @has_whispered { :already_whispered } else { none }
+}
+
+fn Scene.pact_refusal(self, other: Seat) -> Refusal? {
+  if @board.has_pact(@mover()) { return :already_in_pact }
+  if @board.has_pact(other) { :other_is_in_pact } else { none }
+}
+
 pub fn View.legal_moves(self) -> List<Move> {
-  var moves: List<Move> = [:stay_silent, :confess]
+  var moves: List<Move> = [:stay_silent, :confess, :reply(true), :reply(false)]
   for clue in @hand { moves.push(:surrender(clue)) }
+  for other in @scene.board.seats() { moves.push(:propose(other)) }
   moves.filter(move => @scene.refusal(@hand, move) is none)
 }

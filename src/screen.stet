@@ -98,7 +98,7 @@ pub fn menu(narrator: Narrator, view: View) -> List<Text> {
 fn terms(view: View, clue: Clue) -> Text {
   scene = view.scene
   if scene.refusal(view.hand, :surrender(clue)) is not none { return "no use now" }
-  forfeit = scene.board.forfeit(player)
+  forfeit = scene.board.forfeit(player, clue.about)
   var text = "-{scene.question.offer.leniency}"
   if forfeit > 0 { text.add(", gang +{forfeit}") }
   if scene.board.missing(clue.about).size == 1 { text.add(", CONVICTS") }
@@ -111,6 +111,12 @@ pub table explain(refusal: Refusal) -> Str {
   :not_in_hand        => "You don't hold that clue."
   :case_is_closed     => "That case is closed, and Crumb won't pay for more."
   :already_on_file    => "Crumb has that on file already, and won't pay for it twice."
+  :reply_first        => "Say yes or no to the pact first."
+  :nothing_proposed   => "Nobody has offered you a pact."
+  :no_such_suspect    => "Name one of the other suspects."
+  :already_whispered  => "Crumb is looking at you, so there's no time for another whisper."
+  :already_in_pact    => "You have a pact already."
+  :other_is_in_pact   => "They have a pact already."
 }
 
 // `kept` is each seat's unplayed clues, which the player gets to see once they no longer matter.

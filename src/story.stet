@@ -68,6 +68,11 @@ pub fn Narrator.tell(self, scene: Scene, at: Size) -> List<Text> {
     :kept_silent(question) => ["  {@subject(question.accused)} {pick(silences, variety)}."]
     :confessed(seat, plea) => ["  {@subject(seat)} CONFESSED, and got {days(plea)}. Case closed."]
     :betrayed(betrayal) => @betrayal(earlier, betrayal)
+    :proposed(from, to) => [
+      "  {@subject(from)} whispered to {@object(to)}: \"I won't tell if you won't.\"",
+    ]
+    :replied(from, to, true) => ["  {@subject(from)} shook on a PACT with {@object(to)}."]
+    :replied(from, _, false) => ["  {@subject(from)} pretended not to hear."]
     :convicted(seat) => [
       "  Motive, means and opportunity! Crumb CONVICTED {@object(seat)}: "
         + "{days(board.conviction_days)}.",
@@ -103,11 +108,12 @@ fn Narrator.betrayal(self, earlier: [Event], betrayal: Betrayal) -> List<Text> {
     "  {@subject(deal.informer)} {verb}, and gave up {@clue(deal.clue)} "
       + "for {days(deal.leniency)} off.",
   ]
+  if betrayal.broke_pact { lines.push("  So much for the pact.") }
   if betrayal.forfeit > 0 {
     lines.push("  The gang's price for that: {days(betrayal.forfeit)}.")
   }
 
-  if betrayal.was_victim_sworn {
+  if betrayal.was_victim_sworn or betrayal.broke_pact {
     lines.push("  That freed {@object(deal.clue.about)} to talk.")
   }
 
