@@ -1,4 +1,6 @@
 // Reads what the player types.
+import ./cast { Character }
+import ./clues { Seat }
 import ./scene { Move, View }
 
 pub type Command = move(Move) | show_table | help | blank | unknown
@@ -6,12 +8,15 @@ pub type Command = move(Move) | show_table | help | blank | unknown
 // The player has typed `quit`, or the input has ended.
 pub data Quit {}
 
-pub fn parse(line: [u8], view: View) -> Command {
+pub fn parse(line: [u8], view: View, rivals: [Character]) -> Command {
   text = line.utf8_lossy().lower_ascii()
   match text.words().list() {
     [] => :blank
     ["s" | "silent"] | ["stay", "silent"] => :move(:stay_silent)
     ["c" | "confess"] => :move(:confess)
+    ["y" | "yes"] => :move(:reply(true))
+    ["n" | "no"] => :move(:reply(false))
+    ["p" | "pact", name] if seat_of(name, rivals) is some(seat) => :move(:propose(seat))
     ["t" | "table"] => :show_table
     ["h" | "help" | "?"] => :help
     ["q" | "quit"] => fail Quit {}
@@ -23,4 +28,9 @@ pub fn parse(line: [u8], view: View) -> Command {
 fn surrender(number: Str, view: View) -> Command? {
   position = try number.to_int()
   if 1 <= position <= view.hand.size { :move(:surrender(view.hand[position - 1])) } else { none }
+}
+
+// The start of a name will do, since no two begin with the same letter.
+fn seat_of(name: Str, rivals: [Character]) -> Seat? {
+  Seat(1 + try rivals.find_where(rival => rival.name.starts_with(name)))
 }

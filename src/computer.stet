@@ -3,16 +3,30 @@ import random
 import ./cast { Character }
 import ./clues { Clue, Seat }
 import ./estimate { expected_sentence, leaks }
+import ./reputation
 import ./scene { Move, View }
 
 // The days by which a suspect's judgment may be off, so that they can't be read like a book.
 const whim = 0.8
 
 pub fn choose(view: View, character: Character, edit rng: random.Rng) -> Move {
-  var best = if view.scene.courted is none { Move.stay_silent } else { Move.reply(false) }
-  var best_gain = 0.0
-  for move in view.legal_moves() {
-    if move is :stay_silent | :reply(false) | :propose(_) { continue }
+  moves = view.legal_moves()
+  if view.scene.courted is not none {
+    return best_of([:reply(true)], view, character, edit rng) else :reply(false)
+  }
+
+  // A whisper doesn't use up the turn, so it comes before the answer.
+  whispers = moves.filter(move => move is :propose(_))
+  if best_of(whispers, view, character, edit rng) is some(whisper) { return whisper }
+
+  answers = moves.filter(move => move is :confess | :surrender(_))
+  best_of(answers, view, character, edit rng) else :stay_silent
+}
+
+// Returns none unless some move is better than doing nothing.
+fn best_of(moves: [Move], view: View, character: Character, edit rng: random.Rng) -> Move? {
+  var best: Move? = none, best_gain = 0.0
+  for move in moves {
     gain = gain_from(view, character, move) + whim * (2.0 * rng.float() - 1.0)
     if gain > best_gain {
       best = move
@@ -23,12 +37,14 @@ pub fn choose(view: View, character: Character, edit rng: random.Rng) -> Move {
   best
 }
 
-// Returns how many days better this move is than silence.
+// Returns how many days better this move is than doing nothing.
 fn gain_from(view: View, character: Character, move: Move) -> F64 {
   match move {
-    :stay_silent | :reply(_) | :propose(_) => 0.0
+    :stay_silent | :reply(false) => 0.0
     :confess => gain_from_confessing(view, character)
     :surrender(clue) => gain_from_informing(view, character, clue)
+    :reply(true) => gain_from_pact(view, character, view.scene.question.accused)
+    :propose(other) => gain_from_pact(view, character, other) - reluctance_to_ask(view, other)
   }
 }
 
@@ -47,16 +63,14 @@ fn gain_from_informing(view: View, character: Character, clue: Clue) -> F64 {
   scene = view.scene
   victim = clue.about
   pay = F64(scene.question.offer.leniency - scene.board.forfeit(view.seat, victim))
-  revenge = if has_betrayed(view, victim) { character.spite } else { 0.0 }
+  revenge = character.spite * reputation.grudge(scene, view.seat, victim)
+  shame = if scene.board.are_partners(view.seat, victim) { character.loyalty } else { 0.0 }
   pay
     + revenge
+    - shame
     + rivalry(view, victim) * damage(view, clue)
     - backlash(view, victim) / character.nerve
     - worth_of_waiting(view)
-}
-
-fn has_betrayed(view: View, other: Seat) -> Bool {
-  view.scene.board.deals.any(deal => deal.informer == other and deal.clue.about == view.seat)
 }
 
 // Returns what a day added to this rival's total is worth, next to a day off one's own.
@@ -76,13 +90,14 @@ fn damage(view: View, clue: Clue) -> F64 {
 }
 
 // Returns what it's likely to cost to hand the victim a free turn and a reason to use it.
-fn backlash(view: View, victim: Seat) -> F64 {
-  their_pay = rivalry(view, victim) * 2.0
-  if not view.scene.board.is_open(view.seat) { return their_pay }
+fn backlash(view: View, victim: Seat) -> F64 { rivalry(view, victim) * 2.0 + menace(view, victim) }
 
+// Returns the days that this suspect could be expected to add by surrendering one clue.
+fn menace(view: View, other: Seat) -> F64 {
+  if not view.scene.board.is_open(view.seat) { return 0.0 }
   chances = leaks(view, view.seat, view.scene.board.missing(view.seat))
   setback = expected_sentence(chances[1..]) - expected_sentence(chances)
-  their_pay + estimate.has_something_on(view, victim, view.seat) * setback
+  estimate.has_something_on(view, other, view.seat) * setback
 }
 
 // A clue is worth keeping for a better offer, unless there are more clues than turns to sell them.
@@ -90,4 +105,21 @@ fn worth_of_waiting(view: View) -> F64 {
   turns = view.scene.turns_left(view.seat)
   for_sale = view.hand.count(clue => view.scene.board.wants(clue))
   if turns == 0 { 0.0 } else if for_sale > turns { 1.0 } else { 2.0 }
+}
+
+// A pact buys the other's silence, if they can be trusted, with the clues that one could have sold.
+fn gain_from_pact(view: View, character: Character, other: Seat) -> F64 {
+  scene = view.scene
+  safety = 2.0 * menace(view, other) * reputation.trust(scene, other) / character.nerve
+  unsold = view.hand.count(clue => clue.about == other and scene.board.wants(clue))
+  price_of_each = if character.loyalty > 0.0 { 0.6 } else { 0.2 }
+  safety
+    - price_of_each * F64(unsold)
+    - character.spite * reputation.grudge(scene, view.seat, other)
+}
+
+// Nobody asks the same suspect twice in a night, or asks at all when the night is nearly over.
+fn reluctance_to_ask(view: View, other: Seat) -> F64 {
+  has_asked = view.scene.events.has(:proposed(view.seat, other))
+  if has_asked or view.scene.turns_left(other) == 0 { F64.infinity() } else { 1.0 }
 }

@@ -2,10 +2,12 @@ import ./board
 import ./detective
 import ./clues { Headcount, Kind }
 import ./helpers { circle_night, clue, dealt_night, keep_silent_until }
+import ./scene { PastNight }
 
-// Returns the view with another offer on the table.
+// Returns the view with another offer on the table, and nothing left to do but answer it.
 fn offered(take view: View, leniency: board.Leniency, plea: board.Plea) -> View {
   view.scene.question.offer = detective.Offer { leniency, plea }
+  view.scene.has_whispered = true
   view
 }
 
@@ -45,4 +47,38 @@ test "one clue from conviction, a cheap plea is taken" (who: Character, seed: In
   }
 
   expect choice(offered(night.view(1), 1, 1), who, seed) == :confess
+}
+
+test "Agatha never breaks a pact" (seed: Int) {
+  var night = circle_night(seed)
+  keep_silent_until(edit night, 0)
+  for move in [Move.propose(1), Move.reply(true)] { night.play(move) }
+  move = choice(offered(night.view(0), 6, 11), :agatha, seed)
+  expect not (move is :surrender(given) and given.about == 1)
+}
+
+// Counts how often seat 2, as the butler, accepts a pact from seat 0.
+fn acceptances(past: [PastNight]) -> Int {
+  var accepted = 0
+  for seed in 0..100 {
+    var night = dealt_night(3, seed)
+    keep_silent_until(edit night, 0)
+    night.play(:propose(2))
+    var view = night.view(2)
+    view.scene.past = copy past
+    if choice(view, :basil, seed) == :reply(true) { accepted += 1 }
+  }
+
+  accepted
+}
+
+test "somebody who broke a pact last night finds it harder to get one" {
+  var night = circle_night()
+  keep_silent_until(edit night, 0)
+  for move in [Move.propose(1), Move.reply(true), Move.surrender(clue(1, :means))] {
+    night.play(move)
+  }
+
+  last_night = PastNight { board: night.scene.board, events: night.scene.events }
+  expect acceptances([last_night]) < acceptances([]) - 20
 }

@@ -2,6 +2,7 @@
 import ./board
 import ./clues { Clue, Kind, Seat }
 import ./detective
+import ./reputation
 import ./scene { View }
 
 // Returns the chance that the holder has a clue that would add to the case against the target.
@@ -76,7 +77,8 @@ pub fn leaks(view: View, target: Seat, missing: [Kind]) -> List<F64> {
     .map(kind => {
       var stays_hidden = 1.0
       for holder in view.scene.board.seats() {
-        stays_hidden *= 1.0 - has_piece(view, holder, target, kind) * will_talk(view, holder)
+        stays_hidden *= 1.0
+          - has_piece(view, holder, target, kind) * will_talk(view, holder, target)
       }
 
       1.0 - stays_hidden
@@ -85,11 +87,17 @@ pub fn leaks(view: View, target: Seat, missing: [Kind]) -> List<F64> {
 }
 
 // Returns the chance that a suspect who holds a piece gets around to surrendering it.
-fn will_talk(view: View, holder: Seat) -> F64 {
-  each_turn = if view.scene.board.standings[holder].is_sworn { 0.3 } else { 0.55 }
+fn will_talk(view: View, holder: Seat, target: Seat) -> F64 {
+  scene = view.scene
+  each_turn = if scene.board.standings[holder].is_sworn { 0.3 } else { 0.55 }
+  turns = F64(scene.turns_left(holder)) + 0.7  // Anybody may be betrayed, and get an extra turn.
+  restraint = if scene.board.are_partners(holder, target) {
+    reputation.trust(scene, holder)
+  } else {
+    0.0
+  }
 
-  // Anybody may be betrayed, and so get an extra turn.
-  1.0 - (1.0 - each_turn).pow(F64(view.scene.turns_left(holder)) + 0.7)
+  (1.0 - (1.0 - each_turn).pow(turns)) * (1.0 - restraint)
 }
 
 // Returns the sentence to expect from a case whose missing pieces have these chances of leaking.

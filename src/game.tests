@@ -1,6 +1,10 @@
+fn stonewall(edit game: Game) {
+  game.play(if game.night.scene.courted is none { :stay_silent } else { :reply(false) })
+}
+
 fn finish_night_in_silence(edit game: Game) {
   while not game.night.scene.is_over {
-    if game.night.scene.mover() == player { game.play(:stay_silent) } else { game.play_computer() }
+    if game.night.scene.mover() == player { stonewall(edit game) } else { game.play_computer() }
   }
 }
 
@@ -34,7 +38,7 @@ test "a computer suspect's move doesn't depend on the other hands" (
   while not game.night.scene.is_over {
     seat = game.night.scene.mover()
     if seat == player {
-      game.play(:stay_silent)
+      stonewall(edit game)
       continue
     }
 

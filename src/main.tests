@@ -10,6 +10,8 @@ table Line | text: Str {
   confess  | "c"
   first    | "1"
   last     | "4"
+  pact     | "pact b"
+  agree    | "yes"
   look     | "table"
   help     | "help"
   nonsense | "\u{1b}[2J pie"
@@ -20,7 +22,7 @@ test "whatever is typed, the game reaches a winner, in lines that fit the screen
   seed: Int,
   lines: List<Line>,
 ) with scenarios {
-  input = lines.map(line => "{line.text}\n").join("") + "s\n".repeat(100)
+  input = lines.map(line => "{line.text}\n").join("") + "s\nno\n".repeat(100)
   with_program(() => {
     run = run_command("--suspects {suspects} --seed {seed}", input: input)
     expect run.exit_code == 0 and run.stderr == ""
@@ -34,8 +36,8 @@ test "each question is shown before its answer is read" with scenarios {
   with_program(() => {
     process = start_command("--seed 1")
     expect becomes_true(1s, () => process.stdout().ends_with("Press Enter to go on.\n"))
-    process.type_text("\n")
-    expect becomes_true(1s, () => process.stdout().ends_with("What do you do?\n"))
+    process.type_text("\nno\nno\nno\n\n")  // Any pacts are turned down on the way.
+    expect becomes_true(1s, () => process.stdout().ends_with("\nWhat do you do?\n"))
     process.type_text("quit\n")
     expect process.wait_for_exit(1s) == 0
   })
@@ -50,10 +52,11 @@ test "quitting, or running out of input, ends the game politely" with scenarios 
 
 test "a refused move is explained, and doesn't use up the turn" with scenarios {
   with_program(() => {
-    plain = run_command("--seed 1", input: "\nc\n" + "s\n".repeat(100)).stdout
-    twice = run_command("--seed 1", input: "\nc\nc\n" + "s\n".repeat(100)).stdout
-    refusal = "Your case is closed, so there's nothing left to confess. What do you do?\n"
-    expect twice.contains(refusal) and twice.replace(refusal, "") == plain
+    plain = run_command("--seed 1", input: "\nno\nno\nno\nc\n").stdout
+    fumbled = run_command("--seed 1", input: "\nno\nno\nno\nyes\nc\n").stdout
+    refusal = "Nobody has offered you a pact. What do you do?\n"
+    expect plain.contains("You CONFESSED") and fumbled.count(refusal) == plain.count(refusal) + 1
+    expect fumbled.replace(refusal, "") == plain.replace(refusal, "")
   })
 }
 

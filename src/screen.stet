@@ -2,6 +2,7 @@
 import unicode
 import unicode/wrapping
 import ./board
+import ./cast
 import ./clues { Clue, Kind, Seat }
 import ./game { nights, player }
 import ./scene { Refusal, Scene, View }
@@ -33,6 +34,9 @@ pub fn rules() -> List<Text> {
     You've all sworn to keep quiet, and the gang charges {board.oath_forfeit} days for cracking.
     But whoever is betrayed is freed from the oath, and gets to answer at once.
 
+    Before you answer, you can whisper once. "pact NAME" offers to keep quiet
+    about each other tonight. Breaking a pact costs {board.pact_forfeit} days, and is remembered.
+
     At any time you can type: table, help or quit.
     """.lines()
     .map(line => copy line)
@@ -40,7 +44,7 @@ pub fn rules() -> List<Text> {
 
 pub fn introductions(narrator: Narrator) -> List<Text> {
   ["You are the lodger. With you at the kitchen table are:"]
-    + narrator.rivals.map(rival => "  {rival.title}, {rival.sketch}.")
+    + narrator.rivals.map(rival => "  {rival.title}, {cast.sketch(rival)}.")
 }
 
 pub fn night_opening(narrator: Narrator, view: View) -> List<Text> {
@@ -49,24 +53,30 @@ pub fn night_opening(narrator: Narrator, view: View) -> List<Text> {
     "",
     "=== Night {night + 1} of {nights}: the {pies[night]} ===",
     "The cook gives everybody {days(board.chore_days)} of dishes, and sends for the police.",
-    "You all swear to say nothing. In your pocket you have:",
-  ] + view.hand.map(clue => "  {narrator.clue(clue)}")
+    "You all swear to say nothing.",
+  ] + pocket(narrator, view)
+}
+
+pub fn pocket(narrator: Narrator, view: View) -> List<Text> {
+  if view.hand.is_empty() { return ["Your pocket is empty."] }
+  ["In your pocket you have:"] + view.hand.map(clue => "  {narrator.clue(clue)}")
 }
 
 pub fn case_files(narrator: Narrator, scene: Scene) -> List<Text> {
-  var rows: List<List<Text>> = [["", "On file", "Oath", "Holds", "Tonight", "Total"]]
+  var rows: List<List<Text>> = [["", "On file", "Oath", "Pact", "Holds", "Tonight", "Total"]]
   for seat, standing in scene.board.standings {
     rows.push([
       narrator.subject(seat),
       case_file(scene, seat),
       if standing.is_sworn { "sworn" } else { "free" },
+      if standing.partner is some(partner) { narrator.object(partner) } else { "-" },
       "{scene.cards_left(seat)}",
       "{scene.board.days(seat)}",
       "{scene.total(seat)}",
     ])
   }
 
-  indented(unicode.format_table(rows, [:left, :left, :left, :right, :right, :right]))
+  indented(unicode.format_table(rows, [:left, :left, :left, :left, :right, :right, :right]))
 }
 
 fn case_file(scene: Scene, seat: Seat) -> Text {
@@ -83,6 +93,10 @@ fn indented(table_text: Str) -> List<Text> { table_text.lines().map(line => "  {
 
 // Lists the player's moves, each with all that it would add to their days or take off.
 pub fn menu(narrator: Narrator, view: View) -> List<Text> {
+  if view.scene.courted is not none {
+    return ["Do you make a pact with {narrator.object(view.scene.question.accused)}? (yes or no)"]
+  }
+
   var rows: List<List<Text>> = [["s", "stay silent"]]
   if view.scene.question.offer.plea is some(plea) {
     rows.push(["c", "confess, and close your case", "+{plea}"])
@@ -92,7 +106,14 @@ pub fn menu(narrator: Narrator, view: View) -> List<Text> {
     rows.push(["{at + 1}", narrator.clue(clue), terms(view, clue)])
   }
 
-  indented(unicode.format_table(rows, [])) + ["What do you do?"]
+  indented(unicode.format_table(rows, [])) + whispers(narrator, view) + ["What do you do?"]
+}
+
+fn whispers(narrator: Narrator, view: View) -> List<Text> {
+  free =
+    view.scene.board.seats().filter(seat => view.scene.refusal(view.hand, :propose(seat)) is none)
+  if free.is_empty() { return [] }
+  ["  Or whisper first: pact {free.map(seat => narrator.object(seat)).join("/")}"]
 }
 
 fn terms(view: View, clue: Clue) -> Text {

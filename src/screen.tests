@@ -19,10 +19,10 @@ fn view_after(told: [Kind]) -> View {
 
 test "the case files show what's known, and nobody's clues" {
   expect case_files(narrator, view_after([:motive, :means]).scene) == [
-    "          On file        Oath   Holds  Tonight  Total",
-    "  You     nothing        free       2        2      2",
-    "  Agatha  motive, means  free       4        7      7",
-    "  Basil   nothing        sworn      4        7      7",
+    "          On file        Oath   Pact  Holds  Tonight  Total",
+    "  You     nothing        free   -         2        2      2",
+    "  Agatha  motive, means  free   -         4        7      7",
+    "  Basil   nothing        sworn  -         4        7      7",
   ]
 }
 
@@ -34,6 +34,7 @@ test "the menu prices every move" {
     "  2  Agatha's means (a pie-sized knitting bag)     -2, gang +3",
     "  3  Agatha's opportunity (a nap that nobody saw)  -2, gang +3",
     "  4  Basil's motive (a refused pay rise)           -2, gang +3",
+    "  Or whisper first: pact Agatha/Basil",
     "What do you do?",
   ]
 }
@@ -67,4 +68,11 @@ test "the ending names every winner" {
 
 test "a long line is broken, and keeps its indent" {
   expect wrap("  " + "pie ".repeat(20)) == ["  " + "pie ".repeat(19).trim(), "    pie"]
+}
+
+test "the menu shows what breaking a pact would add" {
+  var view = view_after([])
+  view.scene.board.make_pact(player, 2)
+  expect menu(narrator, view)[5].ends_with("-2, gang +5")
+  expect case_files(narrator, view.scene)[1].contains("sworn  Basil")
 }

@@ -55,8 +55,15 @@ fn Session.play_night(edit self) {
 
 // Asks until the player makes a legal move.
 fn Session.take_turn(edit self) {
-  menu = [""] + screen.menu(@narrator, @game.night.view(player))
-  say([""] + screen.case_files(@narrator, @game.night.scene) + menu)
+  view = @game.night.view(player)
+  menu = [""] + screen.menu(@narrator, view)
+  if view.scene.courted is not none {
+    say([""] + screen.pocket(@narrator, view))
+  } else if not view.scene.has_whispered {
+    say([""] + screen.case_files(@narrator, view.scene))
+  }
+
+  say(menu)
   loop {
     match @read_command() {
       :move(move) => {
@@ -76,7 +83,7 @@ fn Session.take_turn(edit self) {
 // Carries out the commands that work at any time, and returns whatever was typed.
 fn Session.read_command(edit self) -> Command {
   line = @input.read_line() else fail Quit {}
-  typed = command.parse(line, @game.night.view(player))
+  typed = command.parse(line, @game.night.view(player), @game.rivals)
   match typed {
     :help => say(screen.rules())
     :show_table => say(screen.case_files(@narrator, @game.night.scene))

@@ -5,7 +5,7 @@ set -eu
 "$PROGRAM" --help | grep -q usage
 
 # The largest table plays to the end, and the same seed gives the same game.
-for _ in $(seq 100); do printf '1\n2\ns\n'; done > moves
+for _ in $(seq 100); do printf 'yes\n1\n2\ns\n'; done > moves
 "$PROGRAM" --suspects 6 --seed 1 < moves > first
 "$PROGRAM" --suspects 6 --seed 1 < moves > second
 "$PROGRAM" --suspects 6 --seed 2 < moves > other
