@@ -1,13 +1,13 @@
 // The household, and how each of them plays.
 
-// nerve divides their fear of a sentence. spite is the days that they'd give up to get even, and
-// loyalty is the days that they'd give up to keep a pact.
-pub table Character | title: Str | nerve: F64 | spite: F64 | loyalty: F64 {
-  agatha            | "Agatha"   | 1.0        | 3.0        | 99.0
-  basil             | "Basil"    | 1.0        | 0.0        | 0.5
-  clem              | "Clem"     | 0.7        | 1.0        | 0.5
-  dudley            | "Dudley"   | 1.3        | 2.0        | 2.0
-  elspeth           | "Elspeth"  | 1.1        | 0.5        | -1.5
+// nerve divides their fear of a sentence. The rest are in days: what they'd give up to get even,
+// to keep a pact, and for the pleasure of making a threat.
+pub table Character | title: Str | nerve: F64 | spite: F64 | loyalty: F64 | bluster: F64 {
+  agatha            | "Agatha"   | 1.0        | 3.0        | 99.0         | 0.0
+  basil             | "Basil"    | 1.0        | 0.0        | 0.5          | 0.0
+  clem              | "Clem"     | 0.7        | 1.0        | 0.5          | -0.5
+  dudley            | "Dudley"   | 1.3        | 2.0        | 2.0          | 1.2
+  elspeth           | "Elspeth"  | 1.1        | 0.5        | -1.5         | 0.4
 }
 
 pub table sketch(character: Character) -> Str {

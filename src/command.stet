@@ -17,6 +17,7 @@ pub fn parse(line: [u8], view: View, rivals: [Character]) -> Command {
     ["y" | "yes"] => :move(:reply(true))
     ["n" | "no"] => :move(:reply(false))
     ["p" | "pact", name] if seat_of(name, rivals) is some(seat) => :move(:propose(seat))
+    ["w" | "warn", name] if seat_of(name, rivals) is some(seat) => :move(:warn(seat))
     ["t" | "table"] => :show_table
     ["h" | "help" | "?"] => :help
     ["q" | "quit"] => fail Quit {}

@@ -7,6 +7,7 @@ expect read(each("c", "CONFESS")) == :move(:confess)
 expect read(each("2", "surrender 2")) == :move(:surrender(clue(1, :means)))
 expect read(each("pact Clem", "p c")) == :move(:propose(2))
 expect read(each("pact", "pact basil", "pact clementine")) == :unknown
+expect read(each("warn agatha", "w a")) == :move(:warn(1))
 expect read(each("y", "yes")) == :move(:reply(true))
 expect read(each("n", "no")) == :move(:reply(false))
 expect Set.of(Character.all.map(character => character.name[0])).size == Character.all.size

@@ -16,7 +16,7 @@ pub fn choose(view: View, character: Character, edit rng: random.Rng) -> Move {
   }
 
   // A whisper doesn't use up the turn, so it comes before the answer.
-  whispers = moves.filter(move => move is :propose(_))
+  whispers = moves.filter(move => move is :propose(_) | :warn(_))
   if best_of(whispers, view, character, edit rng) is some(whisper) { return whisper }
 
   answers = moves.filter(move => move is :confess | :surrender(_))
@@ -45,6 +45,7 @@ fn gain_from(view: View, character: Character, move: Move) -> F64 {
     :surrender(clue) => gain_from_informing(view, character, clue)
     :reply(true) => gain_from_pact(view, character, view.scene.question.accused)
     :propose(other) => gain_from_pact(view, character, other) - reluctance_to_ask(view, other)
+    :warn(other) => gain_from_warning(view, character, other)
   }
 }
 
@@ -63,14 +64,18 @@ fn gain_from_informing(view: View, character: Character, clue: Clue) -> F64 {
   scene = view.scene
   victim = clue.about
   pay = F64(scene.question.offer.leniency - scene.board.forfeit(view.seat, victim))
-  revenge = character.spite * reputation.grudge(scene, view.seat, victim)
-  shame = if scene.board.are_partners(view.seat, victim) { character.loyalty } else { 0.0 }
-  pay
-    + revenge
-    - shame
-    + rivalry(view, victim) * damage(view, clue)
-    - backlash(view, victim) / character.nerve
-    - worth_of_waiting(view)
+  advantage = rivalry(view, victim) * damage(view, clue)
+  cost = backlash(view, victim) / character.nerve + worth_of_waiting(view)
+  pay + advantage + feelings(view, character, victim) - cost
+}
+
+// Returns the days that it's worth to betray this suspect for reasons of the heart.
+fn feelings(view: View, character: Character, victim: Seat) -> F64 {
+  scene = view.scene
+  var worth = character.spite * reputation.grudge(scene, view.seat, victim)
+  if scene.question.betrayer == victim and scene.is_backing_down(:stay_silent) { worth += 1.5 }
+  if scene.board.are_partners(view.seat, victim) { worth -= character.loyalty }
+  worth
 }
 
 // Returns what a day added to this rival's total is worth, next to a day off one's own.
@@ -90,7 +95,12 @@ fn damage(view: View, clue: Clue) -> F64 {
 }
 
 // Returns what it's likely to cost to hand the victim a free turn and a reason to use it.
-fn backlash(view: View, victim: Seat) -> F64 { rivalry(view, victim) * 2.0 + menace(view, victim) }
+fn backlash(view: View, victim: Seat) -> F64 {
+  scene = view.scene
+  has_vowed = scene.events.has(:warned(victim, view.seat))
+  resolve = if has_vowed { 1.0 + reputation.credibility(scene, victim) } else { 1.0 }
+  rivalry(view, victim) * 2.0 + resolve * menace(view, victim)
+}
 
 // Returns the days that this suspect could be expected to add by surrendering one clue.
 fn menace(view: View, other: Seat) -> F64 {
@@ -122,4 +132,16 @@ fn gain_from_pact(view: View, character: Character, other: Seat) -> F64 {
 fn reluctance_to_ask(view: View, other: Seat) -> F64 {
   has_asked = view.scene.events.has(:proposed(view.seat, other))
   if has_asked or view.scene.turns_left(other) == 0 { F64.infinity() } else { 1.0 }
+}
+
+// A warning is for whoever seems most dangerous. A bluff puts one's credibility at stake.
+fn gain_from_warning(view: View, character: Character, other: Seat) -> F64 {
+  scene = view.scene
+  if scene.board.are_partners(view.seat, other) or scene.turns_left(other) == 0 {
+    return -F64.infinity()
+  }
+
+  is_bluff = not view.hand.any(clue => clue.about == other and scene.board.wants(clue))
+  deterrence = 0.5 * menace(view, other) * reputation.credibility(scene, view.seat)
+  deterrence + character.bluster - if is_bluff { 2.2 } else { 1.2 }
 }

@@ -82,3 +82,20 @@ test "somebody who broke a pact last night finds it harder to get one" {
   last_night = PastNight { board: night.scene.board, events: night.scene.events }
   expect acceptances([last_night]) < acceptances([]) - 20
 }
+
+// Counts how often seat 1, as the stable boy, informs on seat 0.
+fn betrayals(is_warned: Bool) -> Int {
+  var count = 0
+  for seed in 0..200 {
+    var night = dealt_night(4, seed)
+    keep_silent_until(edit night, 0)
+    if is_warned { night.play(:warn(1)) }
+    keep_silent_until(edit night, 1)
+    move = choice(offered(night.view(1), 6, 11), :clem, seed)
+    if move is :surrender(given) and given.about == 0 { count += 1 }
+  }
+
+  count
+}
+
+test "a warning puts off a nervous suspect" { expect 2 * betrayals(true) < betrayals(false) }

@@ -65,6 +65,10 @@ fn tells(view: View, holder: Seat, target: Seat) -> F64 {
     if event is :kept_silent(asked) and asked.accused == holder and asked.betrayer == target {
       likelihood *= 0.3
     }
+
+    if event == :warned(holder, target) {
+      likelihood *= 1.0 + 3.0 * reputation.credibility(view.scene, holder)
+    }
   }
 
   likelihood

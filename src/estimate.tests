@@ -23,6 +23,16 @@ test "a victim who doesn't hit back looks less dangerous" {
   expect has_something_on(night.view(0), 1, 0) < before
 }
 
+test "a warning raises the estimate, but by less if it comes from a known bluffer" {
+  var night = dealt_night(5, 1)
+  keep_silent_until(edit night, 0)
+  unwarned = has_something_on(night.view(1), 0, 1)
+  night.play(:warn(1))
+  var doubtful = night.view(1)
+  doubtful.scene.events.insert(0, :backed_down(0))
+  expect unwarned < has_something_on(doubtful, 0, 1) < has_something_on(night.view(1), 0, 1)
+}
+
 test "a suspect is sure of their own hand" {
   view = circle_night().view(0)
   expect has_piece(view, 0, 2, :motive) == 1.0 and has_piece(view, 0, 2, :means) == 0.0

@@ -11,6 +11,7 @@ table Line | text: Str {
   first    | "1"
   last     | "4"
   pact     | "pact b"
+  warn     | "warn d"
   agree    | "yes"
   look     | "table"
   help     | "help"

@@ -93,6 +93,10 @@ pub fn Night.play(edit self, move: Move) {
   }
 
   if @scene.refusal(@hands[@scene.mover()], move) is some(refusal) { fail refusal }
+  if move is :stay_silent | :confess | :surrender(_) and @scene.is_backing_down(move) {
+    @scene.events.push(:backed_down(@scene.question.accused))
+  }
+
   match move {
     :stay_silent => {
       @scene.events.push(:kept_silent(@scene.question))
@@ -102,6 +106,7 @@ pub fn Night.play(edit self, move: Move) {
     :surrender(clue) => @surrender(clue)
     :propose(other) => @propose(other)
     :reply(accepts) => @reply(accepts)
+    :warn(other) => @warn(other)
   }
 }
 
@@ -140,6 +145,11 @@ fn Night.reply(edit self, accepts: Bool) {
   courted = @scene.courted.take() else panic("a reply is refused unless there's a proposal")
   if accepts { @scene.board.make_pact(@scene.question.accused, courted) }
   @scene.events.push(:replied(courted, @scene.question.accused, accepts))
+}
+
+fn Night.warn(edit self, other: Seat) {
+  @scene.events.push(:warned(@scene.question.accused, other))
+  @scene.has_whispered = true
 }
 
 fn Night.move_on(edit self) {

@@ -82,6 +82,28 @@ test "nobody has two pacts" {
   expect night.play(:propose(2)) fails Refusal.already_in_pact
 }
 
+test "a warning uses up the whisper, and is only given once" {
+  var night = circle_night()
+  keep_silent_until(edit night, 0)
+  night.play(:warn(1))
+  expect night.play(each(:warn(2), :propose(2))) fails Refusal.already_whispered
+  night.play(:stay_silent)
+  keep_silent_until(edit night, 0)
+  expect night.play(:warn(1)) fails Refusal.already_warned
+}
+
+test "a warning that isn't made good is marked as a bluff" {
+  var night = circle_night()
+  keep_silent_until(edit night, 0)
+  night.play(:warn(2))
+  keep_silent_until(edit night, 2)
+  night.play(:surrender(clue(0, :means)))
+  hit_back = Move.surrender(Clue { about: 2, kind: :motive, version: :second })
+  answer = each(hit_back, :stay_silent, :confess, :surrender(clue(1, :means)))
+  night.play(answer)
+  expect night.scene.events.has(:backed_down(0)) == (answer != hit_back)
+}
+
 // The totals are kept here from the rules' own words, with none of the board's arithmetic.
 test "any night ends, and its totals match a tally kept by hand" (headcount: Headcount, seed: Int) {
   var night = dealt_night(headcount, seed), rng = random.stream(seed, 2)

@@ -30,3 +30,8 @@ pub fn trust(scene: Scene, suspect: Seat) -> F64 {
   )
   0.85 * 0.1.pow(broken)
 }
+
+// Returns how far the table believes this suspect's warnings, from 0 to 1.
+pub fn credibility(scene: Scene, suspect: Seat) -> F64 {
+  0.2.pow(remembered(scene, event => event == :backed_down(suspect)))
+}

@@ -9,6 +9,7 @@ pub type Move =
   | surrender(Clue)
   | propose(Seat)         // a pact, which the accused may whisper before answering
   | reply(accepts: Bool)  // to a proposal
+  | warn(Seat)            // the other whisper: a threat to hit back, which may be a bluff
 
 pub type Event =
   | asked(Question)
@@ -18,6 +19,8 @@ pub type Event =
   | convicted(Seat)
   | proposed(from: Seat, to: Seat)
   | replied(from: Seat, to: Seat, accepts: Bool)
+  | warned(from: Seat, to: Seat)
+  | backed_down(Seat)  // from a warning, which everybody now takes to have been a bluff
 
 pub data Betrayal { deal: Deal, forfeit: Int, was_victim_sworn: Bool, broke_pact: Bool }
 
@@ -50,6 +53,7 @@ pub type Refusal =
   | already_whispered
   | already_in_pact
   | other_is_in_pact
+  | already_warned
 
 // Returns the seat whose move it is.
 pub fn Scene.mover(self) -> Seat { @courted else @question.accused }
@@ -81,6 +85,7 @@ pub fn Scene.refusal(self, hand: [Clue], move: Move) -> Refusal? {
     :surrender(clue) if not @board.is_open(clue.about) => :case_is_closed
     :surrender(clue) => if @board.wants(clue) { none } else { :already_on_file }
     :propose(other) => @whisper_refusal(other) else @pact_refusal(other)
+    :warn(other) => @whisper_refusal(other) else @warning_refusal(other)
     :reply(_) => if @courted is none { :nothing_proposed } else { none }
   }
 }
@@ -95,9 +100,26 @@ fn Scene.pact_refusal(self, other: Seat) -> Refusal? {
   if @board.has_pact(other) { :other_is_in_pact } else { none }
 }
 
+fn Scene.warning_refusal(self, other: Seat) -> Refusal? {
+  if not @board.is_open(other) { return :case_is_closed }
+  if @events.has(:warned(@mover(), other)) { :already_warned } else { none }
+}
+
+// Says whether this answer lets a betrayer off, though the accused had warned them and has yet to
+// make good on it.
+pub fn Scene.is_backing_down(self, answer: Move) -> Bool {
+  accused = @question.accused
+  betrayer = @question.betrayer else return false
+  hits_back = answer is :surrender(clue) and clue.about == betrayer
+  @events.has(:warned(accused, betrayer))
+    and @board.is_open(betrayer)
+    and not hits_back
+    and not @board.deals.any(deal => deal.informer == accused and deal.clue.about == betrayer)
+}
+
 pub fn View.legal_moves(self) -> List<Move> {
   var moves: List<Move> = [:stay_silent, :confess, :reply(true), :reply(false)]
   for clue in @hand { moves.push(:surrender(clue)) }
-  for other in @scene.board.seats() { moves.push(:propose(other)) }
+  for other in @scene.board.seats() { moves.extend([:propose(other), :warn(other)]) }
   moves.filter(move => @scene.refusal(@hand, move) is none)
 }

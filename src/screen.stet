@@ -36,6 +36,7 @@ pub fn rules() -> List<Text> {
 
     Before you answer, you can whisper once. "pact NAME" offers to keep quiet
     about each other tonight. Breaking a pact costs {board.pact_forfeit} days, and is remembered.
+    "warn NAME" threatens to hit back. You may bluff, but that's remembered too.
 
     At any time you can type: table, help or quit.
     """.lines()
@@ -110,10 +111,15 @@ pub fn menu(narrator: Narrator, view: View) -> List<Text> {
 }
 
 fn whispers(narrator: Narrator, view: View) -> List<Text> {
-  free =
-    view.scene.board.seats().filter(seat => view.scene.refusal(view.hand, :propose(seat)) is none)
-  if free.is_empty() { return [] }
-  ["  Or whisper first: pact {free.map(seat => narrator.object(seat)).join("/")}"]
+  var partners = List<Text>(), targets = List<Text>(), choices = List<Text>()
+  for move in view.legal_moves() {
+    if move is :propose(seat) { partners.push(narrator.object(seat)) }
+    if move is :warn(seat) { targets.push(narrator.object(seat)) }
+  }
+
+  if not partners.is_empty() { choices.push("pact {partners.join("/")}") }
+  if not targets.is_empty() { choices.push("warn {targets.join("/")}") }
+  if choices.is_empty() { [] } else { ["  Or whisper first: {choices.join(", or ")}"] }
 }
 
 fn terms(view: View, clue: Clue) -> Text {
@@ -130,13 +136,14 @@ pub table explain(refusal: Refusal) -> Str {
   :night_is_over      => "Crumb has gone home."
   :nothing_to_confess => "Your case is closed, so there's nothing left to confess."
   :not_in_hand        => "You don't hold that clue."
-  :case_is_closed     => "That case is closed, and Crumb won't pay for more."
+  :case_is_closed     => "That case is closed, so no clue can add to it."
   :already_on_file    => "Crumb has that on file already, and won't pay for it twice."
   :reply_first        => "Say yes or no to the pact first."
   :nothing_proposed   => "Nobody has offered you a pact."
   :no_such_suspect    => "Name one of the other suspects."
   :already_whispered  => "Crumb is looking at you, so there's no time for another whisper."
   :already_in_pact    => "You have a pact already."
+  :already_warned     => "You've warned them already."
   :other_is_in_pact   => "They have a pact already."
 }
 

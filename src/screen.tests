@@ -34,7 +34,7 @@ test "the menu prices every move" {
     "  2  Agatha's means (a pie-sized knitting bag)     -2, gang +3",
     "  3  Agatha's opportunity (a nap that nobody saw)  -2, gang +3",
     "  4  Basil's motive (a refused pay rise)           -2, gang +3",
-    "  Or whisper first: pact Agatha/Basil",
+    "  Or whisper first: pact Agatha/Basil, or warn Agatha/Basil",
     "What do you do?",
   ]
 }

@@ -73,6 +73,12 @@ pub fn Narrator.tell(self, scene: Scene, at: Size) -> List<Text> {
     ]
     :replied(from, to, true) => ["  {@subject(from)} shook on a PACT with {@object(to)}."]
     :replied(from, _, false) => ["  {@subject(from)} pretended not to hear."]
+    :warned(from, to) => [
+      "  {@subject(from)} hissed at {@object(to)}: \"Talk about me, and I'll talk about you.\"",
+    ]
+    :backed_down(seat) => [
+      "  {@subject(seat)} had threatened to hit back, and the table noticed the bluff.",
+    ]
     :convicted(seat) => [
       "  Motive, means and opportunity! Crumb CONVICTED {@object(seat)}: "
         + "{days(board.conviction_days)}.",
