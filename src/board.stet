@@ -4,9 +4,9 @@ import ./clues { Clue, Headcount, Kind, Seat }
 
 // All of these are days of washing dishes.
 pub const chore_days = 7  // what the cook gives the whole household for a missing pie
-pub const conviction_days = 12
-pub const oath_forfeit = 3
-pub const pact_forfeit = 2
+pub const conviction_days = 20
+pub const oath_forfeit = 4
+pub const pact_forfeit = 3
 
 pub type Leniency = Int where 1 <= it <= 6
 pub type Plea = Int where 1 <= it < conviction_days

@@ -13,7 +13,7 @@ test "it takes all three kinds of clue to convict" {
   expect board.missing(2) == [Kind.opportunity]
 
   board.surrender(betrayal(0, 2, :opportunity))
-  expect board.standings[2].verdict == :convicted and board.days(2) == 19
+  expect board.standings[2].verdict == :convicted and board.days(2) == 27
 }
 
 test "a confession costs its plea, and closes the case" {
@@ -33,27 +33,27 @@ test "a point that's on file can't be sold again, by either of its clues" {
 test "the oath is forfeited once, and never by somebody who was betrayed first" {
   var board = Board.new(3)
   board.surrender(betrayal(0, 1, :means, 5))
-  expect all_days(board) == [5, 7, 7]
+  expect all_days(board) == [6, 7, 7]
   board.surrender(betrayal(1, 0, :means, 2))
   board.surrender(betrayal(0, 1, :motive, 1))
-  expect all_days(board) == [4, 5, 7]
-  expect board.forfeit(2, 0) == 3
+  expect all_days(board) == [5, 5, 7]
+  expect board.forfeit(2, 0) == 4
 }
 
 test "leniency is paid in full, even below zero" {
   var board = Board.new(3)
   board.surrender(betrayal(0, 1, :means, 6))
   board.surrender(betrayal(0, 2, :means, 6))
-  expect board.days(0) == -2
+  expect board.days(0) == -1
 }
 
 test "breaking a pact costs the traitor, and frees the partner from it" {
   var board = Board.new(3)
   board.make_pact(0, 1)
   board.surrender(betrayal(0, 2, :means))
-  expect board.are_partners(0, 1) and board.forfeit(1, 0) == 5
+  expect board.are_partners(0, 1) and board.forfeit(1, 0) == 7
 
   board.surrender(betrayal(0, 1, :means))
-  expect board.standings[0].forfeits == 5
+  expect board.standings[0].forfeits == 7
   expect not board.has_pact(0) and not board.has_pact(1) and board.forfeit(1, 0) == 0
 }

@@ -5,8 +5,8 @@
 pub table Character | title: Str | nerve: F64 | spite: F64 | loyalty: F64 | bluster: F64 {
   agatha            | "Agatha"   | 1.0        | 3.0        | 99.0         | 0.0
   basil             | "Basil"    | 1.0        | 0.0        | 0.5          | 0.0
-  clem              | "Clem"     | 0.7        | 1.0        | 0.5          | -0.5
-  dudley            | "Dudley"   | 1.3        | 2.0        | 2.0          | 1.2
+  clem              | "Clem"     | 0.85       | 1.0        | 0.5          | -0.5
+  dudley            | "Dudley"   | 1.2        | 2.0        | 2.0          | 1.2
   elspeth           | "Elspeth"  | 1.1        | 0.5        | -1.5         | 0.4
 }
 

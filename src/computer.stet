@@ -74,6 +74,7 @@ fn feelings(view: View, character: Character, victim: Seat) -> F64 {
   scene = view.scene
   var worth = character.spite * reputation.grudge(scene, view.seat, victim)
   if scene.question.betrayer == victim and scene.is_backing_down(:stay_silent) { worth += 1.5 }
+  if scene.events.has(:warned(victim, view.seat)) { worth += 0.5 * character.spite }  // an insult
   if scene.board.are_partners(view.seat, victim) { worth -= character.loyalty }
   worth
 }
@@ -98,7 +99,7 @@ fn damage(view: View, clue: Clue) -> F64 {
 fn backlash(view: View, victim: Seat) -> F64 {
   scene = view.scene
   has_vowed = scene.events.has(:warned(victim, view.seat))
-  resolve = if has_vowed { 1.0 + reputation.credibility(scene, victim) } else { 1.0 }
+  resolve = if has_vowed { 0.55 + 0.45 * reputation.credibility(scene, victim) } else { 0.55 }
   rivalry(view, victim) * 2.0 + resolve * menace(view, victim)
 }
 
@@ -120,9 +121,9 @@ fn worth_of_waiting(view: View) -> F64 {
 // A pact buys the other's silence, if they can be trusted, with the clues that one could have sold.
 fn gain_from_pact(view: View, character: Character, other: Seat) -> F64 {
   scene = view.scene
-  safety = 2.0 * menace(view, other) * reputation.trust(scene, other) / character.nerve
+  safety = 1.4 * menace(view, other) * reputation.trust(scene, other) / character.nerve
   unsold = view.hand.count(clue => clue.about == other and scene.board.wants(clue))
-  price_of_each = if character.loyalty > 0.0 { 0.6 } else { 0.2 }
+  price_of_each = if character.loyalty > 0.0 { 0.9 } else { 0.4 }
   safety
     - price_of_each * F64(unsold)
     - character.spite * reputation.grudge(scene, view.seat, other)
@@ -142,6 +143,6 @@ fn gain_from_warning(view: View, character: Character, other: Seat) -> F64 {
   }
 
   is_bluff = not view.hand.any(clue => clue.about == other and scene.board.wants(clue))
-  deterrence = 0.5 * menace(view, other) * reputation.credibility(scene, view.seat)
-  deterrence + character.bluster - if is_bluff { 2.2 } else { 1.2 }
+  deterrence = 0.35 * menace(view, other) * reputation.credibility(scene, view.seat)
+  deterrence + character.bluster - if is_bluff { 2.4 } else { 1.5 }
 }

@@ -29,14 +29,14 @@ test "computer suspects make only legal moves, to the end of the night" (
 
 test "nobody breaks the oath for a day, or confesses to an empty file" (who: Character, seed: Int) {
   night = dealt_night(4, seed)
-  expect choice(offered(night.view(night.scene.mover()), 1, 6), who, seed) == :stay_silent
+  expect choice(offered(night.view(night.scene.mover()), 1, 9), who, seed) == :stay_silent
 }
 
 test "a betrayed suspect takes a good offer" (who: Character, seed: Int) {
   var night = circle_night()
   keep_silent_until(edit night, 0)
   night.play(:surrender(clue(1, :means)))
-  expect choice(offered(night.view(1), 6, 7), who, seed) is :surrender(_)
+  expect choice(offered(night.view(1), 6, 10), who, seed) is :surrender(_)
 }
 
 test "one clue from conviction, a cheap plea is taken" (who: Character, seed: Int) {

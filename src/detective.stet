@@ -76,10 +76,10 @@ fn Detective.haggle(edit self, previous: Leniency, mood: Mood) -> (Leniency, Moo
 }
 
 // The more he has on file, the more a confession costs.
-pub fn usual_plea(on_file: Int) -> Int { 5 + on_file }
+pub fn usual_plea(on_file: Int) -> Int { 9 + on_file }
 
 fn Detective.plea(edit self, board: Board, seat: Seat) -> Plea? {
   if not board.is_open(seat) { return none }
   on_file = clues.Kind.all.size - board.missing(seat).size
-  Plea(usual_plea(on_file) + @rng.between(-1, 1))
+  Plea(usual_plea(on_file) + @rng.between(-2, 2))
 }

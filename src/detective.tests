@@ -38,14 +38,14 @@ test "silence raises the offer, unless he's muddled" (headcount: Headcount, seed
 test "a betrayal lowers the offer, unless he's muddled, and raises the victim's plea" (seed: Int) {
   var board = Board.new(3), detective = Detective.new(3, random.new(seed))
   first = detective.first_question(board)
-  expect first.offer.plea is some(4..=6)
+  expect first.offer.plea is some(7..=11)
 
   victim: Seat = (first.accused + 1) % 3
   clue = Clue { about: victim, kind: :means, version: :first }
   board.surrender(Deal { informer: first.accused, clue, leniency: first.offer.leniency })
   next = detective.turn_on(board, first, victim)
   expect next.mood is :muddled or next.offer.leniency < first.offer.leniency
-  expect next.offer.plea is some(5..=7)
+  expect next.offer.plea is some(8..=12)
 }
 
 test "there's no plea for a closed case" {

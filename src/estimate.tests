@@ -39,8 +39,8 @@ test "a suspect is sure of their own hand" {
 }
 
 test "a sentence is never expected to cost more than confessing would" {
-  expect expected_sentence([]) == 12.0
-  expect expected_sentence([0.25]) == 3.0
+  expect expected_sentence([]) == 20.0
+  expect expected_sentence([0.25]) == 5.0
   expect expected_sentence([1.0]) == F64(detective.usual_plea(2))
   expect expected_sentence([1.0, 1.0, 0.0]) == 0.0
 }

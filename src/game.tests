@@ -1,3 +1,5 @@
+import ./scene { View }
+
 fn stonewall(edit game: Game) {
   game.play(if game.night.scene.courted is none { :stay_silent } else { :reply(false) })
 }
@@ -54,4 +56,53 @@ test "a computer suspect's move doesn't depend on the other hands" (
 test "the fewest days wins, and a tie is shared" {
   expect clues.seats(4).map(seat => is_winner([9, -2, 30, 0], seat)) == [false, true, false, false]
   expect clues.seats(3).map(seat => is_winner([5, 6, 5], seat)) == [true, false, true]
+}
+
+type Habit = never_talk | always_talk | confess_at_once | pick_your_moment
+
+fn by_habit(habit: Habit, view: View) -> Move {
+  if view.scene.courted is not none { return :reply(false) }
+  moves = view.legal_moves()
+  talk = moves.first_where(move => move is :surrender(_)) else :stay_silent
+  match habit {
+    :never_talk => :stay_silent
+    :always_talk => talk
+    :confess_at_once => if moves.has(:confess) { :confess } else { talk }
+    :pick_your_moment => {
+      offer = view.scene.question.offer
+      is_cornered = view.scene.board.missing(player).size == 1 and view.scene.question.round < 3
+      if is_cornered and offer.plea is some(1..=11) { return :confess }
+      price = if view.scene.board.standings[player].is_sworn { 6 } else { 3 }
+      if offer.leniency >= price { talk } else { :stay_silent }
+    }
+  }
+}
+
+fn mean_days(habit: Habit) -> Int {
+  games = 40
+  var days = 0
+  for seed in 0..games {
+    var game = Game.new(4, seed)
+    while not game.is_over() {
+      if game.night.scene.is_over {
+        game.start_next_night()
+      } else if game.night.scene.mover() == player {
+        game.play(by_habit(habit, game.night.view(player)))
+      } else {
+        game.play_computer()
+      }
+    }
+
+    days += game.totals()[player]
+  }
+
+  days / games
+}
+
+test "judgment does better than any one answer given every time" {
+  set_time_limit(120s)
+  with_judgment = mean_days(:pick_your_moment)
+  for habit in [Habit.never_talk, Habit.always_talk, Habit.confess_at_once] {
+    expect mean_days(habit) >= with_judgment + 5
+  }
 }

@@ -123,12 +123,12 @@ test "any night ends, and its totals match a tally kept by hand" (headcount: Hea
     if move is :surrender(given) {
       expect not told.has(given)
       told.push(given)
-      days[seat] += (if freed.has(seat) { 0 } else { 3 }) - offer.leniency
-      if pacts.has((seat, given.about)) { days[seat] += 2 }
+      days[seat] += (if freed.has(seat) { 0 } else { 4 }) - offer.leniency
+      if pacts.has((seat, given.about)) { days[seat] += 3 }
       pacts.retain(pact => pact != (seat, given.about) and pact != (given.about, seat))
       freed.extend([seat, given.about])
       kinds = Set.of(told.filter(each => each.about == given.about).map(each => each.kind))
-      if kinds.size == 3 { days[given.about] += 12 }
+      if kinds.size == 3 { days[given.about] += 20 }
     }
 
     expect clues.seats(headcount).map(each => night.scene.board.days(each)) == days

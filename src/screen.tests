@@ -20,7 +20,7 @@ fn view_after(told: [Kind]) -> View {
 test "the case files show what's known, and nobody's clues" {
   expect case_files(narrator, view_after([:motive, :means]).scene) == [
     "          On file        Oath   Pact  Holds  Tonight  Total",
-    "  You     nothing        free   -         2        2      2",
+    "  You     nothing        free   -         2        3      3",
     "  Agatha  motive, means  free   -         4        7      7",
     "  Basil   nothing        sworn  -         4        7      7",
   ]
@@ -30,10 +30,10 @@ test "the menu prices every move" {
   expect menu(narrator, view_after([])) == [
     "  s  stay silent",
     "  c  confess, and close your case                  +5",
-    "  1  Agatha's motive (a feud with the cook)        -2, gang +3",
-    "  2  Agatha's means (a pie-sized knitting bag)     -2, gang +3",
-    "  3  Agatha's opportunity (a nap that nobody saw)  -2, gang +3",
-    "  4  Basil's motive (a refused pay rise)           -2, gang +3",
+    "  1  Agatha's motive (a feud with the cook)        -2, gang +4",
+    "  2  Agatha's means (a pie-sized knitting bag)     -2, gang +4",
+    "  3  Agatha's opportunity (a nap that nobody saw)  -2, gang +4",
+    "  4  Basil's motive (a refused pay rise)           -2, gang +4",
     "  Or whisper first: pact Agatha/Basil, or warn Agatha/Basil",
     "What do you do?",
   ]
@@ -54,8 +54,8 @@ test "the night closes with what was held against you, and the accounts" {
     "  Basil still had your means (a fork in your sock).",
     "",
     "          Cook  Sentence  Gang  Leniency  Tonight  Total",
-    "  You        7         0     3       -12       -2     -2",
-    "  Agatha     7        12     0         0       19     19",
+    "  You        7         0     4       -12       -1     -1",
+    "  Agatha     7        20     0         0       27     27",
     "  Basil      7         0     0         0        7      7",
   ]
 }
@@ -73,6 +73,6 @@ test "a long line is broken, and keeps its indent" {
 test "the menu shows what breaking a pact would add" {
   var view = view_after([])
   view.scene.board.make_pact(player, 2)
-  expect menu(narrator, view)[5].ends_with("-2, gang +5")
+  expect menu(narrator, view)[5].ends_with("-2, gang +7")
   expect case_files(narrator, view.scene)[1].contains("sworn  Basil")
 }

@@ -28,7 +28,7 @@ test "a betrayal is told with its price, and only the first is a crack" {
   story = whole_story(night.scene).join("\n")
   expect story.contains("""
     You CRACKED FIRST, and gave up Agatha's means (a pie-sized knitting bag) for {first} off.
-      The gang's price for that: 3 days.
+      The gang's price for that: 4 days.
       That freed Agatha to talk.
 
     Crumb wheeled on Agatha.
@@ -47,5 +47,5 @@ test "each round is headed once, and a conviction is announced" {
 
   story = whole_story(night.scene)
   expect story.count(line => line.starts_with("--- Round")) == 3
-  expect story.has("  Motive, means and opportunity! Crumb CONVICTED Agatha: 12 days.")
+  expect story.has("  Motive, means and opportunity! Crumb CONVICTED Agatha: 20 days.")
 }
