@@ -138,9 +138,8 @@ fn reluctance_to_ask(view: View, other: Seat) -> F64 {
 // A warning is for whoever seems most dangerous. A bluff puts one's credibility at stake.
 fn gain_from_warning(view: View, character: Character, other: Seat) -> F64 {
   scene = view.scene
-  if scene.board.are_partners(view.seat, other) or scene.turns_left(other) == 0 {
-    return -F64.infinity()
-  }
+  is_safe = not scene.board.is_open(view.seat) or scene.board.are_partners(view.seat, other)
+  if is_safe or scene.turns_left(other) == 0 { return -F64.infinity() }
 
   is_bluff = not view.hand.any(clue => clue.about == other and scene.board.wants(clue))
   deterrence = 0.35 * menace(view, other) * reputation.credibility(scene, view.seat)

@@ -28,7 +28,7 @@ pub fn Detective.new(headcount: Headcount, take rng: random.Rng) -> Detective {
   var agenda = List<Appointment>(), order = clues.seats(headcount)
   for round in 1..=rounds {
     rng.shuffle(edit order)
-    if agenda.last()?.seat == order[0] { order.swap(0, 1) }  // Nobody is accused twice running.
+    if agenda.last()?.seat == order[0] { order.swap(0, 1) }  // Nobody is due twice running.
     for seat in order { agenda.push(Appointment { round, seat }) }
   }
 
@@ -41,11 +41,12 @@ pub fn Detective.first_question(edit self, board: Board) -> Question {
   Question { round, accused: seat, offer, mood: :fresh, betrayer: none }
 }
 
-// Follows a silence or a confession. Returns none when the last round is over.
+// Follows a silence or a confession. Returns none when the last round is over, or when
+// there's no case left to solve.
 pub fn Detective.move_on(edit self, board: Board, previous: Question) -> Question? {
   claim if result is some(next) { next.offer.leniency != previous.offer.leniency }
 
-  if @agenda.is_empty() { return none }
+  if @agenda.is_empty() or not board.seats().any(seat => board.is_open(seat)) { return none }
   Appointment { round, seat } = @agenda.remove(0)
   (leniency, mood) = @haggle(previous.offer.leniency, :eager)
   offer = Offer { leniency, plea: @plea(board, seat) }

@@ -53,3 +53,14 @@ test "there's no plea for a closed case" {
   for seat in board.seats() { board.confess(seat, 4) }
   expect detective.first_question(board).offer.plea is none
 }
+
+test "he goes home early once every case is closed" {
+  var board = Board.new(3), detective = Detective.new(3, random.new(1))
+  first = detective.first_question(board)
+  for seat in board.seats() {
+    expect detective.move_on(board, first) is not none
+    board.confess(seat, 4)
+  }
+
+  expect detective.move_on(board, first) is none
+}

@@ -6,7 +6,7 @@ import ./session
 
 // Plays Who Cracks First, a game of nerve among the suspects in a pie theft.
 data Options {
-  suspects: Headcount = 4,  // how many sit at the table, counting you: 3 to 6
+  suspects: Headcount = 4,  // how many sit at the table, counting you
   seed: Int?,               // replay the game that had this seed
 }
 

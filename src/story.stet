@@ -13,17 +13,39 @@ pub data Narrator { rivals: List<Character> }
 const accusations: List<Text> = [
   "I can tell by the elbows.",
   "Nobody innocent owns that many buttons.",
-  "I have a witness. I had a witness. He was here a moment ago.",
+  "I have a witness. I had a witness.",
   "My nose is never wrong twice in one evening.",
-  "You have the look of somebody who has recently chewed.",
+  "You look like somebody who has recently chewed.",
   "It's always the one I haven't just accused.",
   "Where were you on the night of tonight?",
   "The cat has told me everything.",
-  "These footprints lead straight to... no, those are mine.",
+  "These footprints lead to... no, those are mine.",
   "I've drawn a diagram, and you're in it.",
   "Only the thief would sit in that chair.",
   "Don't deny it. Or do. Whichever is more suspicious.",
   "I deduced it in the bath.",
+  "Your alibi is suspiciously true.",
+  "I never forget a face. Have we met?",
+  "You blinked. I have it written down.",
+  "By elimination. I forget of what.",
+  "This hair is yours. Or the doormat's.",
+  "It came to me while I was locked in the larder.",
+  "You're the last one I'd suspect, which is damning.",
+  "I put it to you that... no, it's gone.",
+  "I dusted for prints. It may have been icing sugar.",
+  "The dog didn't bark. Do you have a dog?",
+  "Through this glass you look enormously guilty.",
+  "I've reconstructed the crime. It was delicious.",
+  "And I never said it was a pie! Did I? Oh.",
+  "Two and two make you.",
+]
+
+const goads: List<Text> = [
+  "Well? Are you going to take that?",
+  "Some friends you have. Anything to add?",
+  "Ooh. I'd be furious, if I were you.",
+  "I knew that already. Who else was there?",
+  "Your turn, I believe.",
 ]
 
 const silences: List<Text> = [
@@ -62,7 +84,8 @@ pub fn Narrator.clue(self, clue: Clue) -> Text {
 // same however much has happened since.
 pub fn Narrator.tell(self, scene: Scene, at: Size) -> List<Text> {
   earlier = scene.events[..at]
-  variety = at + 5 * scene.past.size + scene.past.sum(night => night.events.size)
+  variety = scene.past.sum(night => count_alike(night.events, scene.events[at]))
+    + count_alike(earlier, scene.events[at])
   match scene.events[at] {
     :asked(question) => round_heading(earlier, question) + @question(question, variety)
     :kept_silent(question) => ["  {@subject(question.accused)} {pick(silences, variety)}."]
@@ -86,6 +109,15 @@ pub fn Narrator.tell(self, scene: Scene, at: Size) -> List<Text> {
   }
 }
 
+// Events that draw on the same stock of lines take them in turn, so that none repeats soon.
+fn count_alike(events: [Event], event: Event) -> Int {
+  events.count(other => match (event, other) {
+    (:asked(a), :asked(b)) => (a.betrayer is none) == (b.betrayer is none)
+    (:kept_silent(_), :kept_silent(_)) => true
+    else => false
+  })
+}
+
 fn pick(lines: [Text], variety: Int) -> Text { lines[variety % lines.size] }
 
 fn round_heading(earlier: [Event], question: Question) -> List<Text> {
@@ -96,7 +128,7 @@ fn round_heading(earlier: [Event], question: Question) -> List<Text> {
 fn Narrator.question(self, question: Question, variety: Int) -> List<Text> {
   whom = @object(question.accused)
   opening = if question.betrayer is not none {
-    "Crumb wheeled on {whom}. \"Well? Are you going to take that?\""
+    "Crumb wheeled on {whom}. \"{pick(goads, variety)}\""
   } else if question.offer.plea is none {
     "Crumb accused {whom} again, and was reminded that he'd closed that case."
   } else {
@@ -111,8 +143,8 @@ fn Narrator.betrayal(self, earlier: [Event], betrayal: Betrayal) -> List<Text> {
   deal = betrayal.deal
   verb = if earlier.any(event => event is :betrayed(_)) { "TALKED" } else { "CRACKED FIRST" }
   var lines: List<Text> = [
-    "  {@subject(deal.informer)} {verb}, and gave up {@clue(deal.clue)} "
-      + "for {days(deal.leniency)} off.",
+    "  {@subject(deal.informer)} {verb}, and got {days(deal.leniency)} off.",
+    "  Crumb filed {@clue(deal.clue)}.",
   ]
   if betrayal.broke_pact { lines.push("  So much for the pact.") }
   if betrayal.forfeit > 0 {

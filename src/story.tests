@@ -1,5 +1,5 @@
 import ./clues { Kind }
-import ./helpers { circle_night, clue, keep_silent_until }
+import ./helpers { circle_night, clue, dealt_night, keep_silent_until }
 
 const narrator = Narrator { rivals: [:agatha, :basil] }
 
@@ -27,14 +27,15 @@ test "a betrayal is told with its price, and only the first is a crack" {
 
   story = whole_story(night.scene).join("\n")
   expect story.contains("""
-    You CRACKED FIRST, and gave up Agatha's means (a pie-sized knitting bag) for {first} off.
+    You CRACKED FIRST, and got {first} off.
+      Crumb filed Agatha's means (a pie-sized knitting bag).
       The gang's price for that: 4 days.
       That freed Agatha to talk.
 
     Crumb wheeled on Agatha.
     """)
   expect story.contains(
-    "Agatha TALKED, and gave up your motive (a skipped supper) for {second} off.\n\n"
+    "Agatha TALKED, and got {second} off.\n  Crumb filed your motive (a skipped supper).\n\n"
   )
 }
 
@@ -48,4 +49,14 @@ test "each round is headed once, and a conviction is announced" {
   story = whole_story(night.scene)
   expect story.count(line => line.starts_with("--- Round")) == 3
   expect story.has("  Motive, means and opportunity! Crumb CONVICTED Agatha: 20 days.")
+}
+
+test "Crumb doesn't repeat an accusation in a night" {
+  var night = dealt_night(6, 1)
+  while not night.scene.is_over { night.play(:stay_silent) }
+  everybody = Narrator { rivals: copy Character.all }
+  story = List
+    .filled_by(night.scene.events.size, at => everybody.tell(night.scene, at).join("\n"))
+    .join("\n")
+  expect accusations.count(line => story.contains(line)) == 18
 }
