@@ -4,6 +4,7 @@ import unicode/wrapping
 import ./board
 import ./cast
 import ./clues { Clue, Kind, Seat }
+import ./estimate
 import ./game { nights, player }
 import ./scene { Refusal, Scene, View }
 import ./story { Narrator, days }
@@ -147,18 +148,34 @@ pub table explain(refusal: Refusal) -> Str {
   :other_is_in_pact   => "They have a pact already."
 }
 
-// `kept` is each seat's unplayed clues, which the player gets to see once they no longer matter.
-pub fn night_closing(narrator: Narrator, scene: Scene, kept: [List<Clue>]) -> List<Text> {
-  var lines: List<Text> = ["", "Crumb put on somebody else's hat, and went home."]
-  for seat, hand in kept {
-    for clue in hand {
-      if clue.about != player { continue }
-      lines.push("  {narrator.subject(seat)} still had {narrator.clue(clue)}.")
+// Takes every seat's view, since the player may see the others' secrets once they no longer matter.
+pub fn night_closing(narrator: Narrator, views: [View]) -> List<Text> {
+  require views[player].scene.is_over
+
+  var lines: List<Text> = [
+    "",
+    "Crumb put on somebody else's hat, and went home. Over the sink, it came out:",
+  ]
+  for view in views[1..] {
+    name = narrator.subject(view.seat)
+    kinds =
+      Kind.all.filter(kind => view.hand.any(clue => clue.about == player and clue.kind == kind))
+    held = if kinds.is_empty() {
+      "nothing on you"
+    } else {
+      "your {kinds.map(kind => kind.name).join(" and ")}"
     }
+
+    lines.push("  {name} was holding {held}{hunch(view)}.")
   }
 
-  if lines.size == 2 { lines.push("  Nobody was holding back anything about you.") }
-  lines + [""] + accounts(narrator, scene)
+  lines + [""] + accounts(narrator, views[player].scene)
+}
+
+fn hunch(view: View) -> Text {
+  if not view.scene.board.is_open(view.seat) { return "" }
+  percent = 100.0 * estimate.has_something_on(view, player, view.seat)
+  ", and was {percent.to_fixed(0)}% sure you could hit back"
 }
 
 fn accounts(narrator: Narrator, scene: Scene) -> List<Text> {

@@ -49,9 +49,18 @@ test "the menu says which clue would convict, and which is no use" {
 }
 
 test "the night closes with what was held against you, and the accounts" {
-  scene = view_after(Kind.all).scene
-  expect night_closing(narrator, scene, [[], [clue(2, :means)], [clue(0, :means)]])[2..] == [
-    "  Basil still had your means (a fork in your sock).",
+  var scene = view_after(Kind.all).scene
+  scene.is_over = true
+  views = [
+    View { seat: 0, hand: [clue(2, :motive)], scene },
+    View { seat: 1, hand: [clue(2, :means)], scene },
+    View { seat: 2, hand: [clue(0, :means)], scene },
+  ]
+
+  // Basil hasn't seen six clues about himself, which count as four, or three about Agatha.
+  expect night_closing(narrator, views)[2..] == [
+    "  Agatha was holding nothing on you.",
+    "  Basil was holding your means, and was 57% sure you could hit back.",
     "",
     "          Cook  Sentence  Gang  Leniency  Tonight  Total",
     "  You        7         0     4       -12       -1     -1",

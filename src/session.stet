@@ -49,8 +49,8 @@ fn Session.play_night(edit self) {
     if @game.night.scene.mover() == player { @take_turn() } else { @game.play_computer() }
   }
 
-  kept = @game.night.scene.board.seats().map(seat => @game.night.view(seat).hand)
-  say(screen.night_closing(@narrator, @game.night.scene, kept))
+  views = @game.night.scene.board.seats().map(seat => @game.night.view(seat))
+  say(screen.night_closing(@narrator, views))
 }
 
 // Asks until the player makes a legal move.
