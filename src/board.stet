@@ -86,6 +86,10 @@ pub fn Board.is_open(self, seat: Seat) -> Bool { @standings[seat].verdict is :un
 
 // The detective only pays for a clue that adds to an open case.
 pub fn Board.wants(self, clue: Clue) -> Bool {
+  claim result
+    == (@standings[clue.about].verdict is :unproven
+      and not is_surrendered(@deals, clue.about, clue.kind))
+
   @is_open(clue.about) and not @has_on_file(clue.about, clue.kind)
 }
 
@@ -110,6 +114,11 @@ pub fn Board.days(self, seat: Seat) -> Int {
 
 // Returns what the gang would make this suspect pay for informing on that one now.
 pub fn Board.forfeit(self, informer: Seat, victim: Seat) -> Int {
+  // The gang takes nothing from somebody who's free of both oath and pact.
+  claim (result == 0)
+    == (not @standings[informer].is_sworn and @standings[informer].partner != victim)
+  claim 0 <= result <= oath_forfeit + pact_forfeit
+
   for_oath = if @standings[informer].is_sworn { oath_forfeit } else { 0 }
   for_oath + if @are_partners(informer, victim) { pact_forfeit } else { 0 }
 }

@@ -9,7 +9,7 @@ import ./scene { Move, View }
 // The days by which a suspect's judgment may be off, so that they can't be read like a book.
 const whim = 0.8
 
-pub fn choose(view: View, character: Character, edit rng: random.Rng) -> Move {
+pub fn choose(view: View, character: Character, edit rng: random.Rng) -> Move uses nothing {
   moves = view.legal_moves()
   if view.scene.courted is not none {
     return best_of([:reply(true)], view, character, edit rng) else :reply(false)

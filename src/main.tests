@@ -67,3 +67,54 @@ test "the table seats three to six" with scenarios {
     expect run_command("--suspects {each(2, 7)}").exit_code == 2
   })
 }
+
+// Returns the number just before this marker, as in "3 days off".
+fn number_before(line: Str, marker: Str) -> Int? {
+  (before, some(_)) = line.cut_text(marker) else return none
+  words = before.words().list()
+  words[words.size - 2].to_int()
+}
+
+// Reads the screen as a player with a pencil would, knowing nothing of the code.
+test "every printed deal is the printed offer, and the printed totals add up" (
+  suspects: Headcount,
+  seed: Int,
+  lines: List<Line>,
+) with scenarios {
+  input = lines.map(line => "{line.text}\n").join("") + "yes\n1\n2\ns\n".repeat(100)
+  with_program(() => {
+    output = run_command("--suspects {suspects} --seed {seed}", input: input).stdout
+    var days = Map<Text, Int>(), filed = Set<Text>(), totals = Map<Text, Int>()
+    var leniency: Int? = none, plea: Int? = none, speaker = ""
+    for line in output.cut_text("=== Night 1").1?.lines() else [] {
+      words = line.words().list()
+      if line.starts_with("=== Night") { filed = Set() }
+      if line.starts_with("  Crumb") and line.contains(" off for a clue") {
+        leniency = number_before(line, " off for a clue")
+        plea = number_before(line, " for confessing")
+      } else if line.contains(" TALKED, ") or line.contains(" CRACKED FIRST, ") {
+        speaker = words[0].lower_ascii()
+        expect number_before(line, " off.") == leniency
+        days.get_or_insert(speaker, 0) -= leniency else panic("no offer was printed")
+      } else if line.contains(" CONFESSED, ") {
+        expect number_before(line, ". Case closed") == plea
+        days.get_or_insert(words[0].lower_ascii(), 0) += plea else panic("no plea was printed")
+      } else if line.starts_with("  The gang's price") {
+        days.get_or_insert(speaker, 0) += number_before(line, ".") else panic("no price")
+      } else if line.starts_with("  Crumb filed") {
+        point = "{words[2].trim_suffix("'s").replace("your", "you")} {words[3]}"
+        expect not filed.has(point)
+        filed.add(point)
+      } else if line.contains("Crumb CONVICTED") {
+        convict = words[6].trim_suffix(":")
+        expect ["motive", "means", "opportunity"].all(kind => filed.has("{convict} {kind}"))
+        days.get_or_insert(convict.lower_ascii(), 0) += 20
+      } else if words is [name, "7", _, _, _, _, total] and total.to_int() is some(number) {
+        totals[name.lower_ascii()] = number
+      }
+    }
+
+    expect totals.size == suspects
+    for name, total in totals { expect total == 3 * 7 + (days.get(name) else 0) }
+  })
+}

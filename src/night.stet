@@ -30,6 +30,34 @@ pub proof fn other_hands_are_hidden(a: Night, b: Night, seat: Seat) {
   claim identical(a.view(seat), b.view(seat))
 }
 
+// Nor does anything about the hands get into the scene as it's set up, or as a move is played.
+pub fn the_deal_gives_nothing_away(
+  hands: List<List<Clue>>,
+  other_hands: List<List<Clue>>,
+  rng: random.Rng,
+  past: List<PastNight>,
+) -> ProofOnly<Bool> {
+  require hands.size == other_hands.size
+  claim result
+
+  a = Night.new(hands, rng, past)
+  b = Night.new(other_hands, rng, past)
+  proof_only(identical(a.scene, b.scene) and identical(a.detective, b.detective))
+}
+
+pub fn a_move_gives_nothing_away(
+  night: Night,
+  take other_hands: List<List<Clue>>,
+  move: Move,
+) -> ProofOnly<Bool> {
+  claim result
+
+  var a = copy night, b = Night { ..night, hands: other_hands }
+  a.play(move) catch _ { return proof_only(true) }
+  b.play(move) catch _ { return proof_only(true) }
+  proof_only(identical(a.scene, b.scene) and identical(a.detective, b.detective))
+}
+
 // Makes a move for the suspect whose turn it is, or fails with a Refusal.
 pub fn Night.play(edit self, move: Move) {
   spec asked = old @scene.question
@@ -51,7 +79,7 @@ pub fn Night.play(edit self, move: Move) {
       and owed(@scene.board, accused)
         == owed(before, accused) - asked.offer.leniency + before.forfeit(accused, clue.about)
       and not @scene.board.standings[clue.about].is_sworn
-      and not @scene.board.are_partners(clue.about, accused)
+      and @scene.board.standings[clue.about].partner != accused
       and @scene.mover() == clue.about
       and not @scene.is_over
   }
