@@ -16,5 +16,24 @@
 3. A clue earns leniency once, and only for the suspect who held it.
 4. Computer suspects never see the clues in other hands.
 5. Whoever is betrayed is free to talk, and is asked next.
-6. The detective never makes the same offer twice running.
+6. Within a night, the detective never makes the same offer twice running.
 7. The fewest days of washing dishes wins.
+
+## Other rules that a player would notice
+- Two different clues prove each point against a suspect. Once one is on file, the other is no use.
+- Nobody is dealt a clue about themselves.
+- Crumb pays nothing for a clue about somebody who has confessed or been convicted, and they can't
+  be warned. They're still accused in their turn, and can still sell clues.
+- A betrayed suspect's answer is an extra turn, and doesn't use up their turn in the round.
+- A night ends after three rounds, or at the first silence or confession that leaves no case open.
+- The oath is forfeited at most once a night, and is sworn again for each pie.
+- A plea is 9 days, plus 1 for each clue on file against the accused, give or take 2.
+- A suspect has one pact at a time. It lasts until the night ends or either side breaks it.
+- The whole table overhears every pact offer and warning. Each suspect can warn another once a night.
+- A warning counts as a bluff if its target betrays you and you don't answer with a clue about them,
+  unless you've already given one that night or their case is closed.
+- After each night, the player is shown what the others still held against them. The computer
+  suspects are not.
+- Suspects who tie for the fewest days share the win.
+- A line that isn't understood, or a move that's refused, doesn't use up the turn. The end of the
+  input counts as `quit`, which exits with 0.
