@@ -9,7 +9,9 @@ import ./scene { View }
 pub fn has_something_on(view: View, holder: Seat, target: Seat) -> F64 {
   counted = by_counting(view, holder, target, view.scene.board.missing(target))
   weighted = counted * tells(view, holder, target)
-  weighted / (weighted + 1.0 - counted)  // Bayes' rule
+
+  // Bayes' rule. Without the inner parentheses, rounding can take a certainty above 1.
+  weighted / (weighted + (1.0 - counted))
 }
 
 // Returns the chance that the holder has one particular piece that the case is missing.

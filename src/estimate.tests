@@ -45,15 +45,12 @@ test "a sentence is never expected to cost more than confessing would" {
   expect expected_sentence([1.0, 1.0, 0.0]) == 0.0
 }
 
-test "all night, every estimate is a chance, and never rules out the truth" (
-  headcount: Headcount,
-  seed: Int,
-) {
+fn check_estimates_all_night(headcount: Headcount, seed: Int) {
   var night = dealt_night(headcount, seed), rng = random.stream(seed, 2)
   while not night.scene.is_over {
     view = night.view(night.scene.mover())
-    holder = try rng.choice(clues.seats(headcount))
-    target = try rng.choice(clues.seats(headcount))
+    holder = rng.choice(clues.seats(headcount)) else panic("no seats")
+    target = rng.choice(clues.seats(headcount)) else panic("no seats")
     for kind in view.scene.board.missing(target) {
       chance = has_piece(view, holder, target, kind)
       is_true = night.view(holder).hand.any(held => held.about == target and held.kind == kind)
@@ -61,6 +58,15 @@ test "all night, every estimate is a chance, and never rules out the truth" (
       expect if is_true { chance > 0.0 } else { chance < 1.0 }
     }
 
-    night.play(try rng.choice(view.legal_moves()))
+    night.play(rng.choice(view.legal_moves()) else panic("no legal move"))
   }
 }
+
+test "all night, every estimate is a chance, and never rules out the truth" (
+  headcount: Headcount,
+  seed: Int,
+) {
+  check_estimates_all_night(headcount, seed)
+}
+
+test "a certainty isn't rounded above 1" { check_estimates_all_night(4, 15) }
