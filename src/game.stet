@@ -13,20 +13,19 @@ pub type Game {
   pub readonly rivals: List<Character>,  // they sit in order after the player
   pub readonly night: Night,
   seed: Int,
-  whims: random.Rng,  // the computer suspects' own, which has never touched a clue
 }
 
 // Each use of chance has its own stream of the seed, so that none can give away another.
 type Stream = casting | whims | dealing | detective
 
-fn stream(seed: Int, purpose: Stream, night: Int = 0) -> random.Rng {
-  random.stream(seed, night * Stream.all.size + Int(purpose))
+fn stream(seed: Int, purpose: Stream, night: Int = 0, moment: Int = 0) -> random.Rng {
+  random.stream(seed, (moment * nights + night) * Stream.all.size + Int(purpose))
 }
 
 pub fn Game.new(headcount: Headcount, seed: Int) -> Game {
   var casting = stream(seed, :casting)
   rivals = casting.sample(Character.all, headcount - 1).sorted_by(each => Int(each))
-  Game { rivals, night: deal_night(headcount, seed, []), seed, whims: stream(seed, :whims) }
+  Game { rivals, night: deal_night(headcount, seed, []), seed }
 }
 
 fn deal_night(headcount: Headcount, seed: Int, take past: List<PastNight>) -> Night {
@@ -61,9 +60,45 @@ pub fn Game.play_computer(edit self) {
     identical(view, (old @night).view((old @night).scene.mover()))
   }
 
-  seat = @night.scene.mover()
-  move = computer.choose(@night.view(seat), @rivals[seat - 1], edit @whims)
+  move = @computer_move()
   @night.play(move) catch refusal { panic("a computer suspect's move was refused: {refusal}") }
+}
+
+// Each decision has a new generator. How much a suspect draws depends on their hand, so one that
+// was passed on would carry news of that hand to the next suspect.
+fn Game.computer_move(self) -> Move {
+  scene = @night.scene
+  seat = scene.mover()
+  var whims = stream(@seed, :whims, scene.past.size, scene.events.size)
+  computer.choose(@night.view(seat), @rivals[seat - 1], edit whims)
+}
+
+spec fn differ_only_in_hands(a: Game, b: Game) -> Bool {
+  night.differ_only_in_hands(a.night, b.night) and identical(a, Game { ..b, night: a.night })
+}
+
+// Whatever the others hold, a computer suspect makes the same move.
+pub fn a_computer_ignores_other_hands(take a: Game, take b: Game) -> ProofOnly<Bool> {
+  proved require differ_only_in_hands(a, b)
+  claim result
+
+  seat = a.night.scene.mover()
+  if a.night.view(seat).hand != b.night.view(seat).hand { return proof_only(true) }
+  a.play_computer()
+  b.play_computer()
+  proof_only(differ_only_in_hands(a, b))
+}
+
+// If a suspect would make the same move with either of two hands, then deciding on it leaves no
+// trace of which they held, anywhere in the game, for a later decision to pick up.
+pub fn deciding_gives_nothing_away(take a: Game, take b: Game) -> ProofOnly<Bool> {
+  proved require differ_only_in_hands(a, b)
+  claim result
+
+  if a.computer_move() != b.computer_move() { return proof_only(true) }
+  a.play_computer()
+  b.play_computer()
+  proof_only(differ_only_in_hands(a, b))
 }
 
 pub fn Game.totals(self) -> List<Int> {

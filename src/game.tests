@@ -4,10 +4,12 @@ fn stonewall(edit game: Game) {
   game.play(if game.night.scene.courted is none { :stay_silent } else { :reply(false) })
 }
 
+fn advance(edit game: Game) {
+  if game.night.scene.mover() == player { stonewall(edit game) } else { game.play_computer() }
+}
+
 fn finish_night_in_silence(edit game: Game) {
-  while not game.night.scene.is_over {
-    if game.night.scene.mover() == player { stonewall(edit game) } else { game.play_computer() }
-  }
+  while not game.night.scene.is_over { advance(edit game) }
 }
 
 test "a game is three nights, whose days add up" (headcount: Headcount, seed: Int) {
@@ -51,6 +53,35 @@ test "a computer suspect's move doesn't depend on the other hands" (
     twin.play_computer()
     expect twin.night.scene == game.night.scene
   }
+}
+
+// Plays two first nights in which only this seat's hand is the same, for as long as the others
+// happen to make the same moves in both. Returns how many of this seat's moves were compared.
+fn compare_with_another_deal(headcount: Headcount, seed: Int, seat: Seat) -> Int {
+  var game = Game.new(headcount, seed), twin = Game.new(headcount, seed), rng = random.new(seed)
+  twin.night = night.with_other_hands(game.night, seat, clues.deal(headcount, edit rng))
+  var compared = 0
+  while not game.night.scene.is_over and twin.night.scene == game.night.scene {
+    mover = game.night.scene.mover()
+    advance(edit game)
+    advance(edit twin)
+    if mover == seat {
+      expect twin.night.scene.events == game.night.scene.events
+      compared += 1
+    }
+  }
+
+  compared
+}
+
+test "given the same moves, what the others held earlier doesn't sway a computer suspect" {
+  headcount: Headcount = each(3, 4)
+  var compared = 0
+  for seed in 0..150 {
+    compared += compare_with_another_deal(headcount, seed, 1 + seed % 2)
+  }
+
+  expect compared >= 150
 }
 
 test "the fewest days wins, and a tie is shared" {

@@ -30,7 +30,11 @@ pub proof fn other_hands_are_hidden(a: Night, b: Night, seat: Seat) {
   claim identical(a.view(seat), b.view(seat))
 }
 
-// Nor does anything about the hands get into the scene as it's set up, or as a move is played.
+pub spec fn differ_only_in_hands(a: Night, b: Night) -> Bool {
+  identical(a, Night { ..b, hands: a.hands })
+}
+
+// Nothing about the hands gets into the scene as it's set up, or as a move is played.
 pub fn the_deal_gives_nothing_away(
   hands: List<List<Clue>>,
   other_hands: List<List<Clue>>,
@@ -42,7 +46,7 @@ pub fn the_deal_gives_nothing_away(
 
   a = Night.new(hands, rng, past)
   b = Night.new(other_hands, rng, past)
-  proof_only(identical(a.scene, b.scene) and identical(a.detective, b.detective))
+  proof_only(differ_only_in_hands(a, b))
 }
 
 pub fn a_move_gives_nothing_away(
@@ -55,7 +59,7 @@ pub fn a_move_gives_nothing_away(
   var a = copy night, b = Night { ..night, hands: other_hands }
   a.play(move) catch _ { return proof_only(true) }
   b.play(move) catch _ { return proof_only(true) }
-  proof_only(identical(a.scene, b.scene) and identical(a.detective, b.detective))
+  proof_only(differ_only_in_hands(a, b))
 }
 
 // Makes a move for the suspect whose turn it is, or fails with a Refusal.
