@@ -3,6 +3,7 @@ import random
 import ./cast { Character }
 import ./clues { Headcount, Seat }
 import ./computer
+import ./detective { Detective }
 import ./night { Night }
 import ./scene { Move, PastNight }
 
@@ -19,7 +20,17 @@ pub type Game {
 type Stream = casting | whims | dealing | detective
 
 fn stream(seed: Int, purpose: Stream, night: Int = 0, moment: Int = 0) -> random.Rng {
-  random.stream(seed, (moment * nights + night) * Stream.all.size + Int(purpose))
+  random.stream(seed, stream_index(purpose, night, moment))
+}
+
+fn stream_index(purpose: Stream, night: Int, moment: Int) -> Int {
+  (moment * nights + night) * Stream.all.size + Int(purpose)
+}
+
+pub proof fn no_stream_is_shared(a: (Stream, Size, Size), b: (Stream, Size, Size)) {
+  require a != b and a.1 < nights and b.1 < nights
+
+  claim stream_index(a.0, a.1, a.2) != stream_index(b.0, b.1, b.2)
 }
 
 pub fn Game.new(headcount: Headcount, seed: Int) -> Game {
@@ -29,6 +40,10 @@ pub fn Game.new(headcount: Headcount, seed: Int) -> Game {
 }
 
 fn deal_night(headcount: Headcount, seed: Int, take past: List<PastNight>) -> Night {
+  // The detective's offers don't come from the same numbers as the hidden hands.
+  claim before clues.deal(_, rng) { rng == stream(seed, :dealing, past.size) }
+  claim before Detective.new(_, rng) { rng == stream(seed, :detective, past.size) }
+
   var dealing = stream(seed, :dealing, past.size)
   Night.new(clues.deal(headcount, edit dealing), stream(seed, :detective, past.size), past)
 }
@@ -55,9 +70,13 @@ pub fn Game.play(edit self, move: Move) {
 pub fn Game.play_computer(edit self) {
   require @night.scene.mover() != player and not @night.scene.is_over
 
-  // A computer suspect decides from their own view, and never from another seat's.
-  claim before computer.choose(view, _, _) {
-    identical(view, (old @night).view((old @night).scene.mover()))
+  // A computer suspect decides from their own view, in their own character, and by whims that
+  // neither the deal nor another decision has drawn on.
+  spec scene = old @night.scene
+  claim before computer.choose(view, character, rng) {
+    identical(view, (old @night).view(scene.mover()))
+      and character == (old @rivals)[scene.mover() - 1]
+      and rng == stream(old @seed, :whims, scene.past.size, scene.events.size)
   }
 
   move = @computer_move()

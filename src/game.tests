@@ -33,6 +33,49 @@ test "each night has a new deal" {
   expect game.night.view(player).hand != first_hand
 }
 
+test "no two uses of chance get the same numbers" (seed: Int) {
+  var numbers = Set<u64>()
+  for purpose in Stream.all {
+    for number in 0..3 {
+      for moment in 0..20 {
+        var rng = stream(seed, purpose, number, moment)
+        numbers.add(rng.next())
+      }
+    }
+  }
+
+  expect numbers.size == Stream.all.size * 3 * 20
+}
+
+test "each night, the hands and the offers come from their own streams" (seed: Int) {
+  var game = Game.new(3, seed)
+  for number in 0..3 {
+    if number > 0 { game.start_next_night() }
+    var dealing = stream(seed, :dealing, number)
+    expected = Night.new(clues.deal(3, edit dealing), stream(seed, :detective, number))
+    expect game.night.view(player).hand == expected.view(player).hand
+    expect game.night.scene.question == expected.scene.question
+    finish_night_in_silence(edit game)
+  }
+}
+
+test "whatever their seat, Agatha keeps her pacts, and Elspeth doesn't" {
+  rivals: List<Character> = each([:agatha, :elspeth], [:elspeth, :agatha])
+  var traitors = Set<Character>()
+  for seed in 0..30 {
+    var game = Game.new(3, seed)
+    game.rivals = rivals
+    finish_night_in_silence(edit game)
+    for event in game.night.scene.events {
+      if event is :betrayed(betrayal) and betrayal.broke_pact {
+        traitors.add(game.rivals[betrayal.deal.informer - 1])
+      }
+    }
+  }
+
+  expect traitors.keys() == [Character.elspeth]
+}
+
 test "a computer suspect's move doesn't depend on the other hands" (
   headcount: Headcount,
   seed: Int,
