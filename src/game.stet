@@ -1,5 +1,6 @@
 // A whole game: three pies, on three nights, at one table.
 import random
+import ./board { Standing }
 import ./cast { Character }
 import ./clues { Headcount, Seat }
 import ./computer
@@ -54,6 +55,17 @@ pub fn Game.is_over(self) -> Bool {
 
 pub fn Game.start_next_night(edit self) {
   require @night.scene.is_over and not @is_over()
+
+  // All that happened is kept, since both the totals and the suspects' memories are read from it.
+  spec last = old @night.scene
+  claim @night.scene.past == last.past + [PastNight { board: last.board, events: last.events }]
+
+  // The same suspects start again, under oath, with no pacts and nothing on file.
+  claim @rivals == old @rivals and @night.scene.board.standings.size == last.board.standings.size
+  claim @night.scene.board.deals.is_empty() and not @night.scene.is_over
+  claim every standing in @night.scene.board.standings {
+    standing == Standing { verdict: :unproven, is_sworn: true, partner: none, forfeits: 0 }
+  }
 
   scene = @night.scene
   past = scene.past + [PastNight { board: scene.board, events: scene.events }]

@@ -1,3 +1,5 @@
+import ./helpers { circle_night, clue, keep_silent_until }
+import ./reputation { credibility, grudge, trust }
 import ./scene { View }
 
 fn stonewall(edit game: Game) {
@@ -31,6 +33,24 @@ test "each night has a new deal" {
   finish_night_in_silence(edit game)
   game.start_next_night()
   expect game.night.view(player).hand != first_hand
+}
+
+test "a betrayal, a broken pact and a bluff are remembered on both later nights" {
+  var game = Game.new(3, 1)
+  game.night = circle_night()
+  keep_silent_until(edit game.night, 1)
+  game.night.play(:warn(0))
+  keep_silent_until(edit game.night, 0)
+  for move in [Move.propose(1), :reply(true), :surrender(clue(1, :means))] { game.night.play(move) }
+
+  for _ in 0..2 {
+    while not game.night.scene.is_over { game.night.play(:stay_silent) }
+    game.start_next_night()
+    scene = game.night.view(1).scene
+    expect grudge(scene, 1, 0) > grudge(scene, 1, 2)
+    expect trust(scene, 0) < trust(scene, 2)
+    expect credibility(scene, 1) < credibility(scene, 2)
+  }
 }
 
 test "no two uses of chance get the same numbers" (seed: Int) {

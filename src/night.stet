@@ -70,6 +70,7 @@ pub fn Night.play(edit self, move: Move) {
   spec awaits_answer = not old @scene.is_over and old @scene.courted is none
 
   claim if fails { identical(self, old self) }
+  claim @scene.past == old @scene.past
 
   // A clue that the detective wants is always accepted from the suspect who holds it, at the price
   // that he named. Its victim is then free to talk, and is asked next.
