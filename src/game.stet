@@ -6,7 +6,7 @@ import ./clues { Headcount, Seat }
 import ./computer
 import ./detective { Detective }
 import ./night { Night }
-import ./scene { Move, PastNight }
+import ./scene { Move, PastNight, owed_in_all }
 
 pub const nights = 3
 pub const player: Seat = 0
@@ -133,6 +133,9 @@ pub fn deciding_gives_nothing_away(take a: Game, take b: Game) -> ProofOnly<Bool
 }
 
 pub fn Game.totals(self) -> List<Int> {
+  claim result.size == @night.scene.board.standings.size
+  claim every seat, total in result { total == owed_in_all(@night.scene, seat) }
+
   @night.scene.board.seats().map(seat => @night.scene.total(seat))
 }
 

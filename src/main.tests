@@ -76,7 +76,7 @@ fn number_before(line: Str, marker: Str) -> Int? {
 }
 
 // Reads the screen as a player with a pencil would, knowing nothing of the code.
-test "every printed deal is the printed offer, and the printed totals add up" (
+test "every printed deal is the printed offer, the totals add up, and the fewest days wins" (
   suspects: Headcount,
   seed: Int,
   lines: List<Line>,
@@ -116,5 +116,13 @@ test "every printed deal is the printed offer, and the printed totals add up" (
 
     expect totals.size == suspects
     for name, total in totals { expect total == 3 * 7 + (days.get(name) else 0) }
+
+    fewest = totals.values().min()
+    ending =
+      output.lines().first_where(line => line.contains(" won, with ")) else panic("no winner")
+    expect number_before(ending, " of dishes") == fewest
+    for name, total in totals {
+      expect ending.lower_ascii().contains(name) == (total == fewest)
+    }
   })
 }

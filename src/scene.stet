@@ -1,5 +1,5 @@
 // The interrogation as the suspects see it, and the moves that are open to them.
-import ./board { Board, Deal, Plea }
+import ./board { Board, Deal, Plea, owed }
 import ./clues { Clue, Seat }
 import ./detective { Question }
 
@@ -58,8 +58,14 @@ pub type Refusal =
 // Returns the seat whose move it is.
 pub fn Scene.mover(self) -> Seat { @courted else @question.accused }
 
-// Returns a suspect's days over all the nights so far, including this one.
+// A suspect's days over all the nights so far, including this one.
+pub spec fn owed_in_all(scene: Scene, seat: Int) -> Int {
+  scene.past.sum(night => owed(night.board, seat)) + owed(scene.board, seat)
+}
+
 pub fn Scene.total(self, seat: Seat) -> Int {
+  claim result == owed_in_all(self, seat)
+
   @past.sum(night => night.board.days(seat)) + @board.days(seat)
 }
 

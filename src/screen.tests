@@ -75,6 +75,11 @@ test "the ending names every winner" {
     == "=== You, Agatha and Basil won, with 4 days of dishes ==="
 }
 
+test "the parting words depend on whether the player won" {
+  expect ending(narrator, [9, 1, 20])[2].starts_with("You have 9 days to think about it.")
+  expect ending(narrator, [1, 1, 20])[2].starts_with("There's a pie cooling")
+}
+
 test "a long line is broken, and keeps its indent" {
   expect wrap("  " + "pie ".repeat(20)) == ["  " + "pie ".repeat(19).trim(), "    pie"]
 }

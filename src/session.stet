@@ -22,6 +22,14 @@ fn say(lines: [Text]) {
 }
 
 fn Session.play(edit self) {
+  // The winners are named once, from the totals of the whole game when its third night is over.
+  claim if succeeds {
+    @game.night.scene.is_over
+      and @game.night.scene.past.size == 2
+      and screen.ending.calls.size == 1
+      and every screen.ending(_, totals) returned _ { totals == @game.totals() }
+  }
+
   say(screen.rules() + [""] + screen.introductions(@narrator))
   loop {
     @pause()
