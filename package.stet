@@ -3,5 +3,5 @@ stet 55 sha384:26ddffcae810c9e652173bd82c143449b901fbec22662ef3d37be99e9c436ea6b
 // All that this program may access. If its code needs more, stet check says what to add.
 limits src/main.stet
   may run nothing
-  // A hand is only ever shown through a view, and a computer suspect can't ask for one.
-  only src/game, src/session may use src/night.Night.view
+  // A hand is only ever shown through a view, and the game alone decides who gets which.
+  only src/game may use src/night.Night.view

@@ -6,7 +6,7 @@ import ./clues { Headcount, Seat }
 import ./computer
 import ./detective { Detective }
 import ./night { Night }
-import ./scene { Move, PastNight, owed_in_all }
+import ./scene { Move, PastNight, View, owed_in_all }
 
 pub const nights = 3
 pub const player: Seat = 0
@@ -70,6 +70,19 @@ pub fn Game.start_next_night(edit self) {
   scene = @night.scene
   past = scene.past + [PastNight { board: scene.board, events: scene.events }]
   @night = deal_night(scene.board.headcount(), @seed, past)
+}
+
+pub fn Game.player_view(self) -> View {
+  claim result.seat == player and result.hand == @night.view(player).hand
+
+  @night.view(player)
+}
+
+// Returns every seat's view, which is the only way for the player to be shown another hand.
+pub fn Game.showdown(self) -> List<View> {
+  proved require @night.scene.is_over
+
+  @night.scene.board.seats().map(seat => @night.view(seat))
 }
 
 // Makes the player's move, or fails with a Refusal.

@@ -1,5 +1,10 @@
 // These tests run the real main on a simulated machine.
+import random
 import server/scenarios { becomes_true, run_command, start_command }
+import ./clues { Clue, Kind }
+import ./game { Game, player }
+import ./scene { Move, View }
+import ./story { Narrator }
 
 fn with_program(scene: fn()) { scenarios.run(main, autostart: false, scene) }
 
@@ -124,5 +129,77 @@ test "every printed deal is the printed offer, the totals add up, and the fewest
     for name, total in totals {
       expect ending.lower_ascii().contains(name) == (total == fewest)
     }
+  })
+}
+
+fn spelled(move: Move, view: View, narrator: Narrator) -> Text {
+  match move {
+    :stay_silent => "s"
+    :confess => "c"
+    :surrender(clue) => "{1 + (view.hand.find(clue) else panic("not in the hand"))}"
+    :propose(seat) => "pact {narrator.object(seat)}"
+    :warn(seat) => "warn {narrator.object(seat)}"
+    :reply(accepts) => if accepts { "yes" } else { "no" }
+  }
+}
+
+// A night that was played with no terminal, and what to type to play it again.
+data Rehearsal { input: Text, pocket: List<Clue>, showdown: List<View> }
+
+fn rehearse(edit game: Game, narrator: Narrator, edit rng: random.Rng) -> Rehearsal {
+  if game.night.scene.is_over { game.start_next_night() }
+  pocket = game.night.view(player).hand
+  var input = "\n"
+  while not game.night.scene.is_over {
+    if game.night.scene.mover() == player {
+      view = game.night.view(player)
+      move = rng.choice(view.legal_moves()) else panic("no legal move")
+      input.add("table\n{spelled(move, view, narrator)}\n")
+      game.play(move)
+    } else {
+      game.play_computer()
+    }
+  }
+
+  showdown = game.night.scene.board.seats().map(seat => game.night.view(seat))
+  Rehearsal { input, pocket, showdown }
+}
+
+fn check_clues_shown(output: Str, night: Rehearsal, narrator: Narrator) {
+  board = night.showdown[player].scene.board
+  listed = night.pocket.map(clue => "  {narrator.clue(clue)}\n").join("")
+  expect output.contains("You all swear to say nothing.\nIn your pocket you have:\n{listed}\n")
+  expect output.lines().filter(line => line.starts_with("  Crumb filed")).join("\n")
+    == board.deals.map(deal => "  Crumb filed {narrator.clue(deal.clue)}.").join("\n")
+
+  for clue in clues.deck(board.headcount()).filter(clue => not night.pocket.has(clue)) {
+    expect output.count(narrator.clue(clue)) == board.deals.count(deal => deal.clue == clue)
+  }
+
+  (during, some(after)) = output.cut_text("Over the sink") else panic("the night didn't close")
+  expect not during.contains(" was holding ")
+  for view in night.showdown[1..] {
+    opening = "  {narrator.subject(view.seat)} was holding "
+    line = after.lines().first_where(each => each.starts_with(opening)) else panic("left out")
+    for kind in Kind.all {
+      is_held = view.hand.any(clue => clue.about == player and clue.kind == kind)
+      expect line.contains(kind.name) == is_held
+    }
+  }
+}
+
+test "the player is shown their own clues, and no others until they're filed or the night ends" (
+  suspects: Headcount,
+  seed: Int,
+) with scenarios {
+  var game = Game.new(suspects, seed), rng = random.new(seed)
+  narrator = Narrator { rivals: game.rivals }
+  rehearsals = List.filled_by(3, _ => rehearse(edit game, narrator, edit rng))
+  input = rehearsals.map(night => night.input).join("")
+  with_program(() => {
+    output = run_command("--suspects {suspects} --seed {seed}", input: input).stdout
+    nights = output.split_text("=== Night").list()
+    expect nights.size == 4 and output.contains(" won, with ")
+    for at, night in rehearsals { check_clues_shown(nights[at + 1], night, narrator) }
   })
 }

@@ -20,7 +20,11 @@ pub fn Night.new(
   Night { scene: Scene { board, question, events: [:asked(question)], past }, hands, detective }
 }
 
-pub fn Night.view(self, seat: Seat) -> View { View { seat, hand: @hands[seat], scene: @scene } }
+pub fn Night.view(self, seat: Seat) -> View {
+  claim result.seat == seat and result.hand == @hands[seat] and result.scene == @scene
+
+  View { seat, hand: @hands[seat], scene: @scene }
+}
 
 // However the other hands are changed, a suspect sees just the same.
 pub proof fn other_hands_are_hidden(a: Night, b: Night, seat: Seat) {

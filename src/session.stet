@@ -48,7 +48,7 @@ fn Session.pause(edit self) {
 }
 
 fn Session.play_night(edit self) {
-  say(screen.night_opening(@narrator, @game.night.view(player)))
+  say(screen.night_opening(@narrator, @game.player_view()))
   var told = 0
   loop {
     for at in told..@game.night.scene.events.size { say(@narrator.tell(@game.night.scene, at)) }
@@ -57,13 +57,12 @@ fn Session.play_night(edit self) {
     if @game.night.scene.mover() == player { @take_turn() } else { @game.play_computer() }
   }
 
-  views = @game.night.scene.board.seats().map(seat => @game.night.view(seat))
-  say(screen.night_closing(@narrator, views))
+  say(screen.night_closing(@narrator, @game.showdown()))
 }
 
 // Asks until the player makes a legal move.
 fn Session.take_turn(edit self) {
-  view = @game.night.view(player)
+  view = @game.player_view()
   menu = [""] + screen.menu(@narrator, view)
   if view.scene.courted is not none {
     say([""] + screen.pocket(@narrator, view))
@@ -91,7 +90,7 @@ fn Session.take_turn(edit self) {
 // Carries out the commands that work at any time, and returns whatever was typed.
 fn Session.read_command(edit self) -> Command {
   line = @input.read_line() else fail Quit {}
-  typed = command.parse(line, @game.night.view(player), @game.rivals)
+  typed = command.parse(line, @game.player_view(), @game.rivals)
   match typed {
     :help => say(screen.rules())
     :show_table => say(screen.case_files(@narrator, @game.night.scene))
