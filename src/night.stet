@@ -66,6 +66,21 @@ pub fn a_move_gives_nothing_away(
   proof_only(differ_only_in_hands(a, b))
 }
 
+spec fn bluffs(scene: Scene, seat: Seat) -> Int {
+  scene.events.count(event => event == :backed_down(seat))
+}
+
+// The accused has been betrayed by somebody they warned, whose case is open, and even after this
+// answer will have given no clue about them tonight.
+spec fn calls_bluff(scene: Scene, move: Move) -> Bool {
+  accused = scene.question.accused
+  betrayer = scene.question.betrayer else return false
+  (move is :stay_silent | :confess or (move is :surrender(clue) and clue.about != betrayer))
+    and scene.events.has(:warned(accused, betrayer))
+    and scene.board.standings.get(betrayer)?.verdict == :unproven
+    and every deal in scene.board.deals { deal.informer != accused or deal.clue.about != betrayer }
+}
+
 // Makes a move for the suspect whose turn it is, or fails with a Refusal.
 pub fn Night.play(edit self, move: Move) {
   spec asked = old @scene.question
@@ -127,6 +142,34 @@ pub fn Night.play(edit self, move: Move) {
     } else {
       @scene.question == asked
     }
+  }
+
+  // The accused may whisper once before answering: a pact if neither side has one, or a first
+  // warning to a suspect whose case is open.
+  spec may_whisper = awaits_answer and not old @scene.has_whispered
+  claim if move is :propose(other) {
+    succeeds
+      == (may_whisper
+        and other != accused
+        and other < before.standings.size
+        and before.standings[accused].partner is none
+        and before.standings[other].partner is none)
+  }
+
+  claim if move is :warn(other) {
+    succeeds
+      == (may_whisper
+        and other != accused
+        and other < before.standings.size
+        and before.standings[other].verdict is :unproven
+        and not (old @scene.events).has(:warned(accused, other)))
+  }
+
+  // A bluff is put on record when it's called, and nobody is taken for a bluffer otherwise.
+  claim every seat: Seat {
+    bluffs(@scene, seat)
+      == bluffs(old @scene, seat)
+        + if succeeds and seat == accused and calls_bluff(old @scene, move) { 1 } else { 0 }
   }
 
   if @scene.refusal(@hands[@scene.mover()], move) is some(refusal) { fail refusal }

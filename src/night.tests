@@ -104,6 +104,50 @@ test "a warning that isn't made good is marked as a bluff" {
   expect night.scene.events.has(:backed_down(0)) == (answer != hit_back)
 }
 
+// Has seat 1 confess, or has seat 0 hand over the whole case against them.
+fn close_case_of_seat_1(edit night: Night, by_confession: Bool) {
+  if by_confession {
+    keep_silent_until(edit night, 1)
+    night.play(:confess)
+  } else {
+    keep_silent_until(edit night, 0)
+    night.play(:surrender(clue(1, :motive)))
+    night.play(:surrender(Clue { about: 0, kind: :motive, version: :second }))
+    night.play(:surrender(clue(1, :means)))
+    keep_silent_until(edit night, 0)
+    night.play(:surrender(clue(1, :opportunity)))
+  }
+}
+
+test "a suspect whose case is closed can't be warned" (seed: Int) {
+  var night = circle_night(seed)
+  close_case_of_seat_1(edit night, each(true, false))
+  keep_silent_until(edit night, 2)
+  expect night.play(:warn(1)) fails Refusal.case_is_closed
+  expect night.play(:warn(0)) succeeds
+}
+
+test "a warning is no bluff once its target's case is closed" (seed: Int) {
+  var night = circle_night(seed)
+  keep_silent_until(edit night, 2)
+  night.play(:warn(1))
+  close_case_of_seat_1(edit night, each(true, false))
+  keep_silent_until(edit night, 1)
+  night.play(:surrender(clue(2, :means)))
+  night.play(:stay_silent)
+  expect not night.scene.events.has(:backed_down(2))
+}
+
+test "a warning is no bluff if it was made good earlier in the night" (seed: Int) {
+  var night = circle_night(seed)
+  keep_silent_until(edit night, 0)
+  night.play(:warn(1))
+  night.play(:surrender(clue(1, :means)))
+  night.play(:surrender(Clue { about: 0, kind: :motive, version: :second }))
+  night.play(:stay_silent)
+  expect not night.scene.events.has(:backed_down(0))
+}
+
 // The totals are kept here from the rules' own words, with none of the board's arithmetic.
 test "any night ends, and its totals match a tally kept by hand" (headcount: Headcount, seed: Int) {
   var night = dealt_night(headcount, seed), rng = random.stream(seed, 2)
