@@ -118,6 +118,12 @@ pub fn Board.forfeit(self, informer: Seat, victim: Seat) -> Int {
   claim (result == 0)
     == (not @standings[informer].is_sworn and @standings[informer].partner != victim)
   claim 0 <= result <= oath_forfeit + pact_forfeit
+  claim result == match (@standings[informer].is_sworn, @standings[informer].partner == victim) {
+    (false, false) => 0
+    (false, true) => 3
+    (true, false) => 4
+    (true, true) => 7
+  }
 
   for_oath = if @standings[informer].is_sworn { oath_forfeit } else { 0 }
   for_oath + if @are_partners(informer, victim) { pact_forfeit } else { 0 }

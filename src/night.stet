@@ -13,6 +13,8 @@ pub fn Night.new(
   take detective_rng: random.Rng,
   take past: List<PastNight> = [],
 ) -> Night {
+  claim result.hands == old hands
+
   headcount = Headcount(hands.size)
   board = Board.new(headcount)
   var detective = Detective.new(headcount, detective_rng)
@@ -91,6 +93,10 @@ pub fn Night.play(edit self, move: Move) {
   claim if fails { identical(self, old self) }
   claim @scene.past == old @scene.past
 
+  // Nobody is ever forced to talk, to confess or to accept a pact.
+  claim if move is :stay_silent { succeeds == awaits_answer }
+  claim if move is :reply(_) { succeeds == (not old @scene.is_over and not awaits_answer) }
+
   // A clue that the detective wants is always accepted from the suspect who holds it, at the price
   // that he named. Its victim is then free to talk, and is asked next.
   claim if move is :surrender(clue) and awaits_answer {
@@ -110,9 +116,28 @@ pub fn Night.play(edit self, move: Move) {
 
   claim move is :surrender(_) or @scene.board.deals == before.deals
 
+  // A clue leaves a hand only by being surrendered, and none ever joins one.
+  claim @hands.size == (old @hands).size
+  claim every seat, hand in @hands {
+    every clue: Clue {
+      hand.has(clue)
+        == ((old @hands)[seat].has(clue)
+          and not (succeeds and seat == accused and move == :surrender(clue)))
+    }
+  }
+
+  // Only informing, or being informed on, ends an oath.
+  claim every seat, standing in @scene.board.standings {
+    standing.is_sworn
+      == (before.standings[seat].is_sworn
+        and not (succeeds and move is :surrender(clue) and (seat == accused or seat == clue.about)))
+  }
+
   // A confession costs the plea that was offered, and nobody is put down as confessing otherwise.
   claim if move is :confess and awaits_answer and asked.offer.plea is some(plea) {
-    succeeds and owed(@scene.board, accused) == owed(before, accused) + plea
+    succeeds
+      and @scene.board.standings[accused].verdict == :confessed(plea)
+      and owed(@scene.board, accused) == owed(before, accused) + plea
   }
 
   claim every seat, standing in @scene.board.standings {
@@ -163,6 +188,18 @@ pub fn Night.play(edit self, move: Move) {
         and other < before.standings.size
         and before.standings[other].verdict is :unproven
         and not (old @scene.events).has(:warned(accused, other)))
+  }
+
+  // A pact begins when it's accepted, and lasts until one side informs on the other.
+  claim every seat, standing in @scene.board.standings {
+    partner = before.standings[seat].partner
+    standing.partner == match move {
+      :reply(true) if succeeds and seat == accused => old @scene.courted
+      :reply(true) if succeeds and old @scene.courted == seat => some(accused)
+      :surrender(clue) if succeeds and seat == accused and partner == clue.about => none
+      :surrender(clue) if succeeds and seat == clue.about and partner == accused => none
+      else => partner
+    }
   }
 
   // A bluff is put on record when it's called, and nobody is taken for a bluffer otherwise.
