@@ -1,6 +1,6 @@
 // The detective, who decides whom to accuse next and what to offer. He sees only the board.
 import random
-import ./board { Board, Leniency, Plea }
+import ./board { Board, Leniency, Plea, is_surrendered }
 import ./clues { Headcount, Seat }
 
 pub const rounds = 3
@@ -45,6 +45,9 @@ pub fn Detective.first_question(edit self, board: Board) -> Question {
 // there's no case left to solve.
 pub fn Detective.move_on(edit self, board: Board, previous: Question) -> Question? {
   claim if result is some(next) { next.offer.leniency != previous.offer.leniency }
+  claim (result is none)
+    == ((old @agenda).is_empty()
+      or every standing in board.standings { standing.verdict is not :unproven })
 
   if @agenda.is_empty() or not board.seats().any(seat => board.is_open(seat)) { return none }
   Appointment { round, seat } = @agenda.remove(0)
@@ -79,7 +82,17 @@ fn Detective.haggle(edit self, previous: Leniency, mood: Mood) -> (Leniency, Moo
 // The more he has on file, the more a confession costs.
 pub fn usual_plea(on_file: Int) -> Int { 9 + on_file }
 
+// There's a plea exactly when the case is open: 9 days and 1 for each clue on file, give or take 2.
+pub spec fn is_fair_plea(plea: Plea?, board: Board, seat: Seat) -> Bool {
+  is_open = board.standings.get(seat)?.verdict == :unproven
+  days = plea else return not is_open
+  on_file = clues.Kind.all.count(kind => is_surrendered(board.deals, seat, kind))
+  is_open and 7 + on_file <= days <= 11 + on_file
+}
+
 fn Detective.plea(edit self, board: Board, seat: Seat) -> Plea? {
+  claim is_fair_plea(result, board, seat)
+
   if not board.is_open(seat) { return none }
   on_file = clues.Kind.all.size - board.missing(seat).size
   Plea(usual_plea(on_file) + @rng.between(-2, 2))

@@ -2,10 +2,15 @@
 import random
 import ./board { Board, Deal, owed }
 import ./clues { Clue, Headcount, Seat }
-import ./detective { Detective, Question }
+import ./detective { Detective, Question, is_fair_plea }
 import ./scene { Betrayal, Move, PastNight, Scene, View }
 
 pub type Night { pub readonly scene: Scene, hands: List<List<Clue>>, detective: Detective }
+
+// An accused suspect whose case is open can always confess.
+spec fn offers_fair_plea(scene: Scene) -> Bool {
+  scene.is_over or is_fair_plea(scene.question.offer.plea, scene.board, scene.question.accused)
+}
 
 // The detective has a generator of his own, so that what he says gives nothing away about the deal.
 pub fn Night.new(
@@ -14,6 +19,7 @@ pub fn Night.new(
   take past: List<PastNight> = [],
 ) -> Night {
   claim result.hands == old hands
+  claim offers_fair_plea(result.scene)
 
   headcount = Headcount(hands.size)
   board = Board.new(headcount)
@@ -92,6 +98,7 @@ pub fn Night.play(edit self, move: Move) {
 
   claim if fails { identical(self, old self) }
   claim @scene.past == old @scene.past
+  claim if offers_fair_plea(old @scene) { offers_fair_plea(@scene) }
 
   // Nobody is ever forced to talk, to confess or to accept a pact.
   claim if move is :stay_silent { succeeds == awaits_answer }

@@ -179,6 +179,32 @@ test "any night ends, and its totals match a tally kept by hand" (headcount: Hea
   }
 }
 
+test "whatever is played, everybody gets their three turns, unless no case is left open" (
+  headcount: Headcount,
+  seed: Int,
+) {
+  var night = dealt_night(headcount, seed), rng = random.stream(seed, 2)
+  var turns = List<(Int, Int)>(), betrayer: Seat? = none
+  while not night.scene.is_over {
+    asked = night.scene.question
+    expect asked.betrayer == betrayer
+    expect night.scene.events.last_where(event => event is :asked(_)) == :asked(asked)
+    move = rng.choice(night.view(night.scene.mover()).legal_moves()) else panic("no legal move")
+    night.play(move)
+    if move is :propose(_) | :reply(_) | :warn(_) {
+      expect not night.scene.is_over
+      continue
+    }
+
+    if betrayer is none { turns.push((asked.round, asked.accused)) }
+    expect Set.of(turns).size == turns.size and asked.round == turns.size.ceil_div(headcount)
+
+    betrayer = if move is :surrender(_) { asked.accused } else { none }
+    is_solved = night.scene.board.standings.all(standing => standing.verdict is not :unproven)
+    expect night.scene.is_over == (betrayer is none and (is_solved or turns.size == 3 * headcount))
+  }
+}
+
 // Returns the night with every hand but this seat's replaced.
 pub fn with_other_hands(night: Night, seat: Seat, take hands: List<List<Clue>>) -> Night {
   hands[seat] = night.hands[seat]
