@@ -21,6 +21,8 @@ pub data Clue { about: Seat, kind: Kind, version: Version }
 pub fn seats(headcount: Headcount) -> List<Seat> { List.filled_by(headcount, at => Seat(at)) }
 
 pub fn deck(headcount: Headcount) -> List<Clue> {
+  claim every clue in result { clue.about < headcount }
+
   var all = List<Clue>()
   for about in seats(headcount) {
     for kind in Kind.all {
@@ -31,14 +33,38 @@ pub fn deck(headcount: Headcount) -> List<Clue> {
   all
 }
 
+spec fn share_no_clue(hands: [List<Clue>]) -> Bool {
+  every a, hand in hands {
+    every b, other in hands {
+      a == b or every clue in hand { not other.has(clue) }
+    }
+  }
+}
+
 // Returns a hand for each seat, with no clue about its own holder. A third of the deck is left
 // over, so nobody knows whether the case against them can be completed at all.
 pub fn deal(headcount: Headcount, edit rng: random.Rng) -> List<List<Clue>> {
+  claim result.size == headcount
+  claim every seat, hand in result {
+    every clue in hand { clue.about != seat and clue.about < headcount }
+  }
+
+  claim share_no_clue(result)
+
   var pile = deck(headcount), order = seats(headcount)
   rng.shuffle(edit order)  // Whoever draws first skews what's left, so no seat always does.
 
   var hands = List.filled(headcount, List<Clue>())
   for seat in order {
+    invariant every clue in pile { clue.about < headcount }
+    invariant every holder, held in hands {
+      every clue in held {
+        clue.about != holder and clue.about < headcount and not pile.has(clue)
+      }
+    }
+
+    invariant share_no_clue(hands)
+
     hand = rng.sample(pile.filter(clue => clue.about != seat), hand_size)
     pile.retain(clue => not hand.has(clue))
     hands[seat] = hand.sorted_by(clue => (clue.about, Int(clue.kind), Int(clue.version)))
