@@ -122,15 +122,13 @@ spec fn differ_only_in_hands(a: Game, b: Game) -> Bool {
 }
 
 // Whatever the others hold, a computer suspect makes the same move.
-pub fn a_computer_ignores_other_hands(take a: Game, take b: Game) -> ProofOnly<Bool> {
+pub fn a_computer_ignores_other_hands(a: Game, b: Game) -> Bool {
   proved require differ_only_in_hands(a, b)
   claim result
 
   seat = a.night.scene.mover()
-  if a.night.view(seat).hand != b.night.view(seat).hand { return proof_only(true) }
-  a.play_computer()
-  b.play_computer()
-  proof_only(differ_only_in_hands(a, b))
+  if a.night.view(seat).hand != b.night.view(seat).hand { return true }
+  a.computer_move() == b.computer_move()
 }
 
 // If a suspect would make the same move with either of two hands, then deciding on it leaves no
