@@ -10,6 +10,9 @@ import ./scene { Move, View }
 const whim = 0.8
 
 pub fn choose(view: View, character: Character, edit rng: random.Rng) -> Move uses nothing {
+  // A move that was refused would crash the game.
+  claim view.scene.is_over or view.scene.refusal(view.hand, result) is none
+
   moves = view.legal_moves()
   if view.scene.courted is not none {
     return best_of([:reply(true)], view, character, edit rng) else :reply(false)
@@ -25,6 +28,8 @@ pub fn choose(view: View, character: Character, edit rng: random.Rng) -> Move us
 
 // Returns none unless some move is better than doing nothing.
 fn best_of(moves: [Move], view: View, character: Character, edit rng: random.Rng) -> Move? {
+  claim if result is some(move) { moves.has(move) }
+
   var best: Move? = none, best_gain = 0.0
   for move in moves {
     gain = gain_from(view, character, move) + whim * (2.0 * rng.float() - 1.0)
