@@ -137,9 +137,13 @@ pub fn deciding_gives_nothing_away(take a: Game, take b: Game) -> ProofOnly<Bool
   proved require differ_only_in_hands(a, b)
   claim result
 
-  if a.computer_move() != b.computer_move() { return proof_only(true) }
+  move = a.computer_move()
+  if b.computer_move() != move { return proof_only(true) }
   a.play_computer()
   b.play_computer()
+
+  // It's much quicker to prove for one kind of move at a time.
+  prove differ_only_in_hands(a, b) by { cases move }
   proof_only(differ_only_in_hands(a, b))
 }
 
