@@ -1,6 +1,6 @@
 import ./clues { Kind }
 import ./helpers { circle_night, clue, dealt_night, keep_silent_until }
-import ./scene { Refusal }
+import ./scene { Betrayal, Event, Refusal }
 
 test "if nobody cracks, everybody gets only the cook's week" (headcount: Headcount, seed: Int) {
   var night = dealt_night(headcount, seed)
@@ -202,6 +202,46 @@ test "whatever is played, everybody gets their three turns, unless no case is le
     betrayer = if move is :surrender(_) { asked.accused } else { none }
     is_solved = night.scene.board.standings.all(standing => standing.verdict is not :unproven)
     expect night.scene.is_over == (betrayer is none and (is_solved or turns.size == 3 * headcount))
+  }
+}
+
+// Returns what the table should see of this move, apart from a bluff and the next question.
+fn expected_events(before: Scene, move: Move) -> List<Event> {
+  asked = before.question
+  accused = asked.accused
+  match move {
+    :stay_silent => [:kept_silent(asked)]
+    :confess => [:confessed(accused, asked.offer.plea else panic("no plea"))]
+    :propose(other) => [:proposed(accused, other)]
+    :reply(accepts) => [:replied(before.mover(), accused, accepts)]
+    :warn(other) => [:warned(accused, other)]
+    :surrender(given) => {
+      standings = before.board.standings
+      broke_pact = standings[accused].partner == given.about
+      betrayal = Event.betrayed(Betrayal {
+        deal: Deal { informer: accused, clue: given, leniency: asked.offer.leniency },
+        forfeit: (if standings[accused].is_sworn { 4 } else { 0 }) + if broke_pact { 3 } else { 0 },
+        was_victim_sworn: standings[given.about].is_sworn,
+        broke_pact,
+      })
+
+      on_file = before.board.deals.count(deal => deal.clue.about == given.about)
+      if on_file == 2 { [betrayal, :convicted(given.about)] } else { [betrayal] }
+    }
+  }
+}
+
+// The story and the suspects' memories are both read from the events.
+test "every move is put on record as it happened" (headcount: Headcount, seed: Int) {
+  var night = dealt_night(headcount, seed), rng = random.stream(seed, 2)
+  while not night.scene.is_over {
+    before = night.scene
+    move = rng.choice(night.view(before.mover()).legal_moves()) else panic("no legal move")
+    night.play(move)
+    expect night.scene.events[..before.events.size] == before.events
+    added = night.scene.events[before.events.size..]
+    expect added.filter(event => event is not :asked(_) | :backed_down(_))
+      == expected_events(before, move)
   }
 }
 

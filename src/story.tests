@@ -39,6 +39,37 @@ test "a betrayal is told with its price, and only the first is a crack" {
   )
 }
 
+test "whispers are told with who said them to whom" {
+  var scene = circle_night().scene
+  scene.events = [
+    :proposed(1, 0),
+    :replied(0, 1, true),
+    :replied(2, 1, false),
+    :warned(2, 1),
+    :backed_down(2),
+  ]
+  expect whole_story(scene) == [
+    `  Agatha whispered to you: "I won't tell if you won't."`,
+    "  You shook on a PACT with Agatha.",
+    "  Basil pretended not to hear.",
+    `  Basil hissed at Agatha: "Talk about me, and I'll talk about you."`,
+    "  Basil had threatened to hit back, and the table noticed the bluff.",
+  ]
+}
+
+test "a broken pact is told, and frees a victim who was under no oath" {
+  var scene = circle_night().scene
+  deal = board.Deal { informer: 1, clue: clue(2, :means), leniency: 2 }
+  scene.events = [
+    :betrayed(Betrayal { deal, forfeit: 3, was_victim_sworn: false, broke_pact: true }),
+  ]
+  expect whole_story(scene)[2..] == [
+    "  So much for the pact.",
+    "  The gang's price for that: 3 days.",
+    "  That freed Basil to talk.",
+  ]
+}
+
 test "each round is headed once, and a conviction is announced" {
   var night = circle_night()
   for kind in Kind.all {
