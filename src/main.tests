@@ -66,6 +66,26 @@ test "a refused move is explained, and doesn't use up the turn" with scenarios {
   })
 }
 
+test "help prints the rules again, and table shows four suspects by default" with scenarios {
+  with_program(() => {
+    output = run_command("--seed 1", input: "help\ntable\n").stdout
+    expect output.count("All of you stole the pie") == 2
+    expect output.lines().count(line => line.contains("nothing  sworn")) == 4
+    expect not output.contains("=== Night")
+  })
+}
+
+test "the player sees the case files before an answer, and their pocket before a pact"
+    with scenarios {
+  with_program(() => {
+    output = run_command("--suspects 6 --seed 1", input: "s\nno\n".repeat(100)).stdout
+    pacts = output.count("Do you make a pact")
+    expect pacts > 0 and output.count("In your pocket you have:") == 3 + pacts
+    expect output.count("  On file  ") == output.count("  s  stay silent")
+    for night in 1..=3 { expect output.count("=== Night {night} of 3") == 1 }
+  })
+}
+
 test "the table seats three to six" with scenarios {
   with_program(() => {
     expect run_command("--suspects {each(3, 6)}").exit_code == 0

@@ -1,6 +1,7 @@
 import ./board { Deal }
 import ./detective { Offer }
-import ./helpers { circle_night, clue }
+import ./helpers { circle_night, clue, keep_silent_until }
+import ./scene { PastNight }
 
 const narrator = Narrator { rivals: [:agatha, :basil] }
 
@@ -89,4 +90,24 @@ test "the menu shows what breaking a pact would add" {
   view.scene.board.make_pact(player, 2)
   expect menu(narrator, view)[5].ends_with("-2, gang +7")
   expect case_files(narrator, view.scene)[1].contains("sworn  Basil")
+}
+
+test "the case files show a confession, and keep tonight's days apart from the total" {
+  var scene = view_after([]).scene
+  scene.past = [PastNight { board: view_after(Kind.all).scene.board, events: [] }]
+  scene.board.confess(1, 9)
+  expect case_files(narrator, scene)[2] == "  Agatha  CONFESSED  sworn  -         4       16     43"
+}
+
+test "the menu offers no warning to a closed case" {
+  var view = view_after([])
+  view.scene.board.confess(1, 9)
+  expect menu(narrator, view).has("  Or whisper first: pact Agatha/Basil, or warn Basil")
+}
+
+test "the menu says who is offering a pact" {
+  var night = circle_night()
+  keep_silent_until(edit night, 2)
+  night.play(:propose(player))
+  expect menu(narrator, night.view(player)) == ["Do you make a pact with Basil? (yes or no)"]
 }
