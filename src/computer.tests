@@ -99,3 +99,40 @@ fn betrayals(is_warned: Bool) -> Int {
 }
 
 test "a warning puts off a nervous suspect" { expect 2 * betrayals(true) < betrayals(false) }
+
+// Counts how often seat 1 informs on seat 0.
+fn reprisals(character: Character, past: [PastNight]) -> Int {
+  var count = 0
+  for seed in 0..100 {
+    var night = dealt_night(3, seed)
+    keep_silent_until(edit night, 1)
+    var view = offered(night.view(1), 6, 11)
+    view.scene.past = copy past
+    if choice(view, character, seed) is :surrender(given) and given.about == 0 { count += 1 }
+  }
+
+  count
+}
+
+test "Agatha pays back last night's betrayal, and Basil takes nothing personally" {
+  var night = circle_night()
+  keep_silent_until(edit night, 0)
+  night.play(:surrender(clue(1, :means)))
+
+  // The board is left level, so that only the memory differs.
+  last_night = PastNight { board: board.Board.new(3), events: night.scene.events }
+  expect reprisals(:agatha, [last_night]) > reprisals(:agatha, []) + 20
+  expect reprisals(:basil, [last_night]) == reprisals(:basil, [])
+}
+
+test "computer suspects offer pacts and give warnings of their own accord" {
+  var moves = List<Move>()
+  for seed in 0..20 {
+    night = dealt_night(4, seed)
+    for who in Character.all {
+      moves.push(choice(night.view(night.scene.mover()), who, seed))
+    }
+  }
+
+  expect moves.any(move => move is :propose(_)) and moves.any(move => move is :warn(_))
+}

@@ -23,6 +23,18 @@ test "everybody is accused once a round, and never twice running" (
   for at in 1..asked.size { expect asked[at].accused != asked[at - 1].accused }
 }
 
+test "anybody may be accused first, and the offers run from 1 to 6 days" {
+  var first_accused = Set<Int>(), offers = Set<Int>()
+  for seed in 0..50 {
+    asked = questions_to_a_silent_table(4, seed)
+    first_accused.add(asked[0].accused)
+    for question in asked { offers.add(question.offer.leniency) }
+  }
+
+  expect first_accused.keys().sorted() == [0, 1, 2, 3]
+  expect offers.keys().sorted() == [1, 2, 3, 4, 5, 6]
+}
+
 test "silence raises the offer, unless he's muddled" (headcount: Headcount, seed: Int) {
   asked = questions_to_a_silent_table(headcount, seed)
   for at in 1..asked.size {
