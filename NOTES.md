@@ -14,10 +14,12 @@
    surrendered against them. Nobody is sentenced twice for one pie.
 2. A deal gives exactly what was offered, whether it's days off for a clue or a plea for confessing.
 3. A clue earns leniency once, and only for the suspect who held it.
-4. Computer suspects never see the clues in other hands.
+4. Computer suspects never see the clues in other hands. Given the same moves, nothing that they
+   decide with depends on those hands, and that includes their random numbers.
 5. Whoever is betrayed is free to talk, and is asked next.
 6. Within a night, the detective never makes the same offer twice running.
-7. The fewest days of washing dishes wins.
+7. The fewest days of washing dishes, over all three nights, wins.
+8. The player is shown nothing of another hand until the night is over.
 
 ## Other rules that a player would notice
 - Two different clues prove each point against a suspect. Once one is on file, the other is no use.

@@ -30,19 +30,44 @@ Each pie costs everybody 7 days to begin with, and is three rounds of accusation
   They remember betrayals, broken pacts and called bluffs from one night to the next.
 
 ## What's proved, and what's tested
-Proved, for every move that the rules engine completes:
+The proofs cover the calls that return. That a game always ends, without a crash, is only tested.
+
+Proved of every move:
 - A suspect who hasn't confessed is convicted exactly when all three kinds of clue have been
   surrendered against them. Nobody confesses but by their own move, and a verdict never changes.
-- Surrendering a clue takes off exactly the days offered, and adds only the gang's forfeit.
-  Confessing adds exactly the plea. Nobody else's days change, unless the move convicts them.
+- Surrendering a clue takes off exactly the days offered, and adds only the gang's forfeit: 4 days
+  for the oath and 3 for a pact. Confessing adds exactly the plea. Nobody else's days change, unless
+  the move convicts them.
 - A clue is paid for at most once a night, and only to its holder, who is never refused if it adds
-  to an open case. A refused move changes nothing.
+  to an open case. No clue leaves a hand in any other way. A refused move changes nothing.
+- Whoever is due to answer may stay silent, and may confess if their case is open. The plea is 9
+  days, plus 1 for each clue on file against them, give or take 2.
 - Whoever is betrayed is freed from the oath and from any pact with the betrayer, and is asked next.
+  Within a night, only a betrayal ends an oath or a pact, and only a yes makes a pact.
+- A whisper is refused only if it's a second one for the question or names no other suspect, if
+  either side of a pact has one already, or if a warning repeats one or goes to a closed case. A
+  bluff is recorded exactly when NOTES.md says.
 - Within a night, the days offered for a clue change after every answer.
-- A computer suspect decides from its own view of the table, and that view is the same whatever the
-  other hands hold, given the same moves.
-- Of a list of totals, the winners are exactly those with the fewest days.
 
-Only tested: the deal, the order of turns, the size of each forfeit, adding up the three nights,
-reading commands, and that the printed offers, deals and totals agree. So are the computer suspects'
-estimates and judgment, and that a game always ends without a crash.
+Proved of the hidden hands:
+- Nobody is dealt a clue about themselves, or one that's in another hand. That each hand has four
+  different clues is only tested.
+- A computer suspect chooses a legal move, from its own view and in its own character. Given the
+  same moves so far, it chooses the same one whatever the others hold or held.
+- The deal, the detective and each computer decision draw on different streams of the seed. That
+  one stream says nothing about another is left to the generator.
+- The terminal's code is given only the player's hand until the night is over. A limit in
+  package.stet stops it from asking for another. What it then prints is only tested.
+
+Proved of a whole game:
+- Each night's case files and events are carried into the next, which starts with everybody sworn,
+  no pacts and nothing on file. What the computer suspects make of those events is only tested.
+- The ending is given each suspect's days over all three nights, and the winners of a list of totals
+  are exactly those with the fewest. That it prints their names is only tested.
+
+Also only tested: the order of turns and when a night ends, the 7 days for a pie and the 20 for a
+conviction, the record of events other than bluffs, reading commands, all the printed text, and the
+computer suspects' estimates and judgment.
+
+Checked as the game runs, which would stop if one failed: that the player and the computer suspects
+move only in their turn, and that a night is over before the next begins.
