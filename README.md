@@ -44,9 +44,9 @@ Proved of every move:
   days, plus 1 for each clue on file against them, give or take 2.
 - Whoever is betrayed is freed from the oath and from any pact with the betrayer, and is asked next.
   Within a night, only a betrayal ends an oath or a pact, and only a yes makes a pact.
-- A whisper is refused only if it's a second one for the question or names no other suspect, if
-  either side of a pact has one already, or if a warning repeats one or goes to a closed case. A
-  bluff is recorded exactly when NOTES.md says.
+- Whoever is due to answer may whisper once to another suspect: a pact exactly when neither has one,
+  or a warning exactly when it's their first to that suspect tonight and that case is open. A bluff
+  is recorded exactly when NOTES.md says.
 - Within a night, the days offered for a clue change after every answer.
 
 Proved of the hidden hands:

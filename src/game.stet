@@ -16,6 +16,7 @@ pub type Game {
   pub readonly night: Night,
   seed: Int,
 }
+  claim @night.scene.past.size < nights
 
 // Each use of chance has its own stream of the seed, so that none can give away another.
 type Stream = casting | whims | dealing | detective

@@ -98,6 +98,7 @@ pub fn Night.play(edit self, move: Move) {
 
   claim if fails { identical(self, old self) }
   claim @scene.past == old @scene.past
+  claim if succeeds { @scene.events.size > (old @scene.events).size }
   claim if offers_fair_plea(old @scene) { offers_fair_plea(@scene) }
 
   // Nobody is ever forced to talk, to confess or to accept a pact.
