@@ -104,6 +104,15 @@ test "a warning that isn't made good is marked as a bluff" {
   expect night.scene.events.has(:backed_down(0)) == (answer != hit_back)
 }
 
+test "a warning is no bluff until its target betrays you after it" {
+  var night = circle_night()
+  keep_silent_until(edit night, 2)
+  night.play(:surrender(clue(0, :means)))
+  night.play(:warn(2))
+  night.play(each(:stay_silent, :confess, :surrender(clue(1, :means))))
+  expect not night.scene.events.has(:backed_down(0))
+}
+
 // Has seat 1 confess, or has seat 0 hand over the whole case against them.
 fn close_case_of_seat_1(edit night: Night, by_confession: Bool) {
   if by_confession {
