@@ -3,7 +3,7 @@ import random
 import ./board { Board, Deal, owed }
 import ./clues { Clue, Headcount, Seat }
 import ./detective { Detective, Question, is_fair_plea }
-import ./scene { Betrayal, Move, PastNight, Scene, View }
+import ./scene { Betrayal, Event, Move, PastNight, Scene, View }
 
 pub type Night { pub readonly scene: Scene, hands: List<List<Clue>>, detective: Detective }
 
@@ -78,13 +78,23 @@ spec fn bluffs(scene: Scene, seat: Seat) -> Int {
   scene.events.count(event => event == :backed_down(seat))
 }
 
-// The accused has been betrayed by somebody they warned, whose case is open, and even after this
-// answer will have given no clue about them tonight.
+// The target has informed on this suspect at some time after being warned by them.
+spec fn is_defied(events: [Event], suspect: Seat, target: Seat) -> Bool {
+  any later, event in events {
+    event is :betrayed(betrayal)
+      and betrayal.deal.informer == target
+      and betrayal.deal.clue.about == suspect
+      and any earlier in 0..later { events[earlier] == :warned(suspect, target) }
+  }
+}
+
+// The accused has been betrayed by somebody they had already warned, whose case is open, and even
+// after this answer will have given no clue about them tonight.
 spec fn calls_bluff(scene: Scene, move: Move) -> Bool {
   accused = scene.question.accused
   betrayer = scene.question.betrayer else return false
   (move is :stay_silent | :confess or (move is :surrender(clue) and clue.about != betrayer))
-    and scene.events.has(:warned(accused, betrayer))
+    and is_defied(scene.events, accused, betrayer)
     and scene.board.standings.get(betrayer)?.verdict == :unproven
     and every deal in scene.board.deals { deal.informer != accused or deal.clue.about != betrayer }
 }

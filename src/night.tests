@@ -1,6 +1,7 @@
 import ./clues { Kind }
 import ./helpers { circle_night, clue, dealt_night, keep_silent_until }
-import ./scene { Betrayal, Event, Refusal }
+import ./reputation { credibility }
+import ./scene { Betrayal, Refusal }
 
 test "if nobody cracks, everybody gets only the cook's week" (headcount: Headcount, seed: Int) {
   var night = dealt_night(headcount, seed)
@@ -111,6 +112,30 @@ test "a warning is no bluff until its target betrays you after it" {
   night.play(:warn(2))
   night.play(each(:stay_silent, :confess, :surrender(clue(1, :means))))
   expect not night.scene.events.has(:backed_down(0))
+}
+
+fn credibility_after(take night: Night, moves: [Move]) -> F64 {
+  seat = night.scene.mover()
+  for move in moves { night.play(move) }
+  credibility(night.scene, seat)
+}
+
+test "no warning costs its maker any credibility before somebody else has had a turn" (
+  headcount: Headcount,
+  seed: Int,
+) {
+  var night = dealt_night(headcount, seed), rng = random.stream(seed, 2)
+  while not night.scene.is_over {
+    moves = night.view(night.scene.mover()).legal_moves()
+    for answer in moves.filter(move => move is :stay_silent | :confess | :surrender(_)) {
+      unwarned = credibility_after(night, [answer])
+      for warning in moves.filter(move => move is :warn(_)) {
+        expect credibility_after(night, [warning, answer]) == unwarned
+      }
+    }
+
+    night.play(rng.choice(moves) else panic("no legal move"))
+  }
 }
 
 // Has seat 1 confess, or has seat 0 hand over the whole case against them.
