@@ -32,8 +32,8 @@
 - A plea is 9 days, plus 1 for each clue on file against the accused, give or take 2.
 - A suspect has one pact at a time. It lasts until the night ends or either side breaks it.
 - The whole table overhears every pact offer and warning. Each suspect can warn another once a night.
-- A warning counts as a bluff if its target betrays you and you don't answer with a clue about them,
-  unless you've already given one that night or their case is closed.
+- A warning counts as a bluff each time that its target betrays you afterward and you don't answer
+  with a clue about them, unless you've already given one that night or their case is closed.
 - After each night, the player is shown what the others still held against them. The computer
   suspects are not.
 - Suspects who tie for the fewest days share the win.

@@ -114,6 +114,15 @@ test "a warning is no bluff until its target betrays you after it" {
   expect not night.scene.events.has(:backed_down(0))
 }
 
+test "a warning that answers one betrayal is called by the next" {
+  var night = circle_night()
+  keep_silent_until(edit night, 2)
+  for move in [Move.surrender(clue(0, :means)), :warn(2), :stay_silent] { night.play(move) }
+  keep_silent_until(edit night, 2)
+  for move in [Move.surrender(clue(0, :motive)), :stay_silent] { night.play(move) }
+  expect night.scene.events.count(event => event == :backed_down(0)) == 1
+}
+
 fn credibility_after(take night: Night, moves: [Move]) -> F64 {
   seat = night.scene.mover()
   for move in moves { night.play(move) }

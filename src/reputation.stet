@@ -11,12 +11,7 @@ fn remembered(scene: Scene, matches: fn(Event) -> Bool) -> F64 {
 
 // Returns how sore the victim is at this suspect, from 0 to 1.
 pub fn grudge(scene: Scene, victim: Seat, suspect: Seat) -> F64 {
-  betrayals = remembered(
-    scene,
-    event => event is :betrayed(betrayal)
-      and betrayal.deal.informer == suspect
-      and betrayal.deal.clue.about == victim,
-  )
+  betrayals = remembered(scene, event => event.is_betrayal(suspect, victim))
   1.0 - 0.3.pow(betrayals)
 }
 

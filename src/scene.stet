@@ -55,6 +55,12 @@ pub type Refusal =
   | other_is_in_pact
   | already_warned
 
+pub fn Event.is_betrayal(self, informer: Seat, victim: Seat) -> Bool {
+  self is :betrayed(betrayal)
+    and betrayal.deal.informer == informer
+    and betrayal.deal.clue.about == victim
+}
+
 // Returns the seat whose move it is.
 pub fn Scene.mover(self) -> Seat { @courted else @question.accused }
 
@@ -111,13 +117,19 @@ fn Scene.warning_refusal(self, other: Seat) -> Refusal? {
   if @events.has(:warned(@mover(), other)) { :already_warned } else { none }
 }
 
-// Says whether this answer lets a betrayer off, though the accused had warned them and has yet to
-// make good on it.
+// Says whether the target has informed on this suspect since being warned not to.
+fn Scene.has_ignored_warning(self, target: Seat, suspect: Seat) -> Bool {
+  warned_at = @events.find(:warned(suspect, target)) else return false
+  @events[warned_at..].any(event => event.is_betrayal(target, suspect))
+}
+
+// Says whether this answer lets a betrayer off, though the accused had warned them beforehand and
+// has yet to make good on it.
 pub fn Scene.is_backing_down(self, answer: Move) -> Bool {
   accused = @question.accused
   betrayer = @question.betrayer else return false
   hits_back = answer is :surrender(clue) and clue.about == betrayer
-  @events.has(:warned(accused, betrayer))
+  @has_ignored_warning(betrayer, accused)
     and @board.is_open(betrayer)
     and not hits_back
     and not @board.deals.any(deal => deal.informer == accused and deal.clue.about == betrayer)
