@@ -49,6 +49,21 @@ test "one clue from conviction, a cheap plea is taken" (who: Character, seed: In
   expect choice(offered(night.view(1), 1, 1), who, seed) == :confess
 }
 
+test "nobody confesses at the night's last question, when silence would end it" {
+  // Seat 1 is one clue from conviction, and has been threatened by both of the others.
+  var night = circle_night()
+  for (seat, kind) in [(0, Kind.means), (2, Kind.motive)] {
+    keep_silent_until(edit night, seat)
+    night.play(:warn(1))
+    given = night.view(seat).hand.first_where(held => held.about == 1 and held.kind == kind)
+    night.play(:surrender(given else panic("not in the hand")))
+  }
+
+  while clues.seats(3).any(seat => night.scene.turns_left(seat) > 0) { night.play(:stay_silent) }
+  expect night.scene.mover() == 1
+  expect choice(offered(night.view(1), 1, 9), each(Character.all), each(0..10)) != :confess
+}
+
 test "Agatha never breaks a pact" (seed: Int) {
   var night = circle_night(seed)
   keep_silent_until(edit night, 0)
