@@ -2,6 +2,7 @@ import ./board
 import ./detective
 import ./clues { Headcount, Kind }
 import ./helpers { circle_night, clue, dealt_night, keep_silent_until }
+import ./night { Night }
 import ./scene { PastNight }
 
 // Returns the view with another offer on the table, and nothing left to do but answer it.
@@ -62,6 +63,35 @@ test "nobody confesses at the night's last question, when silence would end it" 
   while clues.seats(3).any(seat => night.scene.turns_left(seat) > 0) { night.play(:stay_silent) }
   expect night.scene.mover() == 1
   expect choice(offered(night.view(1), 1, 9), each(Character.all), each(0..10)) != :confess
+}
+
+// Plays on in silence, to see whether anybody else would be asked while they still had a clue.
+fn could_be_betrayed_later(take night: Night, seat: Seat) -> Bool {
+  while not night.scene.is_over {
+    asked = night.scene.mover()
+    if asked != seat and not night.view(asked).hand.is_empty() { return true }
+    night.play(:stay_silent)
+  }
+
+  false
+}
+
+test "even the cheapest plea is turned down once nobody is left to talk" (
+  headcount: Headcount,
+  character: Character,
+  seed: Int,
+) {
+  var night = dealt_night(headcount, seed), rng = random.stream(seed, 2)
+  while not night.scene.is_over {
+    view = night.view(night.scene.mover())
+    if view.scene.board.is_open(view.seat) and not could_be_betrayed_later(night, view.seat) {
+      expect choice(offered(view, 1, 1), character, seed) != :confess
+    }
+
+    // Nobody whispers or confesses, so that cases stay open and hands run out.
+    answers = view.legal_moves().filter(move => move is :stay_silent | :surrender(_))
+    night.play(rng.choice(answers) else panic("silence is always allowed"))
+  }
 }
 
 test "Agatha never breaks a pact" (seed: Int) {
