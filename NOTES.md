@@ -34,6 +34,7 @@
 - The whole table overhears every pact offer and warning. Each suspect can warn another once a night.
 - A warning counts as a bluff each time that its target betrays you afterward and you don't answer
   with a clue about them, unless you've already given one that night or their case is closed.
+- A computer suspect never confesses once no other suspect has both a turn and a clue left.
 - After each night, the player is shown what the others still held against them. The computer
   suspects are not.
 - Suspects who tie for the fewest days share the win.

@@ -56,8 +56,18 @@ fn gain_from(view: View, character: Character, move: Move) -> F64 {
 
 fn gain_from_confessing(view: View, character: Character) -> F64 {
   plea = view.scene.question.offer.plea else panic("only a legal move is weighed")
+  if is_silence_safe(view) { return -F64(plea) }
+
   chances = leaks(view, view.seat, view.scene.board.missing(view.seat))
   expected_sentence_if_silent(chances) / character.nerve - F64(plea)
+}
+
+// The estimates allow everybody an extra turn, but it takes a betrayal to bring one about, and only
+// a suspect with both a turn and a clue left can start that.
+fn is_silence_safe(view: View) -> Bool {
+  scene = view.scene
+  others = scene.board.seats().filter(seat => seat != view.seat)
+  others.all(seat => scene.turns_left(seat) == 0 or scene.cards_left(seat) == 0)
 }
 
 // Silence turns down this plea, but the next betrayal brings another unless it's the last.
