@@ -21,6 +21,11 @@ pub fn Night.new(
   claim result.hands == old hands
   claim offers_fair_plea(result.scene)
 
+  // Nobody has whispered or been betrayed yet.
+  claim not result.scene.has_whispered and result.scene.courted is none
+  claim result.scene.events == [:asked(result.scene.question)]
+    and result.scene.question.betrayer is none
+
   headcount = Headcount(hands.size)
   board = Board.new(headcount)
   var detective = Detective.new(headcount, detective_rng)
@@ -208,6 +213,20 @@ pub fn Night.play(edit self, move: Move) {
         and not (old @scene.events).has(:warned(accused, other)))
   }
 
+  // A whisper is used up until the next question, and only the suspect who was offered a pact gets
+  // to reply.
+  claim if succeeds and not @scene.is_over {
+    @scene.has_whispered == match move {
+      :propose(_) | :warn(_) => true
+      :reply(_) => old @scene.has_whispered
+      :stay_silent | :confess | :surrender(_) => false
+    }
+  }
+
+  claim if succeeds {
+    @scene.courted == if move is :propose(other) { some(other) } else { none }
+  }
+
   // A pact begins when it's accepted, and lasts until one side informs on the other.
   claim every seat, standing in @scene.board.standings {
     partner = before.standings[seat].partner
@@ -218,6 +237,27 @@ pub fn Night.play(edit self, move: Move) {
       :surrender(clue) if succeeds and seat == clue.about and partner == accused => none
       else => partner
     }
+  }
+
+  // The record has just the warnings that were given, and shows which of them have been defied.
+  claim every suspect: Seat, target: Seat {
+    @scene.events.has(:warned(suspect, target))
+      == ((old @scene.events).has(:warned(suspect, target))
+        or (succeeds and suspect == accused and move == :warn(target)))
+  }
+
+  claim every suspect: Seat, target: Seat {
+    is_defied(@scene.events, suspect, target)
+      == (is_defied(old @scene.events, suspect, target)
+        or (succeeds
+          and target == accused
+          and (move is :surrender(clue) and clue.about == suspect)
+          and (old @scene.events).has(:warned(suspect, target))))
+  }
+
+  // The next question names a betrayer exactly when it follows a betrayal.
+  claim if succeeds and not @scene.is_over and move is :stay_silent | :confess | :surrender(_) {
+    @scene.question.betrayer == if move is :surrender(_) { some(accused) } else { none }
   }
 
   // A bluff is put on record when it's called, and nobody is taken for a bluffer otherwise.
