@@ -46,6 +46,9 @@ fn deal_night(headcount: Headcount, seed: Int, take past: List<PastNight>) -> Ni
   claim before clues.deal(_, rng) { rng == stream(seed, :dealing, past.size) }
   claim before Detective.new(_, rng) { rng == stream(seed, :detective, past.size) }
 
+  // Each seat plays with the hand that it was dealt.
+  claim before Night.new(hands, _, _) { clues.deal returned hands }
+
   var dealing = stream(seed, :dealing, past.size)
   Night.new(clues.deal(headcount, edit dealing), stream(seed, :detective, past.size), past)
 }
@@ -90,6 +93,10 @@ pub fn Game.showdown(self) -> List<View> {
 pub fn Game.play(edit self, move: Move) {
   require @night.scene.mover() == player
 
+  // The move that's played is the one that the player chose, and no other.
+  claim Night.play.calls.size == 1
+  claim before Night.play(_, played) { played == move }
+
   @night.play(move)
 }
 
@@ -104,6 +111,8 @@ pub fn Game.play_computer(edit self) {
       and character == (old @rivals)[scene.mover() - 1]
       and rng == stream(old @seed, :whims, scene.past.size, scene.events.size)
   }
+
+  claim before Night.play(_, played) { computer.choose returned played }
 
   move = @computer_move()
   @night.play(move) catch refusal { panic("a computer suspect's move was refused: {refusal}") }

@@ -86,6 +86,17 @@ test "the player sees the case files before an answer, and their pocket before a
   })
 }
 
+test "the player is in a pact only if they said yes" with scenarios {
+  with_program(() => {
+    reply = each("yes", "no")
+    output = run_command("--suspects 6 --seed 1", input: "s\n{reply}\n".repeat(100)).stdout
+    offers = output.count("Do you make a pact")
+    expect offers > 0
+    expect output.count("You shook on a PACT") == if reply == "yes" { offers } else { 0 }
+    expect output.count("You pretended not to hear") == if reply == "no" { offers } else { 0 }
+  })
+}
+
 test "the table seats three to six" with scenarios {
   with_program(() => {
     expect run_command("--suspects {each(3, 6)}").exit_code == 0
