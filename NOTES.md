@@ -8,6 +8,14 @@
   honored exactly. A negative total is days off.
 - **May the gang punish somebody who takes a deal?** Yes. The forfeit for a broken oath or pact is
   separate from the detective's leniency, and is shown before you answer.
+- **Should the seed stay hidden until the game ends?** It's printed first, so that any game can be
+  replayed. A player can use it to play ahead in a second terminal, and see what's held against
+  them. Printing it last would stop that, but a game that was killed couldn't be replayed.
+- **May a computer suspect offer a pact, and break it in the same turn?** Yes, in about one game in
+  thirty, though it costs them 3 days and gains nothing. It's mostly Elspeth, whom it suits. The
+  alternative is that a new pact holds at least until its maker has answered.
+- **How should a total below zero be announced?** As it is: "Basil won, with -5 days of dishes".
+  About one game in seven ends so. The alternative is "with 5 days off".
 
 ## Rules that must always hold
 1. Nobody is convicted unless they confessed, or a motive, a means and an opportunity have all been

@@ -33,6 +33,7 @@ Each pie costs everybody 7 days to begin with, and is three rounds of accusation
 The proofs cover the calls that return. That a game always ends, without a crash, is only tested.
 
 Proved of every move:
+- The move that's played is the one that was chosen.
 - A suspect who hasn't confessed is convicted exactly when all three kinds of clue have been
   surrendered against them. Nobody confesses but by their own move, and a verdict never changes.
 - Surrendering a clue takes off exactly the days offered, and adds only the gang's forfeit: 4 days
@@ -43,7 +44,8 @@ Proved of every move:
 - Whoever is due to answer may stay silent, and may confess if their case is open. The plea is 9
   days, plus 1 for each clue on file against them, give or take 2.
 - Whoever is betrayed is freed from the oath and from any pact with the betrayer, and is asked next.
-  Within a night, only a betrayal ends an oath or a pact, and only a yes makes a pact.
+  Within a night, only a betrayal ends an oath or a pact. A pact takes a yes from the suspect who
+  was offered it.
 - Whoever is due to answer may whisper once to another suspect: a pact exactly when neither has one,
   or a warning exactly when it's their first to that suspect tonight and that case is open. A bluff
   is recorded exactly when NOTES.md says.
@@ -54,10 +56,10 @@ Proved of the hidden hands:
   different clues is only tested.
 - A computer suspect chooses a legal move, from its own view and in its own character. Given the
   same moves so far, it chooses the same one whatever the others hold or held.
-- The deal, the detective and each computer decision draw on different streams of the seed. That
-  one stream says nothing about another is left to the generator.
-- The terminal's code is given only the player's hand until the night is over. A limit in
-  package.stet stops it from asking for another. What it then prints is only tested.
+- The deal, the detective and each computer decision ask for different streams of the seed. That
+  they get different numbers is only tested, and their independence is left to the generator.
+- The terminal's code can't ask for another hand until the night is over. It could still work one
+  out, from the seed or by trying moves on a copy of the night. That it shows none is only tested.
 
 Proved of a whole game:
 - Each night's case files and events are carried into the next, which starts with everybody sworn,
@@ -66,8 +68,8 @@ Proved of a whole game:
   are exactly those with the fewest. That it prints their names is only tested.
 
 Also only tested: the order of turns and when a night ends, the 7 days for a pie and the 20 for a
-conviction, the record of events other than bluffs, reading commands, all the printed text, and the
-computer suspects' estimates and judgment.
+conviction, the record of events other than warnings and bluffs, reading commands, all the printed
+text, and the computer suspects' estimates and judgment.
 
 Checked as the game runs, which would stop if one failed: that the player and the computer suspects
 move only in their turn, and that a night is over before the next begins.
