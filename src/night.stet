@@ -3,7 +3,7 @@ import random
 import ./board { Board, Deal, owed }
 import ./clues { Clue, Headcount, Seat }
 import ./detective { Detective, Question, is_fair_plea }
-import ./scene { Betrayal, Event, Move, PastNight, Scene, View }
+import ./scene { Betrayal, Move, PastNight, Scene, View, is_defied }
 
 pub type Night { pub readonly scene: Scene, hands: List<List<Clue>>, detective: Detective }
 
@@ -81,16 +81,6 @@ pub fn a_move_gives_nothing_away(
 
 spec fn bluffs(scene: Scene, seat: Seat) -> Int {
   scene.events.count(event => event == :backed_down(seat))
-}
-
-// The target has informed on this suspect at some time after being warned by them.
-spec fn is_defied(events: [Event], suspect: Seat, target: Seat) -> Bool {
-  any later, event in events {
-    event is :betrayed(betrayal)
-      and betrayal.deal.informer == target
-      and betrayal.deal.clue.about == suspect
-      and any earlier in 0..later { events[earlier] == :warned(suspect, target) }
-  }
 }
 
 // The accused has been betrayed by somebody they had already warned, whose case is open, and even
@@ -270,6 +260,13 @@ pub fn Night.play(edit self, move: Move) {
   if @scene.refusal(@hands[@scene.mover()], move) is some(refusal) { fail refusal }
   if move is :stay_silent | :confess | :surrender(_) and @scene.is_backing_down(move) {
     @scene.events.push(:backed_down(@scene.question.accused))
+  }
+
+  // It's much quicker to count the bluffs here, before the move adds events of its own.
+  prove every seat: Seat {
+    bluffs(@scene, seat)
+      == bluffs(old @scene, seat)
+        + if seat == accused and calls_bluff(old @scene, move) { 1 } else { 0 }
   }
 
   match move {

@@ -1,7 +1,7 @@
 import ./clues { Kind }
 import ./helpers { circle_night, clue, dealt_night, keep_silent_until }
 import ./reputation { credibility }
-import ./scene { Betrayal, Refusal }
+import ./scene { Betrayal, Event, Refusal }
 
 test "if nobody cracks, everybody gets only the cook's week" (headcount: Headcount, seed: Int) {
   var night = dealt_night(headcount, seed)

@@ -117,8 +117,19 @@ fn Scene.warning_refusal(self, other: Seat) -> Refusal? {
   if @events.has(:warned(@mover(), other)) { :already_warned } else { none }
 }
 
-// Says whether the target has informed on this suspect since being warned not to.
-fn Scene.has_ignored_warning(self, target: Seat, suspect: Seat) -> Bool {
+// The target has informed on this suspect at some time after being warned by them.
+pub spec fn is_defied(events: [Event], suspect: Seat, target: Seat) -> Bool {
+  any later, event in events {
+    event is :betrayed(betrayal)
+      and betrayal.deal.informer == target
+      and betrayal.deal.clue.about == suspect
+      and any earlier in 0..later { events[earlier] == :warned(suspect, target) }
+  }
+}
+
+fn Scene.is_warning_defied(self, suspect: Seat, target: Seat) -> Bool {
+  claim result == is_defied(@events, suspect, target)
+
   warned_at = @events.find(:warned(suspect, target)) else return false
   @events[warned_at..].any(event => event.is_betrayal(target, suspect))
 }
@@ -129,7 +140,7 @@ pub fn Scene.is_backing_down(self, answer: Move) -> Bool {
   accused = @question.accused
   betrayer = @question.betrayer else return false
   hits_back = answer is :surrender(clue) and clue.about == betrayer
-  @has_ignored_warning(betrayer, accused)
+  @is_warning_defied(accused, betrayer)
     and @board.is_open(betrayer)
     and not hits_back
     and not @board.deals.any(deal => deal.informer == accused and deal.clue.about == betrayer)
