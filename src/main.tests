@@ -234,3 +234,64 @@ test "the player is shown their own clues, and no others until they're filed or 
     for at, night in rehearsals { check_clues_shown(nights[at + 1], night, narrator) }
   })
 }
+
+// The player stays silent, and turns down every pact. Whichever of the two is out of place is
+// refused, which costs nothing.
+fn quiet_game(suspects: Headcount, seed: Int) -> Text {
+  run_command("--suspects {suspects} --seed {seed}", input: "s\nno\n".repeat(100)).stdout
+}
+
+fn text_after(output: Str, marker: Str) -> Str {
+  output.cut_text(marker).1 else panic("never printed: {marker}")
+}
+
+test "Elspeth doesn't answer with a clue about Clem just after making a pact with him"
+    with scenarios {
+  with_program(() => {
+    rest = text_after(quiet_game(3, 10), """
+      --- Round 2 of 3 ---
+
+      Crumb accused Clem. "My nose is never wrong twice in one evening."
+        Crumb raised the offer: 6 days off for a clue, or 10 days for confessing.
+        Clem CRACKED FIRST, and got 6 days off.
+        Crumb filed Elspeth's motive (a very long Lent).
+        The gang's price for that: 4 days.
+        That freed Elspeth to talk.
+
+      Crumb wheeled on Elspeth. "Well? Are you going to take that?"
+        Crumb lowered the offer: 5 days off for a clue, or 10 days for confessing.
+        Elspeth whispered to Clem: "I won't tell if you won't."
+        Clem shook on a PACT with Elspeth.
+      """)
+    (answer, _) = rest.cut_text("\n\n")
+    expect answer.starts_with("\n  Elspeth ")
+    expect not answer.contains("Crumb filed Clem's") and not answer.contains("The gang's price")
+  })
+}
+
+test "Clem still breaks a pact at his next question" with scenarios {
+  with_program(() => {
+    round_2 = text_after(text_after(quiet_game(3, 764), "=== Night 3"), "--- Round 2")
+    round_3 = text_after(text_after(round_2, "Dudley shook on a PACT with Clem."), "--- Round 3")
+    expect round_3.contains("""
+      Clem TALKED, and got 6 days off.
+        Crumb filed Dudley's means (a jammy cavalry saber).
+        So much for the pact.
+      """)
+    expect round_3.contains("\n=== Clem won, with 1 day of dishes ===\n")
+  })
+}
+
+test "the player may break a new pact at once, at the price shown" with scenarios {
+  with_program(() => {
+    output = run_command("--suspects 3 --seed 10", input: "\npact Clem\n1\n").stdout
+    rest = text_after(output, "Clem shook on a PACT with you.")
+    expect rest.contains("  1  Clem's means (a borrowed ladder)             -2, gang +7\n")
+    expect text_after(rest, "What do you do?\n  ").starts_with("""
+      You CRACKED FIRST, and got 2 days off.
+        Crumb filed Clem's means (a borrowed ladder).
+        So much for the pact.
+        The gang's price for that: 7 days.
+      """)
+  })
+}
