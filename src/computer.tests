@@ -102,6 +102,35 @@ test "Agatha never breaks a pact" (seed: Int) {
   expect not (move is :surrender(given) and given.about == 1)
 }
 
+// Returns the accused's view just after each pact that they could make, all through a random night.
+fn views_after_a_new_pact(headcount: Headcount, seed: Int) -> List<View> {
+  var night = dealt_night(headcount, seed), rng = random.stream(seed, 2), views = List<View>()
+  while not night.scene.is_over {
+    moves = night.view(night.scene.mover()).legal_moves()
+    for offer in moves.filter(move => move is :propose(_)) {
+      var accepted = copy night
+      for move in [offer, :reply(true)] { accepted.play(move) }
+      views.push(accepted.view(night.scene.mover()))
+    }
+
+    night.play(rng.choice(moves) else panic("no legal move"))
+  }
+
+  views
+}
+
+test "even for the best offer, nobody informs on a partner at the question that made the pact" (
+  headcount: Headcount,
+  character: Character,
+  seed: Int,
+) {
+  for view in views_after_a_new_pact(headcount, seed) {
+    if choice(offered(view, 6, 13), character, seed) is :surrender(given) {
+      expect not view.scene.board.are_partners(view.seat, given.about)
+    }
+  }
+}
+
 // Counts how often seat 2, as the butler, accepts a pact from seat 0.
 fn acceptances(past: [PastNight]) -> Int {
   var accepted = 0

@@ -157,6 +157,20 @@ pub fn deciding_gives_nothing_away(take a: Game, take b: Game) -> ProofOnly<Bool
   proof_only(differ_only_in_hands(a, b))
 }
 
+// Once a computer suspect's offer of a pact is accepted, their next move answers the question, and
+// isn't a clue about that partner.
+pub fn a_computer_keeps_a_new_pact(take game: Game, partner: Seat) -> Bool {
+  claim result
+
+  game.night.play(:propose(partner)) catch _ { return true }
+  game.night.play(:reply(true)) catch _ { return true }
+  match game.computer_move() {
+    :stay_silent | :confess => true
+    :surrender(clue) => clue.about != partner
+    :propose(_) | :reply(_) | :warn(_) => false
+  }
+}
+
 pub fn Game.totals(self) -> List<Int> {
   claim result.size == @night.scene.board.standings.size
   claim every seat, total in result { total == owed_in_all(@night.scene, seat) }
