@@ -11,9 +11,6 @@
 - **Should the seed stay hidden until the game ends?** It's printed first, so that any game can be
   replayed. A player can use it to play ahead in a second terminal, and see what's held against
   them. Printing it last would stop that, but a game that was killed couldn't be replayed.
-- **May a computer suspect offer a pact, and break it in the same turn?** Yes, in about one game in
-  thirty, though it costs them 3 days and gains nothing. It's mostly Elspeth, whom it suits. The
-  alternative is that a new pact holds at least until its maker has answered.
 - **How should a total below zero be announced?** As it is: "Basil won, with -5 days of dishes".
   About one game in seven ends so. The alternative is "with 5 days off".
 
@@ -28,6 +25,7 @@
 6. Within a night, the detective never makes the same offer twice running.
 7. The fewest days of washing dishes, over all three nights, wins.
 8. The player is shown nothing of another hand until the night is over.
+9. No computer suspect informs on a partner at the question where they made the pact.
 
 ## Other rules that a player would notice
 - Two different clues prove each point against a suspect. Once one is on file, the other is no use.
@@ -39,6 +37,8 @@
 - The oath is forfeited at most once a night, and is sworn again for each pie.
 - A plea is 9 days, plus 1 for each clue on file against the accused, give or take 2.
 - A suspect has one pact at a time. It lasts until the night ends or either side breaks it.
+- A computer suspect whose offer of a pact is accepted may still stay silent, confess or inform on
+  somebody else, and may break the pact from their next question on. The player may break it at once.
 - The whole table overhears every pact offer and warning. Each suspect can warn another once a night.
 - A warning counts as a bluff each time that its target betrays you afterward and you don't answer
   with a clue about them, unless you've already given one that night or their case is closed.

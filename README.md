@@ -56,6 +56,8 @@ Proved of the hidden hands:
   different clues is only tested.
 - A computer suspect chooses a legal move, from its own view and in its own character. Given the
   same moves so far, it chooses the same one whatever the others hold or held.
+- When a computer suspect's offer of a pact is accepted, its answer to that question isn't a clue
+  about that partner. That it may still break the pact later is only tested.
 - The deal, the detective and each computer decision ask for different streams of the seed. That
   they get different numbers is only tested, and their independence is left to the generator.
 - The terminal's code can't ask for another hand until the night is over. It could still work one

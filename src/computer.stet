@@ -28,18 +28,25 @@ pub fn choose(view: View, character: Character, edit rng: random.Rng) -> Move us
 
 // Returns none unless some move is better than doing nothing.
 fn best_of(moves: [Move], view: View, character: Character, edit rng: random.Rng) -> Move? {
-  claim if result is some(move) { moves.has(move) }
+  claim if result is some(move) { moves.has(move) and not breaks_new_pact(view, move) }
 
   var best: Move? = none, best_gain = 0.0
   for move in moves {
+    // Even a move that's ruled out draws its whim, or the later ones would get other numbers, and
+    // old seeds wouldn't replay.
     gain = gain_from(view, character, move) + whim * (2.0 * rng.float() - 1.0)
-    if gain > best_gain {
+    if gain > best_gain and not breaks_new_pact(view, move) {
       best = move
       best_gain = gain
     }
   }
 
   best
+}
+
+// The rules allow it, but it would pay the gang for a clue that could have been sold with no pact.
+fn breaks_new_pact(view: View, move: Move) -> Bool {
+  move is :surrender(clue) and view.scene.new_partner() == clue.about
 }
 
 // Returns how many days better this move is than doing nothing.

@@ -124,10 +124,30 @@ test "even for the best offer, nobody informs on a partner at the question that 
   character: Character,
   seed: Int,
 ) {
-  for view in views_after_a_new_pact(headcount, seed) {
-    if choice(offered(view, 6, 13), character, seed) is :surrender(given) {
+  var views = views_after_a_new_pact(headcount, seed)
+  for edit view in views {
+    view.scene.question.offer.leniency = 6
+    if choice(view, character, seed) is :surrender(given) {
       expect not view.scene.board.are_partners(view.seat, given.about)
     }
+  }
+}
+
+test "a new pact changes no answer but the one that would break it" (
+  headcount: Headcount,
+  character: Character,
+  seed: Int,
+) {
+  for view in views_after_a_new_pact(headcount, seed) {
+    // With the handshake off the record, the pact stands but is no longer new.
+    var older = copy view
+    older.scene.events.retain(event => event is not :replied(_, _, _))
+    usual = choice(older, character, seed)
+    if usual is :surrender(given) and view.scene.board.are_partners(view.seat, given.about) {
+      continue
+    }
+
+    expect choice(view, character, seed) == usual
   }
 }
 

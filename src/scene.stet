@@ -86,6 +86,11 @@ pub fn Scene.turns_left(self, seat: Seat) -> Int {
   )
 }
 
+// Returns who has just accepted a pact from the accused, who has yet to answer.
+pub fn Scene.new_partner(self) -> Seat? {
+  if @events.last() is some(:replied(partner, _, true)) { partner } else { none }
+}
+
 // Says why the mover, who holds this hand, can't make this move.
 pub fn Scene.refusal(self, hand: [Clue], move: Move) -> Refusal? {
   if @is_over { return :night_is_over }
