@@ -295,3 +295,23 @@ test "the player may break a new pact at once, at the price shown" with scenario
       """)
   })
 }
+
+test "a winning total below zero is announced as days off" with scenarios {
+  (suspects, seed, result, own) = each(
+    (3, 18, "Dudley won, with 4 days off", 61),
+    (3, 683, "Dudley won, with 1 day off", 41),
+    (4, 764, "Agatha and Clem won, with 3 days off", 41),
+    (3, 309, "Dudley won, with 0 days of dishes", 61),
+  )
+  with_program(() => {
+    expect quiet_game(suspects, seed).lines().last_items(2)
+      == ["=== {result} ===", "You have {own} days to think about it. The sink is that way."]
+  })
+}
+
+test "the last table keeps its minus signs" with scenarios {
+  with_program(() => {
+    expect quiet_game(3, 18)
+      .contains("\n  Dudley     7         0     4       -15       -4     -4\n\n=== Dudley won, ")
+  })
+}

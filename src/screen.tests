@@ -81,6 +81,17 @@ test "the parting words depend on whether the player won" {
   expect ending(narrator, [1, 1, 20])[2].starts_with("There's a pie cooling")
 }
 
+test "a player who loses is sent to the sink only if they have dishes to wash" {
+  expect ending(narrator, [each(-2, 0), 9, -5])[1..] == [
+    "=== Basil won, with 5 days off ===",
+    "You have no dishes to wash, and it still wasn't enough.",
+  ]
+  expect ending(narrator, [1, 9, -5])[1..] == [
+    "=== Basil won, with 5 days off ===",
+    "You have 1 day to think about it. The sink is that way.",
+  ]
+}
+
 test "a long line is broken, and keeps its indent" {
   expect wrap("  " + "pie ".repeat(20)) == ["  " + "pie ".repeat(19).trim(), "    pie"]
 }
