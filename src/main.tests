@@ -156,7 +156,9 @@ test "every printed deal is the printed offer, the totals add up, and the fewest
     fewest = totals.values().min()
     ending =
       output.lines().first_where(line => line.contains(" won, with ")) else panic("no winner")
-    expect number_before(ending, " of dishes") == fewest
+    days_off = number_before(ending, " off ===")
+    expect (days_off.map(count => -count) else number_before(ending, " of dishes")) == fewest
+    expect not ending.contains("-")
     for name, total in totals {
       expect ending.lower_ascii().contains(name) == (total == fewest)
     }

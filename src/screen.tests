@@ -92,6 +92,28 @@ test "a player who loses is sent to the sink only if they have dishes to wash" {
   ]
 }
 
+type Total = Int where -9 <= it <= 9  // Close to zero, so that ties and both signs are common.
+
+test "whatever the totals, the ending gives them truly, and with no minus sign" (
+  totals: [Total; 3],
+) {
+  [_, result, parting] = ending(narrator, totals.map(total => Int(total))) else panic("not 3 lines")
+  expect not result.contains("-") and not parting.contains("-")
+
+  announced = result.words().filter_map(word => word.to_int())
+  is_time_off = result.ends_with(" off ===")
+  expect is_time_off != result.ends_with(" of dishes ===")
+  expect is_time_off == totals.any(total => total < 0)
+  expect announced.size == 1
+    and totals.min() == if is_time_off { -announced[0] } else { announced[0] }
+
+  own = totals[player]
+  has_lost = totals.any(total => total < own)
+  expect parting.contains("no dishes to wash") == (has_lost and own <= 0)
+  expect (parting.starts_with("You have {own} day") and parting.contains("sink"))
+    == (has_lost and own > 0)
+}
+
 test "a long line is broken, and keeps its indent" {
   expect wrap("  " + "pie ".repeat(20)) == ["  " + "pie ".repeat(19).trim(), "    pie"]
 }

@@ -63,7 +63,11 @@ table aside(mood: Mood) -> Str {
   :muddled => "Crumb lost his notes"
 }
 
-pub fn days(count: Int) -> Text { count.with_noun("day") }
+pub fn days(count: Int) -> Text {
+  proved require count >= 0  // Only a table may show a minus sign.
+
+  count.with_noun("day")
+}
 
 fn Narrator.character(self, seat: Seat) -> Character? {
   if seat == player { none } else { @rivals[seat - 1] }
