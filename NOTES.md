@@ -11,8 +11,6 @@
 - **Should the seed stay hidden until the game ends?** It's printed first, so that any game can be
   replayed. A player can use it to play ahead in a second terminal, and see what's held against
   them. Printing it last would stop that, but a game that was killed couldn't be replayed.
-- **How should a total below zero be announced?** As it is: "Basil won, with -5 days of dishes".
-  About one game in seven ends so. The alternative is "with 5 days off".
 
 ## Rules that must always hold
 1. Nobody is convicted unless they confessed, or a motive, a means and an opportunity have all been
@@ -26,6 +24,7 @@
 7. The fewest days of washing dishes, over all three nights, wins.
 8. The player is shown nothing of another hand until the night is over.
 9. No computer suspect informs on a partner at the question where they made the pact.
+10. The ending never speaks of a negative number of days, and nobody's total is changed to suit it.
 
 ## Other rules that a player would notice
 - Two different clues prove each point against a suspect. Once one is on file, the other is no use.
@@ -46,5 +45,7 @@
 - After each night, the player is shown what the others still held against them. The computer
   suspects are not.
 - Suspects who tie for the fewest days share the win.
+- A winning total below zero is announced as days off, and any other as days of dishes. A player who
+  loses with zero or less is told that they have no dishes to wash. The tables keep their minus signs.
 - A line that isn't understood, or a move that's refused, doesn't use up the turn. The end of the
   input counts as `quit`, which exits with 0.

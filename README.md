@@ -68,6 +68,8 @@ Proved of a whole game:
   no pacts and nothing on file. What the computer suspects make of those events is only tested.
 - The ending is given each suspect's days over all three nights, and the winners of a list of totals
   are exactly those with the fewest. That it prints their names is only tested.
+- The function that puts a number of days into words is never given a negative one. That the ending
+  uses it, and gives the true totals as days off or days of dishes, is only tested.
 
 Also only tested: the order of turns and when a night ends, the 7 days for a pie and the 20 for a
 conviction, the record of events other than warnings and bluffs, reading commands, all the printed

@@ -200,11 +200,15 @@ pub fn ending(narrator: Narrator, totals: [Int]) -> List<Text> {
   names = winners.map(seat => narrator.subject(seat))
   last = names[names.size - 1]
   who = if names.size == 1 { last } else { "{names[..names.size - 1].join(", ")} and {last}" }
+  fewest = totals[winners[0]]
+  outcome = if fewest < 0 { "{days(-fewest)} off" } else { "{days(fewest)} of dishes" }
   parting = if game.is_winner(totals, player) {
     "There's a pie cooling on the windowsill. Nobody would ever know."
+  } else if totals[player] <= 0 {
+    "You have no dishes to wash, and it still wasn't enough."
   } else {
     "You have {days(totals[player])} to think about it. The sink is that way."
   }
 
-  ["", "=== {who} won, with {days(totals[winners[0]])} of dishes ===", parting]
+  ["", "=== {who} won, with {outcome} ===", parting]
 }
