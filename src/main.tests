@@ -317,3 +317,34 @@ test "the last table keeps its minus signs" with scenarios {
       .contains("\n  Dudley     7         0     4       -15       -4     -4\n\n=== Dudley won, ")
   })
 }
+
+// Returns the rest of the first night, from its third round.
+fn first_round_3(output: Str) -> Str { text_after(output.cut_text("=== Night 2").0, "--- Round 3") }
+
+test "a bluff is told after the silence that shows it" with scenarios {
+  with_program(() => {
+    expect first_round_3(quiet_game(3, 887)).contains("""
+      Crumb wheeled on Basil. "I knew that already. Who else was there?"
+        Crumb lowered the offer: 4 days off for a clue, or 12 days for confessing.
+        Basil studied the ceiling, and said nothing.
+        Basil had threatened to hit back, and the table noticed the bluff.
+
+      Crumb accused you.
+      """)
+  })
+}
+
+test "a bluff is told after the conviction that its answer brings about" with scenarios {
+  with_program(() => {
+    expect first_round_3(quiet_game(3, 916)).contains("""
+      Crumb wheeled on Basil. "I knew that already. Who else was there?"
+        Crumb lowered the offer: 4 days off for a clue, or 10 days for confessing.
+        Basil TALKED, and got 4 days off.
+        Crumb filed your means (a sticky library card).
+        Motive, means and opportunity! Crumb CONVICTED you: 20 days.
+        Basil had threatened to hit back, and the table noticed the bluff.
+
+      Crumb wheeled on you.
+      """)
+  })
+}
