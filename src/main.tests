@@ -165,6 +165,41 @@ test "every printed deal is the printed offer, the totals add up, and the fewest
   })
 }
 
+// A blank line comes before each question, and before the end of the night.
+fn check_bluffs_follow_answers(output: Str) {
+  for passage in output.split_text("\n\n").filter(each => each.contains("noticed the bluff")) {
+    lines = passage.lines()
+    bluff = lines[lines.size - 1]
+    expect passage.count("noticed the bluff") == 1 and bluff.ends_with("noticed the bluff.")
+
+    (bluffer, _) = bluff.cut_text("had threatened")
+    answers = [" said nothing.", " CONFESSED, ", " TALKED, "]
+    expect lines.any(line => line.starts_with(bluffer) and answers.any(each => line.contains(each)))
+  }
+}
+
+// The player warns whoever can be warned, and then gives this answer if it's allowed.
+fn blustering_game(suspects: Headcount, seed: Int, answer: Line) -> Text {
+  turn = "no\nwarn a\nwarn b\nwarn c\nwarn d\nwarn e\n{answer.text}\ns\n"
+  run_command("--suspects {suspects} --seed {seed}", input: turn.repeat(100)).stdout
+}
+
+test "whoever bluffs, it's told once, as the last line of their answer" (
+  suspects: Headcount,
+  seed: Int,
+  answer: Line,
+) with scenarios {
+  with_program(() => check_bluffs_follow_answers(blustering_game(suspects, seed, answer)))
+}
+
+test "the player's own bluff is told after their answer" with scenarios {
+  with_program(() => {
+    output = blustering_game(3, 1, :silent)
+    expect output.contains("said nothing.\n  You had threatened to hit back")
+    check_bluffs_follow_answers(output)
+  })
+}
+
 fn spelled(move: Move, view: View, narrator: Narrator) -> Text {
   match move {
     :stay_silent => "s"

@@ -257,6 +257,17 @@ pub fn Night.play(edit self, move: Move) {
         + if succeeds and seat == accused and calls_bluff(old @scene, move) { 1 } else { 0 }
   }
 
+  // It goes after all of the answer that shows it. Only the next question, if any, comes later.
+  claim if succeeds and calls_bluff(old @scene, move) {
+    size = @scene.events.size
+    if @scene.is_over {
+      @scene.events[size - 1] == :backed_down(accused)
+    } else {
+      @scene.events[size - 2] == :backed_down(accused)
+        and @scene.events[size - 1] == :asked(@scene.question)
+    }
+  }
+
   if @scene.refusal(@hands[@scene.mover()], move) is some(refusal) { fail refusal }
   if move is :stay_silent | :confess | :surrender(_) and @scene.is_backing_down(move) {
     @scene.events.push(:backed_down(@scene.question.accused))
