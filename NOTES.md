@@ -25,6 +25,8 @@
 8. The player is shown nothing of another hand until the night is over.
 9. No computer suspect informs on a partner at the question where they made the pact.
 10. The ending never speaks of a negative number of days, and nobody's total is changed to suit it.
+11. A bluff is told once, after all the lines of the answer that shows it, including any conviction,
+    and before Crumb's next question or the end of the night. That goes for the player's bluffs too.
 
 ## Other rules that a player would notice
 - Two different clues prove each point against a suspect. Once one is on file, the other is no use.

@@ -48,7 +48,8 @@ Proved of every move:
   was offered it.
 - Whoever is due to answer may whisper once to another suspect: a pact exactly when neither has one,
   or a warning exactly when it's their first to that suspect tonight and that case is open. A bluff
-  is recorded exactly when NOTES.md says.
+  is recorded exactly when NOTES.md says, once, and after the answer that shows it. That it's
+  printed there is only tested.
 - Within a night, the days offered for a clue change after every answer.
 
 Proved of the hidden hands:

@@ -269,27 +269,27 @@ pub fn Night.play(edit self, move: Move) {
   }
 
   if @scene.refusal(@hands[@scene.mover()], move) is some(refusal) { fail refusal }
-  if move is :stay_silent | :confess | :surrender(_) and @scene.is_backing_down(move) {
-    @scene.events.push(:backed_down(@scene.question.accused))
-  }
 
-  // It's much quicker to count the bluffs here, before the move adds events of its own.
-  prove every seat: Seat {
-    bluffs(@scene, seat)
-      == bluffs(old @scene, seat)
-        + if seat == accused and calls_bluff(old @scene, move) { 1 } else { 0 }
-  }
+  // This is judged before the answer changes the board, though it's recorded afterward.
+  backs_down = move is :stay_silent | :confess | :surrender(_) and @scene.is_backing_down(move)
+
+  // It's much quicker to prove this here, before the move adds events of its own.
+  prove backs_down == calls_bluff(old @scene, move)
 
   match move {
-    :stay_silent => {
-      @scene.events.push(:kept_silent(@scene.question))
-      @move_on()
-    }
+    :stay_silent => @scene.events.push(:kept_silent(@scene.question))
     :confess => @confess()
     :surrender(clue) => @surrender(clue)
     :propose(other) => @propose(other)
     :reply(accepts) => @reply(accepts)
     :warn(other) => @warn(other)
+  }
+
+  if backs_down { @scene.events.push(:backed_down(@scene.question.accused)) }
+  match move {
+    :stay_silent | :confess => @move_on()
+    :surrender(clue) => @ask(@detective.turn_on(@scene.board, @scene.question, clue.about))
+    :propose(_) | :reply(_) | :warn(_) => {}  // The question still stands.
   }
 }
 
@@ -298,7 +298,6 @@ fn Night.confess(edit self) {
   plea = @scene.question.offer.plea else panic("a confession is refused unless there's a plea")
   @scene.board.confess(seat, plea)
   @scene.events.push(:confessed(seat, plea))
-  @move_on()
 }
 
 fn Night.surrender(edit self, clue: Clue) {
@@ -315,7 +314,6 @@ fn Night.surrender(edit self, clue: Clue) {
   @scene.board.surrender(deal)
   @scene.events.push(:betrayed(Betrayal { deal, forfeit, was_victim_sworn, broke_pact }))
   if not @scene.board.is_open(victim) { @scene.events.push(:convicted(victim)) }
-  @ask(@detective.turn_on(@scene.board, question, victim))
 }
 
 fn Night.propose(edit self, other: Seat) {
