@@ -1,16 +1,7 @@
 # Notes
 
 ## Open questions about the spec
-- **What does "frees its victim to talk" mean?** Taken here as two things. Every suspect starts a
-  night under an oath of silence, which it costs days to break, and being betrayed lifts it. The
-  victim is also accused next, out of turn, and so can answer at once.
-- **Can leniency take a total below zero?** Yes, since a floor would shorten a deal that has to be
-  honored exactly. A negative total is days off.
-- **May the gang punish somebody who takes a deal?** Yes. The forfeit for a broken oath or pact is
-  separate from the detective's leniency, and is shown before you answer.
-- **Should the seed stay hidden until the game ends?** It's printed first, so that any game can be
-  replayed. A player can use it to play ahead in a second terminal, and see what's held against
-  them. Printing it last would stop that, but a game that was killed couldn't be replayed.
+None.
 
 ## Rules that must always hold
 1. Nobody is convicted unless they confessed, or a motive, a means and an opportunity have all been
@@ -19,7 +10,7 @@
 3. A clue earns leniency once, and only for the suspect who held it.
 4. Computer suspects never see the clues in other hands. Given the same moves, nothing that they
    decide with depends on those hands, and that includes their random numbers.
-5. Whoever is betrayed is free to talk, and is asked next.
+5. Whoever is betrayed is freed from the oath of silence, and gets the next answer.
 6. Within a night, the detective never makes the same offer twice running.
 7. The fewest days of washing dishes, over all three nights, wins.
 8. The player is shown nothing of another hand until the night is over.
@@ -36,10 +27,14 @@
 - A betrayed suspect's answer is an extra turn, and doesn't use up their turn in the round.
 - A night ends after three rounds, or at the first silence or confession that leaves no case open.
 - The oath is forfeited at most once a night, and is sworn again for each pie.
+- The gang's forfeit for a broken oath or pact is apart from Crumb's leniency, and is shown before
+  you answer.
+- A total may go below zero, since a floor would shorten a deal.
 - A plea is 9 days, plus 1 for each clue on file against the accused, give or take 2.
 - A suspect has one pact at a time. It lasts until the night ends or either side breaks it.
 - A computer suspect whose offer of a pact is accepted may still stay silent, confess or inform on
-  somebody else, and may break the pact from their next question on. The player may break it at once.
+  somebody else, and may break the pact from their next question on. The player may break a new pact
+  at once.
 - The whole table overhears every pact offer and warning. Each suspect can warn another once a night.
 - A warning counts as a bluff each time that its target betrays you afterward and you don't answer
   with a clue about them, unless you've already given one that night or their case is closed.
@@ -48,6 +43,8 @@
   suspects are not.
 - Suspects who tie for the fewest days share the win.
 - A winning total below zero is announced as days off, and any other as days of dishes. A player who
-  loses with zero or less is told that they have no dishes to wash. The tables keep their minus signs.
+  loses with zero or less is told that they have no dishes to wash. The tables keep their minus
+  signs.
+- The seed is printed first. A player who looks ahead with it spoils only their own game.
 - A line that isn't understood, or a move that's refused, doesn't use up the turn. The end of the
   input counts as `quit`, which exits with 0.
