@@ -1,7 +1,8 @@
 # Notes
 
 ## Open questions about the spec
-None.
+- One clue can break both a pact and a bought silence. Is that breaking your word once or twice? For
+  now it costs both prices, but is counted and remembered once, as an answer is one bluff at most.
 
 ## Rules that must always hold
 1. Nobody is convicted unless they confessed, or a motive, a means and an opportunity have all been
@@ -18,12 +19,20 @@ None.
 10. The ending never speaks of a negative number of days, and nobody's total is changed to suit it.
 11. A bluff is told once, after all the lines of the answer that shows it, including any conviction,
     and before Crumb's next question or the end of the night. That goes for the player's bluffs too.
+12. Blackmail only moves days between its two suspects, so the Hush column always adds up to zero.
+13. Nobody pays a blackmailer without saying yes, and then they pay exactly the price asked.
+14. A blackmailer who informs on somebody whose payment still stands repays exactly double, once.
+15. A computer suspect who would pay a price would pay any lower one at that moment. None pays
+    somebody who has no clues left, or informs on a payer at the question where they were paid.
+16. With `--no-blackmail`, a game prints exactly what it did before there was blackmail. A seed
+    deals the same hands either way.
 
 ## Other rules that a player would notice
 - Two different clues prove each point against a suspect. Once one is on file, the other is no use.
 - Nobody is dealt a clue about themselves.
 - Crumb pays nothing for a clue about somebody who has confessed or been convicted, and they can't
-  be warned. They're still accused in their turn, and can still sell clues.
+  be warned or blackmailed. They're still accused in their turn, and can still sell clues and
+  blackmail others.
 - A betrayed suspect's answer is an extra turn, and doesn't use up their turn in the round.
 - A night ends after three rounds, or at the first silence or confession that leaves no case open.
 - The oath is forfeited at most once a night, and is sworn again for each pie.
@@ -35,9 +44,21 @@ None.
 - A computer suspect whose offer of a pact is accepted may still stay silent, confess or inform on
   somebody else, and may break the pact from their next question on. The player may break a new pact
   at once.
-- The whole table overhears every pact offer and warning. Each suspect can warn another once a night.
+- The whole table overhears every pact offer, warning and demand. Each suspect can warn another once
+  a night, and blackmail them once, whether or not they pay.
 - A warning counts as a bluff each time that its target betrays you afterward and you don't answer
-  with a clue about them, unless you've already given one that night or their case is closed.
+  with a clue about them, unless you've already given one that night, their case is closed or they
+  have paid you at this question.
+- A refused demand is a bluff unless the answer to that question is a clue about the refuser, even
+  if the blackmailer gave one earlier. An answer is one bluff at most, and the warning's line wins.
+- Neither asking nor paying lifts an oath. A suspect may pay, or be paid by, several others at once,
+  and a payer and their blackmailer may still make a pact.
+- If two suspects have paid each other, whoever informs first repays double, and the other keeps
+  what they were paid.
+- A confession or a conviction refunds nothing, and the silence stays bought. A blackmailer whose
+  own clue convicts the payer still repays double.
+- Breaking your word means informing on a partner, or on somebody whose payment stands. Breaking the
+  oath doesn't count. The case files count that, and bluffs of both kinds, over the whole game.
 - A computer suspect never confesses once no other suspect has both a turn and a clue left.
 - After each night, the player is shown what the others still held against them. The computer
   suspects are not.
