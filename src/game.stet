@@ -35,22 +35,28 @@ pub proof fn no_stream_is_shared(a: (Stream, Size, Size), b: (Stream, Size, Size
   claim stream_index(a.0, a.1, a.2) != stream_index(b.0, b.1, b.2)
 }
 
-pub fn Game.new(headcount: Headcount, seed: Int) -> Game {
+pub fn Game.new(headcount: Headcount, seed: Int, allows_blackmail: Bool = true) -> Game {
   var casting = stream(seed, :casting)
   rivals = casting.sample(Character.all, headcount - 1).sorted_by(each => Int(each))
-  Game { rivals, night: deal_night(headcount, seed, []), seed }
+  Game { rivals, night: deal_night(headcount, seed, [], allows_blackmail), seed }
 }
 
-fn deal_night(headcount: Headcount, seed: Int, take past: List<PastNight>) -> Night {
+fn deal_night(
+  headcount: Headcount,
+  seed: Int,
+  take past: List<PastNight>,
+  allows_blackmail: Bool,
+) -> Night {
   // The detective's offers don't come from the same numbers as the hidden hands.
   claim before clues.deal(_, rng) { rng == stream(seed, :dealing, past.size) }
   claim before Detective.new(_, rng) { rng == stream(seed, :detective, past.size) }
 
   // Each seat plays with the hand that it was dealt.
-  claim before Night.new(hands, _, _) { clues.deal returned hands }
+  claim before Night.new(hands, _, _, _) { clues.deal returned hands }
 
   var dealing = stream(seed, :dealing, past.size)
-  Night.new(clues.deal(headcount, edit dealing), stream(seed, :detective, past.size), past)
+  hands = clues.deal(headcount, edit dealing)
+  Night.new(hands, stream(seed, :detective, past.size), past, allows_blackmail)
 }
 
 pub fn Game.is_over(self) -> Bool {
@@ -73,7 +79,7 @@ pub fn Game.start_next_night(edit self) {
 
   scene = @night.scene
   past = scene.past + [PastNight { board: scene.board, events: scene.events }]
-  @night = deal_night(scene.board.headcount(), @seed, past)
+  @night = deal_night(scene.board.headcount(), @seed, past, scene.allows_blackmail)
 }
 
 pub fn Game.player_view(self) -> View {

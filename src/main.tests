@@ -273,9 +273,10 @@ test "the player is shown their own clues, and no others until they're filed or 
 }
 
 // The player stays silent, and turns down every pact. Whichever of the two is out of place is
-// refused, which costs nothing.
-fn quiet_game(suspects: Headcount, seed: Int) -> Text {
-  run_command("--suspects {suspects} --seed {seed}", input: "s\nno\n".repeat(100)).stdout
+// refused, which costs nothing. There's no blackmail, as when these seeds were first played.
+fn old_quiet_game(suspects: Headcount, seed: Int) -> Text {
+  command = "--no-blackmail --suspects {suspects} --seed {seed}"
+  run_command(command, input: "s\nno\n".repeat(100)).stdout
 }
 
 fn text_after(output: Str, marker: Str) -> Str {
@@ -285,7 +286,7 @@ fn text_after(output: Str, marker: Str) -> Str {
 test "Elspeth doesn't answer with a clue about Clem just after making a pact with him"
     with scenarios {
   with_program(() => {
-    rest = text_after(quiet_game(3, 10), """
+    rest = text_after(old_quiet_game(3, 10), """
       --- Round 2 of 3 ---
 
       Crumb accused Clem. "My nose is never wrong twice in one evening."
@@ -308,7 +309,7 @@ test "Elspeth doesn't answer with a clue about Clem just after making a pact wit
 
 test "Clem still breaks a pact at his next question" with scenarios {
   with_program(() => {
-    round_2 = text_after(text_after(quiet_game(3, 764), "=== Night 3"), "--- Round 2")
+    round_2 = text_after(text_after(old_quiet_game(3, 764), "=== Night 3"), "--- Round 2")
     round_3 = text_after(text_after(round_2, "Dudley shook on a PACT with Clem."), "--- Round 3")
     expect round_3.contains("""
       Clem TALKED, and got 6 days off.
@@ -341,14 +342,14 @@ test "a winning total below zero is announced as days off" with scenarios {
     (3, 309, "Dudley won, with 0 days of dishes", 61),
   )
   with_program(() => {
-    expect quiet_game(suspects, seed).lines().last_items(2)
+    expect old_quiet_game(suspects, seed).lines().last_items(2)
       == ["=== {result} ===", "You have {own} days to think about it. The sink is that way."]
   })
 }
 
 test "the last table keeps its minus signs" with scenarios {
   with_program(() => {
-    expect quiet_game(3, 18)
+    expect old_quiet_game(3, 18)
       .contains("\n  Dudley     7         0     4       -15       -4     -4\n\n=== Dudley won, ")
   })
 }
@@ -358,7 +359,7 @@ fn first_round_3(output: Str) -> Str { text_after(output.cut_text("=== Night 2")
 
 test "a bluff is told after the silence that shows it" with scenarios {
   with_program(() => {
-    expect first_round_3(quiet_game(3, 887)).contains("""
+    expect first_round_3(old_quiet_game(3, 887)).contains("""
       Crumb wheeled on Basil. "I knew that already. Who else was there?"
         Crumb lowered the offer: 4 days off for a clue, or 12 days for confessing.
         Basil studied the ceiling, and said nothing.
@@ -371,7 +372,7 @@ test "a bluff is told after the silence that shows it" with scenarios {
 
 test "a bluff is told after the conviction that its answer brings about" with scenarios {
   with_program(() => {
-    expect first_round_3(quiet_game(3, 916)).contains("""
+    expect first_round_3(old_quiet_game(3, 916)).contains("""
       Crumb wheeled on Basil. "I knew that already. Who else was there?"
         Crumb lowered the offer: 4 days off for a clue, or 10 days for confessing.
         Basil TALKED, and got 4 days off.
@@ -380,6 +381,27 @@ test "a bluff is told after the conviction that its answer brings about" with sc
         Basil had threatened to hit back, and the table noticed the bluff.
 
       Crumb wheeled on you.
+      """)
+  })
+}
+
+test "with --no-blackmail, there's no sign of it, and it can't be typed" with scenarios {
+  with_program(() => {
+    output = old_quiet_game(3, 18)
+    expect not output.contains("Hush") and not output.contains("blackmail")
+    expect output.ends_with("""
+      === Dudley won, with 4 days off ===
+      You have 61 days to think about it. The sink is that way.
+
+      """)
+
+    typed = each("blackmail Agatha 3", "b d 3")
+    fumbled = run_command("--no-blackmail --suspects 3 --seed 18", input: "\nno\n{typed}\n").stdout
+    expect fumbled.ends_with("""
+      What do you do?
+      That's not one of your choices. Press Enter to see them, or type help.
+      You slipped out through the scullery window.
+
       """)
   })
 }

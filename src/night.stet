@@ -17,6 +17,7 @@ pub fn Night.new(
   take hands: List<List<Clue>>,
   take detective_rng: random.Rng,
   take past: List<PastNight> = [],
+  allows_blackmail: Bool = true,
 ) -> Night {
   claim result.hands == old hands
   claim offers_fair_plea(result.scene)
@@ -30,7 +31,8 @@ pub fn Night.new(
   board = Board.new(headcount)
   var detective = Detective.new(headcount, detective_rng)
   question = detective.first_question(board)
-  Night { scene: Scene { board, question, events: [:asked(question)], past }, hands, detective }
+  scene = Scene { board, question, events: [:asked(question)], past, allows_blackmail }
+  Night { scene, hands, detective }
 }
 
 pub fn Night.view(self, seat: Seat) -> View {
@@ -57,12 +59,13 @@ pub fn the_deal_gives_nothing_away(
   other_hands: List<List<Clue>>,
   rng: random.Rng,
   past: List<PastNight>,
+  allows_blackmail: Bool,
 ) -> ProofOnly<Bool> {
   require hands.size == other_hands.size
   claim result
 
-  a = Night.new(hands, rng, past)
-  b = Night.new(other_hands, rng, past)
+  a = Night.new(hands, rng, past, allows_blackmail)
+  b = Night.new(other_hands, rng, past, allows_blackmail)
   proof_only(differ_only_in_hands(a, b))
 }
 

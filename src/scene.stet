@@ -36,6 +36,7 @@ pub data Scene {
   courted: Seat? = none,        // who has to reply to a proposal before the question is answered
   is_over: Bool = false,
   past: List<PastNight>,
+  allows_blackmail: Bool,
 }
 
 // All that one suspect knows.

@@ -8,8 +8,8 @@ import ./story { Narrator }
 
 type Session { game: Game, narrator: Narrator, input: io.Reader }
 
-pub fn run(headcount: Headcount, seed: Int) {
-  game = Game.new(headcount, seed)
+pub fn run(headcount: Headcount, seed: Int, allows_blackmail: Bool) {
+  game = Game.new(headcount, seed, allows_blackmail)
   var session = Session { narrator: Narrator { rivals: game.rivals }, game, input: io.stdin() }
   say(["WHO CRACKS FIRST (game {seed})", ""])
   session.play() catch Quit(_) { say(["You slipped out through the scullery window."]) }

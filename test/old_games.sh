@@ -1,0 +1,26 @@
+#!/bin/sh
+# With --no-blackmail, $PROGRAM prints just what it did before there was blackmail. The checksums
+# were taken from that older program.
+set -eu
+
+for _ in $(seq 100); do printf 's\nno\n'; done > quiet
+for _ in $(seq 100); do
+  printf 'yes\nblackmail a 3\nb c 1\npact b\nwarn d\nwarn e\n2\ntable\nno\nhelp\nwarn a\ns\n'
+done > busy
+
+play() { "$PROGRAM" --no-blackmail --suspects "$1" --seed "$2" < "$3"; }
+
+play_many() {
+  for suspects in 3 4 5 6; do
+    for seed in $(seq 0 49); do play "$suspects" "$seed" "$1"; done
+  done
+}
+
+check() {
+  sum=$(cksum)
+  if [ "$sum" != "$2" ]; then echo "$1 changed: the checksum is now $sum"; exit 1; fi
+}
+
+play 3 18 quiet | check 'the quiet game with seed 18' '1305946913 25989'
+play_many quiet | check 'the quiet games' '3636714333 6413609'
+play_many busy | check 'the busy games' '2508661383 11690625'
