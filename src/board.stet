@@ -1,6 +1,6 @@
 // What everybody at the table knows about one pie theft: the clues that have been surrendered, who
 // is convicted, and what each suspect owes. Nothing here is secret.
-import ./clues { Clue, Headcount, Kind, Seat }
+import ./clues { Clue, Headcount, Kind, Seat, max_suspects }
 
 // All of these are days of washing dishes.
 pub const chore_days = 7  // what the cook gives the whole household for a missing pie
@@ -10,6 +10,7 @@ pub const pact_forfeit = 3
 
 pub type Leniency = Int where 1 <= it <= 6
 pub type Plea = Int where 1 <= it < conviction_days
+pub type Price = Int where 1 <= it <= 6  // of a blackmailer's silence
 
 pub type Verdict = unproven | confessed(Plea) | convicted
 
@@ -18,6 +19,10 @@ pub data Standing {
   is_sworn: Bool = true,  // still bound by the gang's oath of silence
   partner: Seat? = none,  // in a pact not to inform on each other
   forfeits: Int = 0,      // owed to the gang, and none of the detective's business
+  hush: Int = 0,          // taken on through blackmail, less what was passed on
+
+  // What each seat has paid for this suspect's silence, for as long as that payment stands.
+  paid_by: [Price?; max_suspects] = [none; max_suspects],
 }
 
 pub data Deal { informer: Seat, clue: Clue, leniency: Leniency }
@@ -38,6 +43,8 @@ pub type Board { pub readonly standings: List<Standing>, pub readonly deals: Lis
   claim every later in 0..@deals.size {
     every earlier in 0..later { not is_same_point(@deals[earlier].clue, @deals[later].clue) }
   }
+  // Blackmail only moves days about.
+  claim @standings.sum(standing => standing.hush) == 0
 
 spec fn is_same_point(a: Clue, b: Clue) -> Bool { a.about == b.about and a.kind == b.kind }
 
@@ -61,7 +68,7 @@ pub spec fn owed(board: Board, seat: Int) -> Int {
   }
 
   earned = board.deals.sum(deal => if deal.informer == seat { Int(deal.leniency) } else { 0 })
-  chore_days + sentence + standing.forfeits - earned
+  chore_days + sentence + standing.forfeits + standing.hush - earned
 }
 
 pub fn Board.new(headcount: Headcount) -> Board {
@@ -109,7 +116,8 @@ pub fn Board.leniency(self, seat: Seat) -> Int {
 pub fn Board.days(self, seat: Seat) -> Int {
   claim result == owed(self, seat)
 
-  chore_days + @sentence(seat) + @standings[seat].forfeits - @leniency(seat)
+  standing = @standings[seat]
+  chore_days + @sentence(seat) + standing.forfeits + standing.hush - @leniency(seat)
 }
 
 // Returns what the gang would make this suspect pay for informing on that one now.
@@ -139,6 +147,27 @@ pub fn Board.make_pact(edit self, a: Seat, b: Seat) {
   @standings[b].partner = a
 }
 
+pub fn Board.has_bought_silence(self, payer: Seat, blackmailer: Seat) -> Bool {
+  @standings[blackmailer].paid_by[payer] is not none
+}
+
+// Returns what this suspect would have to pay that one back for informing on them now.
+pub fn Board.repayment(self, informer: Seat, victim: Seat) -> Int {
+  if @standings[informer].paid_by[victim] is some(price) { 2 * price } else { 0 }
+}
+
+pub fn Board.buy_silence(edit self, payer: Seat, blackmailer: Seat, price: Price) {
+  require payer != blackmailer and not @has_bought_silence(payer, blackmailer)
+
+  @standings[blackmailer].paid_by[payer] = price
+  @pass_days(blackmailer, payer, price)
+}
+
+fn Board.pass_days(edit self, from: Seat, to: Seat, days: Int) {
+  @standings[from].hush -= days
+  @standings[to].hush += days
+}
+
 pub fn Board.confess(edit self, seat: Seat, plea: Plea) {
   require @is_open(seat)
 
@@ -151,6 +180,12 @@ pub fn Board.surrender(edit self, deal: Deal) {
 
   informer = deal.informer
   victim = deal.clue.about
+
+  // Neither owes the other any more silence, but only the informer has to repay.
+  @pass_days(victim, informer, @repayment(informer, victim))
+  @standings[informer].paid_by[victim] = none
+  @standings[victim].paid_by[informer] = none
+
   @standings[informer].forfeits += @forfeit(informer, victim)
   @standings[informer].is_sworn = false
   @standings[victim].is_sworn = false
