@@ -7,10 +7,11 @@ pub const chore_days = 7  // what the cook gives the whole household for a missi
 pub const conviction_days = 20
 pub const oath_forfeit = 4
 pub const pact_forfeit = 3
+pub const max_price = 6  // of a blackmailer's silence
 
 pub type Leniency = Int where 1 <= it <= 6
 pub type Plea = Int where 1 <= it < conviction_days
-pub type Price = Int where 1 <= it <= 6  // of a blackmailer's silence
+pub type Price = Int where 1 <= it <= max_price
 
 pub type Verdict = unproven | confessed(Plea) | convicted
 
@@ -152,7 +153,7 @@ pub fn Board.has_bought_silence(self, payer: Seat, blackmailer: Seat) -> Bool {
 }
 
 // Returns what this suspect would have to pay that one back for informing on them now.
-pub fn Board.repayment(self, informer: Seat, victim: Seat) -> Int {
+pub fn Board.repayment(self, informer: Seat, victim: Seat) -> Size {
   if @standings[informer].paid_by[victim] is some(price) { 2 * price } else { 0 }
 }
 

@@ -1,4 +1,5 @@
 // Reads what the player types.
+import ./board { Price }
 import ./cast { Character }
 import ./clues { Seat }
 import ./scene { Move, View }
@@ -18,6 +19,8 @@ pub fn parse(line: [u8], view: View, rivals: [Character]) -> Command {
     ["n" | "no"] => :move(:reply(false))
     ["p" | "pact", name] if seat_of(name, rivals) is some(seat) => :move(:propose(seat))
     ["w" | "warn", name] if seat_of(name, rivals) is some(seat) => :move(:warn(seat))
+    ["b" | "blackmail", name, days] if view.scene.allows_blackmail =>
+      blackmail(name, days, rivals) else :unknown
     ["t" | "table"] => :show_table
     ["h" | "help" | "?"] => :help
     ["q" | "quit"] => fail Quit {}
@@ -29,6 +32,10 @@ pub fn parse(line: [u8], view: View, rivals: [Character]) -> Command {
 fn surrender(number: Str, view: View) -> Command? {
   position = try number.to_int()
   if 1 <= position <= view.hand.size { :move(:surrender(view.hand[position - 1])) } else { none }
+}
+
+fn blackmail(name: Str, days: Str, rivals: [Character]) -> Command? {
+  :move(:blackmail(try seat_of(name, rivals), try Price.of(try days.to_int())))
 }
 
 // The start of a name will do, since no two begin with the same letter.

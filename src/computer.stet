@@ -14,6 +14,7 @@ pub fn choose(view: View, character: Character, edit rng: random.Rng) -> Move us
   claim view.scene.is_over or view.scene.refusal(view.hand, result) is none
 
   moves = view.legal_moves()
+  if view.scene.price_asked() is not none { return :reply(false) }
   if view.scene.courted is not none {
     return best_of([:reply(true)], view, character, edit rng) else :reply(false)
   }
@@ -52,7 +53,7 @@ fn breaks_new_pact(view: View, move: Move) -> Bool {
 // Returns how many days better this move is than doing nothing.
 fn gain_from(view: View, character: Character, move: Move) -> F64 {
   match move {
-    :stay_silent | :reply(false) => 0.0
+    :stay_silent | :reply(false) | :blackmail(_, _) => 0.0
     :confess => gain_from_confessing(view, character)
     :surrender(clue) => gain_from_informing(view, character, clue)
     :reply(true) => gain_from_pact(view, character, view.scene.question.accused)

@@ -1,7 +1,7 @@
 import ./board
 import ./detective
 import ./clues { Headcount, Kind }
-import ./helpers { circle_night, clue, dealt_night, keep_silent_until }
+import ./helpers { circle_night, clue, dealt_night, keep_silent_until, random_move }
 import ./night { Night }
 import ./scene { PastNight }
 
@@ -113,7 +113,7 @@ fn views_after_a_new_pact(headcount: Headcount, seed: Int) -> List<View> {
       views.push(accepted.view(night.scene.mover()))
     }
 
-    night.play(rng.choice(moves) else panic("no legal move"))
+    night.play(random_move(night.view(night.scene.mover()), edit rng))
   }
 
   views

@@ -1,6 +1,6 @@
 import random
 import ./clues { Headcount }
-import ./helpers { circle_night, clue, dealt_night, keep_silent_until }
+import ./helpers { circle_night, clue, dealt_night, keep_silent_until, random_move }
 
 test "the first estimate is close to how often it's true" {
   headcount: Headcount = each(3, 4, 6)
@@ -45,8 +45,8 @@ test "a sentence is never expected to cost more than confessing would" {
   expect expected_sentence([1.0, 1.0, 0.0]) == 0.0
 }
 
-fn check_estimates_all_night(headcount: Headcount, seed: Int) {
-  var night = dealt_night(headcount, seed), rng = random.stream(seed, 2)
+fn check_estimates_all_night(headcount: Headcount, seed: Int, allows_blackmail: Bool) {
+  var night = dealt_night(headcount, seed, allows_blackmail), rng = random.stream(seed, 2)
   while not night.scene.is_over {
     view = night.view(night.scene.mover())
     holder = rng.choice(clues.seats(headcount)) else panic("no seats")
@@ -58,7 +58,7 @@ fn check_estimates_all_night(headcount: Headcount, seed: Int) {
       expect if is_true { chance > 0.0 } else { chance < 1.0 }
     }
 
-    night.play(rng.choice(view.legal_moves()) else panic("no legal move"))
+    night.play(random_move(view, edit rng))
   }
 }
 
@@ -66,7 +66,9 @@ test "all night, every estimate is a chance, and never rules out the truth" (
   headcount: Headcount,
   seed: Int,
 ) {
-  check_estimates_all_night(headcount, seed)
+  check_estimates_all_night(headcount, seed, allows_blackmail: each(true, false))
 }
 
-test "a certainty isn't rounded above 1" { check_estimates_all_night(4, 15) }
+test "a certainty isn't rounded above 1" {
+  check_estimates_all_night(4, 15, allows_blackmail: false)
+}

@@ -173,7 +173,7 @@ pub fn a_computer_keeps_a_new_pact(take game: Game, partner: Seat) -> Bool {
   match game.computer_move() {
     :stay_silent | :confess => true
     :surrender(clue) => clue.about != partner
-    :propose(_) | :reply(_) | :warn(_) => false
+    :propose(_) | :reply(_) | :warn(_) | :blackmail(_, _) => false
   }
 }
 

@@ -3,6 +3,7 @@ import random
 import server/scenarios { becomes_true, run_command, start_command }
 import ./clues { Clue, Kind }
 import ./game { Game, player }
+import ./helpers { random_move }
 import ./scene { Move, View }
 import ./story { Narrator }
 
@@ -207,6 +208,7 @@ fn spelled(move: Move, view: View, narrator: Narrator) -> Text {
     :surrender(clue) => "{1 + (view.hand.find(clue) else panic("not in the hand"))}"
     :propose(seat) => "pact {narrator.object(seat)}"
     :warn(seat) => "warn {narrator.object(seat)}"
+    :blackmail(seat, price) => "blackmail {narrator.object(seat)} {price}"
     :reply(accepts) => if accepts { "yes" } else { "no" }
   }
 }
@@ -221,7 +223,7 @@ fn rehearse(edit game: Game, narrator: Narrator, edit rng: random.Rng) -> Rehear
   while not game.night.scene.is_over {
     if game.night.scene.mover() == player {
       view = game.night.view(player)
-      move = rng.choice(view.legal_moves()) else panic("no legal move")
+      move = random_move(view, edit rng)
       input.add("table\n{spelled(move, view, narrator)}\n")
       game.play(move)
     } else {

@@ -1,6 +1,6 @@
 // One night's interrogation about one pie. This is the only module that can read every hand.
 import random
-import ./board { Board, Deal, owed }
+import ./board { Board, Deal, Price, owed }
 import ./clues { Clue, Headcount, Seat }
 import ./detective { Detective, Question, is_fair_plea }
 import ./scene { Betrayal, Move, PastNight, Scene, View, is_defied }
@@ -210,7 +210,7 @@ pub fn Night.play(edit self, move: Move) {
   // to reply.
   claim if succeeds and not @scene.is_over {
     @scene.has_whispered == match move {
-      :propose(_) | :warn(_) => true
+      :propose(_) | :warn(_) | :blackmail(_, _) => true
       :reply(_) => old @scene.has_whispered
       :stay_silent | :confess | :surrender(_) => false
     }
@@ -286,13 +286,14 @@ pub fn Night.play(edit self, move: Move) {
     :propose(other) => @propose(other)
     :reply(accepts) => @reply(accepts)
     :warn(other) => @warn(other)
+    :blackmail(other, price) => @blackmail(other, price)
   }
 
   if backs_down { @scene.events.push(:backed_down(@scene.question.accused)) }
   match move {
     :stay_silent | :confess => @move_on()
     :surrender(clue) => @ask(@detective.turn_on(@scene.board, @scene.question, clue.about))
-    :propose(_) | :reply(_) | :warn(_) => {}  // The question still stands.
+    :propose(_) | :reply(_) | :warn(_) | :blackmail(_, _) => {}  // The question still stands.
   }
 }
 
@@ -312,10 +313,11 @@ fn Night.surrender(edit self, clue: Clue) {
   forfeit = @scene.board.forfeit(deal.informer, victim)
   broke_pact = @scene.board.are_partners(deal.informer, victim)
   was_victim_sworn = @scene.board.standings[victim].is_sworn
+  repaid = @scene.board.repayment(deal.informer, victim)
 
   @hands[deal.informer].retain(held => held != clue)
   @scene.board.surrender(deal)
-  @scene.events.push(:betrayed(Betrayal { deal, forfeit, was_victim_sworn, broke_pact }))
+  @scene.events.push(:betrayed(Betrayal { deal, forfeit, was_victim_sworn, broke_pact, repaid }))
   if not @scene.board.is_open(victim) { @scene.events.push(:convicted(victim)) }
 }
 
@@ -326,14 +328,28 @@ fn Night.propose(edit self, other: Seat) {
 }
 
 fn Night.reply(edit self, accepts: Bool) {
-  courted = @scene.courted.take() else panic("a reply is refused unless there's a proposal")
-  if accepts { @scene.board.make_pact(@scene.question.accused, courted) }
-  @scene.events.push(:replied(courted, @scene.question.accused, accepts))
+  courted = @scene.courted.take() else panic("a reply is refused unless one is due")
+  accused = @scene.question.accused
+  if @scene.price_asked() is some(price) {
+    if accepts { @scene.board.buy_silence(courted, accused, price) }
+    @scene.events.push(
+      if accepts { :paid(courted, accused, price) } else { :refused_to_pay(courted) }
+    )
+  } else {
+    if accepts { @scene.board.make_pact(accused, courted) }
+    @scene.events.push(:replied(courted, accused, accepts))
+  }
 }
 
 fn Night.warn(edit self, other: Seat) {
   @scene.events.push(:warned(@scene.question.accused, other))
   @scene.has_whispered = true
+}
+
+fn Night.blackmail(edit self, other: Seat, price: Price) {
+  @scene.events.push(:demanded(@scene.question.accused, other, price))
+  @scene.has_whispered = true
+  @scene.courted = other
 }
 
 fn Night.move_on(edit self) {

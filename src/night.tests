@@ -1,5 +1,5 @@
 import ./clues { Kind }
-import ./helpers { circle_night, clue, dealt_night, keep_silent_until }
+import ./helpers { circle_night, clue, dealt_night, keep_silent_until, random_move }
 import ./reputation { credibility }
 import ./scene { Betrayal, Event, Refusal }
 
@@ -143,7 +143,7 @@ test "no warning costs its maker any credibility before somebody else has had a 
       }
     }
 
-    night.play(rng.choice(moves) else panic("no legal move"))
+    night.play(random_move(night.view(night.scene.mover()), edit rng))
   }
 }
 
@@ -191,21 +191,83 @@ test "a warning is no bluff if it was made good earlier in the night" (seed: Int
   expect not night.scene.events.has(:backed_down(0))
 }
 
+test "a demand has to be replied to, and uses up the whisper" {
+  var night = circle_night()
+  keep_silent_until(edit night, 0)
+  question = night.scene.question
+  expect night.play(:blackmail(each(0, 3), 1)) fails Refusal.no_such_suspect
+  night.play(:blackmail(1, 5))
+  expect night.scene.mover() == 1 and night.scene.board.days(1) == 7
+  expect night.play(each(:stay_silent, :blackmail(2, 1))) fails Refusal.pay_or_refuse_first
+
+  pays = each(true, false)
+  night.play(:reply(pays))
+  expect night.scene.board.days(1) == if pays { 12 } else { 7 }
+  expect night.scene.mover() == 0 and night.scene.question == question
+  expect not night.scene.board.has_pact(0)
+  expect night.play(each(:warn(2), :propose(2), :blackmail(2, 1))) fails Refusal.already_whispered
+}
+
+test "each suspect can be blackmailed once a night by each other, and still make a pact" {
+  var night = circle_night()
+  keep_silent_until(edit night, 0)
+  for move in [Move.blackmail(1, 2), :reply(each(true, false)), :stay_silent] { night.play(move) }
+  keep_silent_until(edit night, 2)
+  for move in [Move.blackmail(1, 2), :reply(true), :stay_silent] { night.play(move) }
+  keep_silent_until(edit night, 0)
+  expect night.play(:blackmail(1, 1)) fails Refusal.already_blackmailed
+  expect night.play(each(:blackmail(2, 1), :propose(1))) succeeds
+}
+
+test "a partner can't be blackmailed for as long as the pact lasts" {
+  var night = circle_night()
+  keep_silent_until(edit night, 0)
+  for move in [Move.propose(1), :reply(true), :stay_silent] { night.play(move) }
+  keep_silent_until(edit night, 0)
+  expect night.play(:blackmail(1, 3)) fails Refusal.other_is_partner
+  night.play(:surrender(clue(1, :means)))
+  expect night.play(:blackmail(0, 3)) succeeds
+}
+
+test "a suspect whose case is closed can't be blackmailed, but can blackmail" (seed: Int) {
+  var night = circle_night(seed)
+  close_case_of_seat_1(edit night, each(true, false))
+  var other = copy night
+  keep_silent_until(edit night, 2)
+  expect night.play(:blackmail(1, 3)) fails Refusal.case_is_closed
+  keep_silent_until(edit other, 1)
+  expect other.play(:blackmail(2, 3)) succeeds
+}
+
+test "a night without blackmail refuses it" {
+  var night = dealt_night(3, 1, allows_blackmail: false)
+  keep_silent_until(edit night, 0)
+  expect night.play(:blackmail(1, 3)) fails Refusal.no_blackmail
+}
+
 // The totals are kept here from the rules' own words, with none of the board's arithmetic.
 test "any night ends, and its totals match a tally kept by hand" (headcount: Headcount, seed: Int) {
   var night = dealt_night(headcount, seed), rng = random.stream(seed, 2)
   var days = List.filled(headcount, 7), freed = Set<Int>(), told = List<Clue>()
-  var pacts = Set<(Int, Int)>()
+  var pacts = Set<(Int, Int)>(), payments = Map<(Int, Int), Int>(), demand: Int? = none
   while not night.scene.is_over {
     seat = night.scene.mover()
     offer = night.scene.question.offer
     accused = night.scene.question.accused
     view = night.view(seat)
     expect view.hand.size == night.scene.cards_left(seat)
-    move = try rng.choice(view.legal_moves())
+    move = random_move(view, edit rng)
     night.play(move)
 
-    if move is :reply(true) { pacts.extend([(seat, accused), (accused, seat)]) }
+    if move is :reply(true) and demand is some(price) {
+      payments[(seat, accused)] = price
+      days[seat] += price
+      days[accused] -= price
+    } else if move is :reply(true) {
+      pacts.extend([(seat, accused), (accused, seat)])
+    }
+
+    demand = if move is :blackmail(_, price) { price } else { none }
     if move is :confess { days[seat] += try offer.plea }
     if move is :surrender(given) {
       expect not told.has(given)
@@ -213,6 +275,12 @@ test "any night ends, and its totals match a tally kept by hand" (headcount: Hea
       days[seat] += (if freed.has(seat) { 0 } else { 4 }) - offer.leniency
       if pacts.has((seat, given.about)) { days[seat] += 3 }
       pacts.retain(pact => pact != (seat, given.about) and pact != (given.about, seat))
+      if payments.swap_remove((given.about, seat)) is some(price) {
+        days[seat] += 2 * price
+        days[given.about] -= 2 * price
+      }
+
+      _ = payments.swap_remove((seat, given.about))
       freed.extend([seat, given.about])
       kinds = Set.of(told.filter(each => each.about == given.about).map(each => each.kind))
       if kinds.size == 3 { days[given.about] += 20 }
@@ -232,9 +300,9 @@ test "whatever is played, everybody gets their three turns, unless no case is le
     asked = night.scene.question
     expect asked.betrayer == betrayer
     expect night.scene.events.last_where(event => event is :asked(_)) == :asked(asked)
-    move = rng.choice(night.view(night.scene.mover()).legal_moves()) else panic("no legal move")
+    move = random_move(night.view(night.scene.mover()), edit rng)
     night.play(move)
-    if move is :propose(_) | :reply(_) | :warn(_) {
+    if move is :propose(_) | :reply(_) | :warn(_) | :blackmail(_, _) {
       expect not night.scene.is_over
       continue
     }
@@ -256,6 +324,12 @@ fn expected_events(before: Scene, move: Move) -> List<Event> {
     :stay_silent => [:kept_silent(asked)]
     :confess => [:confessed(accused, asked.offer.plea else panic("no plea"))]
     :propose(other) => [:proposed(accused, other)]
+    :blackmail(other, price) => [:demanded(accused, other, price)]
+    :reply(accepts) if before.events.last() is some(:demanded(_, target, price)) => if accepts {
+      [:paid(target, accused, price)]
+    } else {
+      [:refused_to_pay(target)]
+    }
     :reply(accepts) => [:replied(before.mover(), accused, accepts)]
     :warn(other) => [:warned(accused, other)]
     :surrender(given) => {
@@ -266,6 +340,7 @@ fn expected_events(before: Scene, move: Move) -> List<Event> {
         forfeit: (if standings[accused].is_sworn { 4 } else { 0 }) + if broke_pact { 3 } else { 0 },
         was_victim_sworn: standings[given.about].is_sworn,
         broke_pact,
+        repaid: 2 * (standings[accused].paid_by[given.about] else 0),
       })
 
       on_file = before.board.deals.count(deal => deal.clue.about == given.about)
@@ -279,7 +354,7 @@ test "every move is put on record as it happened" (headcount: Headcount, seed: I
   var night = dealt_night(headcount, seed), rng = random.stream(seed, 2)
   while not night.scene.is_over {
     before = night.scene
-    move = rng.choice(night.view(before.mover()).legal_moves()) else panic("no legal move")
+    move = random_move(night.view(before.mover()), edit rng)
     night.play(move)
     expect night.scene.events[..before.events.size] == before.events
     added = night.scene.events[before.events.size..]

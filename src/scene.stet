@@ -1,5 +1,5 @@
 // The interrogation as the suspects see it, and the moves that are open to them.
-import ./board { Board, Deal, Plea, owed }
+import ./board { Board, Deal, Plea, Price, owed }
 import ./clues { Clue, Seat }
 import ./detective { Question }
 
@@ -7,9 +7,10 @@ pub type Move =
   | stay_silent
   | confess
   | surrender(Clue)
-  | propose(Seat)         // a pact, which the accused may whisper before answering
-  | reply(accepts: Bool)  // to a proposal
-  | warn(Seat)            // the other whisper: a threat to hit back, which may be a bluff
+  | propose(Seat)           // a pact, which the accused may whisper before answering
+  | reply(accepts: Bool)    // to a proposal or a demand
+  | warn(Seat)              // another whisper: a threat to hit back, which may be a bluff
+  | blackmail(Seat, Price)  // the third: a demand for days, in return for silence
 
 pub type Event =
   | asked(Question)
@@ -20,9 +21,18 @@ pub type Event =
   | proposed(from: Seat, to: Seat)
   | replied(from: Seat, to: Seat, accepts: Bool)
   | warned(from: Seat, to: Seat)
+  | demanded(from: Seat, to: Seat, price: Price)
+  | paid(from: Seat, to: Seat, price: Price)
+  | refused_to_pay(Seat)
   | backed_down(Seat)  // from a warning, which everybody now takes to have been a bluff
 
-pub data Betrayal { deal: Deal, forfeit: Int, was_victim_sworn: Bool, broke_pact: Bool }
+pub data Betrayal {
+  deal: Deal,
+  forfeit: Int,
+  was_victim_sworn: Bool,
+  broke_pact: Bool,
+  repaid: Size = 0,  // to a victim who had bought the informer's silence
+}
 
 pub data PastNight { board: Board, events: List<Event> }
 
@@ -33,7 +43,7 @@ pub data Scene {
   question: Question,  // once the night is over, the last one that was asked
   events: List<Event>,
   has_whispered: Bool = false,  // the accused gets one whisper for each question
-  courted: Seat? = none,        // who has to reply to a proposal before the question is answered
+  courted: Seat? = none,        // who has to reply to a whisper before the question is answered
   is_over: Bool = false,
   past: List<PastNight>,
   allows_blackmail: Bool,
@@ -55,11 +65,19 @@ pub type Refusal =
   | already_in_pact
   | other_is_in_pact
   | already_warned
+  | pay_or_refuse_first
+  | no_blackmail
+  | other_is_partner
+  | already_blackmailed
 
 pub fn Event.is_betrayal(self, informer: Seat, victim: Seat) -> Bool {
   self is :betrayed(betrayal)
     and betrayal.deal.informer == informer
     and betrayal.deal.clue.about == victim
+}
+
+pub fn Event.is_demand(self, blackmailer: Seat, target: Seat) -> Bool {
+  self is :demanded(from, to, _) and from == blackmailer and to == target
 }
 
 // Returns the seat whose move it is.
@@ -92,10 +110,18 @@ pub fn Scene.new_partner(self) -> Seat? {
   if @events.last() is some(:replied(partner, _, true)) { partner } else { none }
 }
 
+// Returns the price that has just been asked of the mover, who has yet to reply.
+pub fn Scene.price_asked(self) -> Price? {
+  if @events.last() is some(:demanded(_, _, price)) { price } else { none }
+}
+
 // Says why the mover, who holds this hand, can't make this move.
 pub fn Scene.refusal(self, hand: [Clue], move: Move) -> Refusal? {
   if @is_over { return :night_is_over }
-  if @courted is not none and move is not :reply(_) { return :reply_first }
+  if @courted is not none and move is not :reply(_) {
+    return if @price_asked() is none { :reply_first } else { :pay_or_refuse_first }
+  }
+
   match move {
     :stay_silent => none
     :confess => if @question.offer.plea is none { :nothing_to_confess } else { none }
@@ -104,6 +130,7 @@ pub fn Scene.refusal(self, hand: [Clue], move: Move) -> Refusal? {
     :surrender(clue) => if @board.wants(clue) { none } else { :already_on_file }
     :propose(other) => @whisper_refusal(other) else @pact_refusal(other)
     :warn(other) => @whisper_refusal(other) else @warning_refusal(other)
+    :blackmail(other, _) => @whisper_refusal(other) else @blackmail_refusal(other)
     :reply(_) => if @courted is none { :nothing_proposed } else { none }
   }
 }
@@ -121,6 +148,13 @@ fn Scene.pact_refusal(self, other: Seat) -> Refusal? {
 fn Scene.warning_refusal(self, other: Seat) -> Refusal? {
   if not @board.is_open(other) { return :case_is_closed }
   if @events.has(:warned(@mover(), other)) { :already_warned } else { none }
+}
+
+fn Scene.blackmail_refusal(self, other: Seat) -> Refusal? {
+  if not @allows_blackmail { return :no_blackmail }
+  if not @board.is_open(other) { return :case_is_closed }
+  if @board.are_partners(@mover(), other) { return :other_is_partner }
+  if @events.any(event => event.is_demand(@mover(), other)) { :already_blackmailed } else { none }
 }
 
 // The target has informed on this suspect at some time after being warned by them.
@@ -155,6 +189,10 @@ pub fn Scene.is_backing_down(self, answer: Move) -> Bool {
 pub fn View.legal_moves(self) -> List<Move> {
   var moves: List<Move> = [:stay_silent, :confess, :reply(true), :reply(false)]
   for clue in @hand { moves.push(:surrender(clue)) }
-  for other in @scene.board.seats() { moves.extend([:propose(other), :warn(other)]) }
+  for other in @scene.board.seats() {
+    moves.extend([:propose(other), :warn(other)])
+    for price in 1..=board.max_price { moves.push(:blackmail(other, price)) }
+  }
+
   moves.filter(move => @scene.refusal(@hand, move) is none)
 }

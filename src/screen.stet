@@ -134,18 +134,22 @@ fn terms(view: View, clue: Clue) -> Text {
 }
 
 pub table explain(refusal: Refusal) -> Str {
-  :night_is_over      => "Crumb has gone home."
-  :nothing_to_confess => "Your case is closed, so there's nothing left to confess."
-  :not_in_hand        => "You don't hold that clue."
-  :case_is_closed     => "That case is closed, so no clue can add to it."
-  :already_on_file    => "Crumb has that on file already, and won't pay for it twice."
-  :reply_first        => "Say yes or no to the pact first."
-  :nothing_proposed   => "Nobody has offered you a pact."
-  :no_such_suspect    => "Name one of the other suspects."
-  :already_whispered  => "Crumb is looking at you, so there's no time for another whisper."
-  :already_in_pact    => "You have a pact already."
-  :already_warned     => "You've warned them already."
-  :other_is_in_pact   => "They have a pact already."
+  :night_is_over       => "Crumb has gone home."
+  :nothing_to_confess  => "Your case is closed, so there's nothing left to confess."
+  :not_in_hand         => "You don't hold that clue."
+  :case_is_closed      => "That case is closed, so no clue can add to it."
+  :already_on_file     => "Crumb has that on file already, and won't pay for it twice."
+  :reply_first         => "Say yes or no to the pact first."
+  :nothing_proposed    => "Nobody has offered you a pact."
+  :no_such_suspect     => "Name one of the other suspects."
+  :already_whispered   => "Crumb is looking at you, so there's no time for another whisper."
+  :already_in_pact     => "You have a pact already."
+  :already_warned      => "You've warned them already."
+  :other_is_in_pact    => "They have a pact already."
+  :pay_or_refuse_first => "Say yes or no to the price first."
+  :no_blackmail        => "There's no blackmail in this game."
+  :other_is_partner    => "You can't blackmail your partner."
+  :already_blackmailed => "You've tried that on them already tonight."
 }
 
 // Takes every seat's view, since the player may see the others' secrets once they no longer matter.

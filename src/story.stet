@@ -103,6 +103,12 @@ pub fn Narrator.tell(self, scene: Scene, at: Size) -> List<Text> {
     :warned(from, to) => [
       "  {@subject(from)} hissed at {@object(to)}: \"Talk about me, and I'll talk about you.\"",
     ]
+    :demanded(from, to, price) => [
+      "  {@subject(from)} leaned toward {@object(to)}: "
+        + "\"Wash {days(price)} of my dishes, or I talk.\"",
+    ]
+    :paid(from, to, price) => ["  {@subject(from)} PAID {@object(to)} {days(price)} to keep quiet."]
+    :refused_to_pay(seat) => ["  {@subject(seat)} refused to pay."]
     :backed_down(seat) => [
       "  {@subject(seat)} had threatened to hit back, and the table noticed the bluff.",
     ]
@@ -153,6 +159,13 @@ fn Narrator.betrayal(self, earlier: [Event], betrayal: Betrayal) -> List<Text> {
   if betrayal.broke_pact { lines.push("  So much for the pact.") }
   if betrayal.forfeit > 0 {
     lines.push("  The gang's price for that: {days(betrayal.forfeit)}.")
+  }
+
+  if betrayal.repaid > 0 {
+    lines.push(
+      "  {@subject(deal.informer)} had been paid to keep quiet, "
+        + "and paid {@object(deal.clue.about)} back double: {days(betrayal.repaid)}."
+    )
   }
 
   if betrayal.was_victim_sworn or betrayal.broke_pact {

@@ -70,6 +70,30 @@ test "a broken pact is told, and frees a victim who was under no oath" {
   ]
 }
 
+test "blackmail is told with who asked whom, and for how much" {
+  var scene = circle_night().scene
+  scene.events = [:demanded(2, 0, 3), :paid(0, 2, 3), :demanded(0, 1, 1), :refused_to_pay(1)]
+  expect whole_story(scene) == [
+    `  Basil leaned toward you: "Wash 3 days of my dishes, or I talk."`,
+    "  You PAID Basil 3 days to keep quiet.",
+    `  You leaned toward Agatha: "Wash 1 day of my dishes, or I talk."`,
+    "  Agatha refused to pay.",
+  ]
+}
+
+test "a repayment is told after the gang's price" {
+  var scene = circle_night().scene
+  deal = board.Deal { informer: 2, clue: clue(0, :means), leniency: 2 }
+  scene.events = [
+    :betrayed(Betrayal { deal, forfeit: 4, was_victim_sworn: true, broke_pact: false, repaid: 6 }),
+  ]
+  expect whole_story(scene)[2..] == [
+    "  The gang's price for that: 4 days.",
+    "  Basil had been paid to keep quiet, and paid you back double: 6 days.",
+    "  That freed you to talk.",
+  ]
+}
+
 test "each round is headed once, and a conviction is announced" {
   var night = circle_night()
   for kind in Kind.all {
