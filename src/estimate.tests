@@ -29,7 +29,7 @@ test "a warning raises the estimate, but by less if it comes from a known bluffe
   unwarned = has_something_on(night.view(1), 0, 1)
   night.play(:warn(1))
   var doubtful = night.view(1)
-  doubtful.scene.events.insert(0, :backed_down(0))
+  doubtful.scene.events.insert(0, :backed_down(0, :warning))
   expect unwarned < has_something_on(doubtful, 0, 1) < has_something_on(night.view(1), 0, 1)
 }
 

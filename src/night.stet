@@ -3,7 +3,7 @@ import random
 import ./board { Board, Deal, Price, owed }
 import ./clues { Clue, Headcount, Seat }
 import ./detective { Detective, Question, is_fair_plea }
-import ./scene { Betrayal, Move, PastNight, Scene, View, is_defied }
+import ./scene { Betrayal, Move, PastNight, Scene, Threat, View, is_defied }
 
 pub type Night { pub readonly scene: Scene, hands: List<List<Clue>>, detective: Detective }
 
@@ -82,19 +82,36 @@ pub fn a_move_gives_nothing_away(
   proof_only(differ_only_in_hands(a, b))
 }
 
-spec fn bluffs(scene: Scene, seat: Seat) -> Int {
-  scene.events.count(event => event == :backed_down(seat))
+spec fn bluffs(scene: Scene, seat: Seat, threat: Threat) -> Int {
+  scene.events.count(event => event == :backed_down(seat, threat))
 }
 
-// The accused has been betrayed by somebody they had already warned, whose case is open, and even
-// after this answer will have given no clue about them tonight.
-spec fn calls_bluff(scene: Scene, move: Move) -> Bool {
+// The accused has been betrayed by somebody they had already warned, whose case is open and who
+// hasn't just paid them, and even after this answer will have given no clue about them tonight.
+spec fn drops_warning(scene: Scene, move: Move) -> Bool {
   accused = scene.question.accused
   betrayer = scene.question.betrayer else return false
   (move is :stay_silent | :confess or (move is :surrender(clue) and clue.about != betrayer))
     and is_defied(scene.events, accused, betrayer)
     and scene.board.standings.get(betrayer)?.verdict == :unproven
     and every deal in scene.board.deals { deal.informer != accused or deal.clue.about != betrayer }
+    and scene.new_payer() != betrayer
+}
+
+// The accused has just been refused, and answers with anything but a clue about the refuser.
+spec fn drops_demand(scene: Scene, move: Move) -> Bool {
+  refuser = scene.refuser() else return false
+  move is :stay_silent | :confess or (move is :surrender(clue) and clue.about != refuser)
+}
+
+spec fn called_bluff(scene: Scene, move: Move) -> Threat? {
+  if drops_warning(scene, move) {
+    :warning
+  } else if drops_demand(scene, move) {
+    :demand
+  } else {
+    none
+  }
 }
 
 // Makes a move for the suspect whose turn it is, or fails with a Refusal.
@@ -254,19 +271,23 @@ pub fn Night.play(edit self, move: Move) {
   }
 
   // A bluff is put on record when it's called, and nobody is taken for a bluffer otherwise.
-  claim every seat: Seat {
-    bluffs(@scene, seat)
-      == bluffs(old @scene, seat)
-        + if succeeds and seat == accused and calls_bluff(old @scene, move) { 1 } else { 0 }
+  claim every seat: Seat, threat: Threat {
+    bluffs(@scene, seat, threat)
+      == bluffs(old @scene, seat, threat)
+        + if succeeds and seat == accused and called_bluff(old @scene, move) == threat {
+          1
+        } else {
+          0
+        }
   }
 
   // It goes after all of the answer that shows it. Only the next question, if any, comes later.
-  claim if succeeds and calls_bluff(old @scene, move) {
+  claim if succeeds and called_bluff(old @scene, move) is some(threat) {
     size = @scene.events.size
     if @scene.is_over {
-      @scene.events[size - 1] == :backed_down(accused)
+      @scene.events[size - 1] == :backed_down(accused, threat)
     } else {
-      @scene.events[size - 2] == :backed_down(accused)
+      @scene.events[size - 2] == :backed_down(accused, threat)
         and @scene.events[size - 1] == :asked(@scene.question)
     }
   }
@@ -274,10 +295,11 @@ pub fn Night.play(edit self, move: Move) {
   if @scene.refusal(@hands[@scene.mover()], move) is some(refusal) { fail refusal }
 
   // This is judged before the answer changes the board, though it's recorded afterward.
-  backs_down = move is :stay_silent | :confess | :surrender(_) and @scene.is_backing_down(move)
+  is_answer = move is :stay_silent | :confess | :surrender(_)
+  bluff = if is_answer { @scene.bluff_shown_by(move) } else { none }
 
   // It's much quicker to prove this here, before the move adds events of its own.
-  prove backs_down == calls_bluff(old @scene, move)
+  prove bluff == called_bluff(old @scene, move)
 
   match move {
     :stay_silent => @scene.events.push(:kept_silent(@scene.question))
@@ -289,7 +311,10 @@ pub fn Night.play(edit self, move: Move) {
     :blackmail(other, price) => @blackmail(other, price)
   }
 
-  if backs_down { @scene.events.push(:backed_down(@scene.question.accused)) }
+  if bluff is some(threat) {
+    @scene.events.push(:backed_down(@scene.question.accused, threat))
+  }
+
   match move {
     :stay_silent | :confess => @move_on()
     :surrender(clue) => @ask(@detective.turn_on(@scene.board, @scene.question, clue.about))

@@ -102,7 +102,7 @@ test "a warning that isn't made good is marked as a bluff" {
   hit_back = Move.surrender(Clue { about: 2, kind: :motive, version: :second })
   answer = each(hit_back, :stay_silent, :confess, :surrender(clue(1, :means)))
   night.play(answer)
-  expect night.scene.events.has(:backed_down(0)) == (answer != hit_back)
+  expect night.scene.events.has(:backed_down(0, :warning)) == (answer != hit_back)
 }
 
 test "a warning is no bluff until its target betrays you after it" {
@@ -111,7 +111,7 @@ test "a warning is no bluff until its target betrays you after it" {
   night.play(:surrender(clue(0, :means)))
   night.play(:warn(2))
   night.play(each(:stay_silent, :confess, :surrender(clue(1, :means))))
-  expect not night.scene.events.has(:backed_down(0))
+  expect not night.scene.events.has(:backed_down(0, :warning))
 }
 
 test "a warning that answers one betrayal is called by the next" {
@@ -120,7 +120,7 @@ test "a warning that answers one betrayal is called by the next" {
   for move in [Move.surrender(clue(0, :means)), :warn(2), :stay_silent] { night.play(move) }
   keep_silent_until(edit night, 2)
   for move in [Move.surrender(clue(0, :motive)), :stay_silent] { night.play(move) }
-  expect night.scene.events.count(event => event == :backed_down(0)) == 1
+  expect night.scene.events.count(event => event == :backed_down(0, :warning)) == 1
 }
 
 fn credibility_after(take night: Night, moves: [Move]) -> F64 {
@@ -178,7 +178,7 @@ test "a warning is no bluff once its target's case is closed" (seed: Int) {
   keep_silent_until(edit night, 1)
   night.play(:surrender(clue(2, :means)))
   night.play(:stay_silent)
-  expect not night.scene.events.has(:backed_down(2))
+  expect not night.scene.events.has(:backed_down(2, :warning))
 }
 
 test "a warning is no bluff if it was made good earlier in the night" (seed: Int) {
@@ -188,7 +188,7 @@ test "a warning is no bluff if it was made good earlier in the night" (seed: Int
   night.play(:surrender(clue(1, :means)))
   night.play(:surrender(Clue { about: 0, kind: :motive, version: :second }))
   night.play(:stay_silent)
-  expect not night.scene.events.has(:backed_down(0))
+  expect not night.scene.events.has(:backed_down(0, :warning))
 }
 
 test "a demand has to be replied to, and uses up the whisper" {
@@ -243,6 +243,69 @@ test "a night without blackmail refuses it" {
   var night = dealt_night(3, 1, allows_blackmail: false)
   keep_silent_until(edit night, 0)
   expect night.play(:blackmail(1, 3)) fails Refusal.no_blackmail
+}
+
+fn all_bluffs(night: Night) -> List<Event> {
+  night.scene.events.filter(event => event is :backed_down(_, _))
+}
+
+test "a refused demand is a bluff, unless the answer is a clue about the refuser" {
+  var night = circle_night()
+  keep_silent_until(edit night, 0)
+  pays = each(true, false)
+  follow_through = Move.surrender(Clue { about: 2, kind: :motive, version: :second })
+  answer = each(follow_through, :stay_silent, :confess, :surrender(clue(1, :means)))
+  for move in [Move.blackmail(2, 3), :reply(pays), answer] { night.play(move) }
+  while not night.scene.is_over { night.play(:stay_silent) }
+  if pays or answer == follow_through {
+    expect all_bluffs(night).is_empty()
+  } else {
+    expect all_bluffs(night) == [Event.backed_down(0, :demand)]
+  }
+}
+
+test "an earlier clue about the refuser doesn't make good on a demand" {
+  var night = circle_night()
+  keep_silent_until(edit night, 0)
+  night.play(:surrender(clue(1, :means)))
+  keep_silent_until(edit night, 0)
+  for move in [Move.blackmail(1, 3), :reply(false), :stay_silent] { night.play(move) }
+  expect all_bluffs(night) == [Event.backed_down(0, :demand)]
+}
+
+// Seat 0 has warned seat 2, who has just informed on them.
+fn night_with_a_defied_warning() -> Night {
+  var night = circle_night()
+  keep_silent_until(edit night, 0)
+  night.play(:warn(2))
+  keep_silent_until(edit night, 2)
+  night.play(:surrender(clue(0, :means)))
+  night
+}
+
+test "an answer is one bluff at most, and a warned betrayer who pays may be let off" {
+  hit_back = Move.surrender(Clue { about: 2, kind: :motive, version: :second })
+  (target, pays, answer, threat): (Seat, Bool, Move, Threat?) = each(
+    (2, true, :stay_silent, none),
+    (2, true, :surrender(clue(1, :means)), none),
+    (2, false, :stay_silent, :warning),
+    (2, false, hit_back, none),
+    (1, true, :stay_silent, :warning),
+    (1, false, :stay_silent, :warning),
+    (1, false, :surrender(clue(1, :means)), :warning),
+    (1, false, hit_back, :demand),
+  )
+  var night = night_with_a_defied_warning()
+  for move in [Move.blackmail(target, 2), :reply(pays), answer] { night.play(move) }
+  expect all_bluffs(night) == [threat].filter_map(each => each.map(it => Event.backed_down(0, it)))
+}
+
+test "a payment doesn't excuse the warning when the payer informs again" {
+  var night = night_with_a_defied_warning()
+  for move in [Move.blackmail(2, 2), :reply(true), :stay_silent] { night.play(move) }
+  keep_silent_until(edit night, 2)
+  for move in [Move.surrender(clue(0, :motive)), :stay_silent] { night.play(move) }
+  expect all_bluffs(night) == [Event.backed_down(0, :warning)]
 }
 
 // The totals are kept here from the rules' own words, with none of the board's arithmetic.
@@ -358,7 +421,7 @@ test "every move is put on record as it happened" (headcount: Headcount, seed: I
     night.play(move)
     expect night.scene.events[..before.events.size] == before.events
     added = night.scene.events[before.events.size..]
-    expect added.filter(event => event is not :asked(_) | :backed_down(_))
+    expect added.filter(event => event is not :asked(_) | :backed_down(_, _))
       == expected_events(before, move)
   }
 }

@@ -15,18 +15,12 @@ pub fn grudge(scene: Scene, victim: Seat, suspect: Seat) -> F64 {
   1.0 - 0.3.pow(betrayals)
 }
 
-// Returns the chance that the table gives this suspect of keeping a pact.
+// Returns the chance that the table gives this suspect of keeping a pact, or a paid silence.
 pub fn trust(scene: Scene, suspect: Seat) -> F64 {
-  broken = remembered(
-    scene,
-    event => event is :betrayed(betrayal)
-      and betrayal.deal.informer == suspect
-      and betrayal.broke_pact,
-  )
-  0.85 * 0.1.pow(broken)
+  0.85 * 0.1.pow(remembered(scene, event => event.is_broken_word(suspect)))
 }
 
-// Returns how far the table believes this suspect's warnings, from 0 to 1.
+// Returns how far the table believes this suspect's threats, from 0 to 1.
 pub fn credibility(scene: Scene, suspect: Seat) -> F64 {
-  0.2.pow(remembered(scene, event => event == :backed_down(suspect)))
+  0.2.pow(remembered(scene, event => event.is_bluff(suspect)))
 }

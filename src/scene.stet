@@ -24,7 +24,9 @@ pub type Event =
   | demanded(from: Seat, to: Seat, price: Price)
   | paid(from: Seat, to: Seat, price: Price)
   | refused_to_pay(Seat)
-  | backed_down(Seat)  // from a warning, which everybody now takes to have been a bluff
+  | backed_down(Seat, Threat)  // which everybody now takes to have been a bluff
+
+pub type Threat = warning | demand
 
 pub data Betrayal {
   deal: Deal,
@@ -80,6 +82,17 @@ pub fn Event.is_demand(self, blackmailer: Seat, target: Seat) -> Bool {
   self is :demanded(from, to, _) and from == blackmailer and to == target
 }
 
+pub fn Event.is_bluff(self, suspect: Seat) -> Bool {
+  self is :backed_down(seat, _) and seat == suspect
+}
+
+// Says whether this suspect informed on a partner, or on somebody who had bought their silence.
+pub fn Event.is_broken_word(self, suspect: Seat) -> Bool {
+  self is :betrayed(betrayal)
+    and betrayal.deal.informer == suspect
+    and (betrayal.broke_pact or betrayal.repaid > 0)
+}
+
 // Returns the seat whose move it is.
 pub fn Scene.mover(self) -> Seat { @courted else @question.accused }
 
@@ -113,6 +126,16 @@ pub fn Scene.new_partner(self) -> Seat? {
 // Returns the price that has just been asked of the mover, who has yet to reply.
 pub fn Scene.price_asked(self) -> Price? {
   if @events.last() is some(:demanded(_, _, price)) { price } else { none }
+}
+
+// Returns who has just paid the accused, who has yet to answer.
+pub fn Scene.new_payer(self) -> Seat? {
+  if @events.last() is some(:paid(payer, _, _)) { payer } else { none }
+}
+
+// Returns who has just refused to pay the accused, who has yet to answer.
+pub fn Scene.refuser(self) -> Seat? {
+  if @events.last() is some(:refused_to_pay(seat)) { seat } else { none }
 }
 
 // Says why the mover, who holds this hand, can't make this move.
@@ -175,7 +198,7 @@ fn Scene.is_warning_defied(self, suspect: Seat, target: Seat) -> Bool {
 }
 
 // Says whether this answer lets a betrayer off, though the accused had warned them beforehand and
-// has yet to make good on it.
+// has yet to make good on it, and hasn't just been paid to let them off.
 pub fn Scene.is_backing_down(self, answer: Move) -> Bool {
   accused = @question.accused
   betrayer = @question.betrayer else return false
@@ -183,7 +206,15 @@ pub fn Scene.is_backing_down(self, answer: Move) -> Bool {
   @is_warning_defied(accused, betrayer)
     and @board.is_open(betrayer)
     and not hits_back
+    and @new_payer() != betrayer
     and not @board.deals.any(deal => deal.informer == accused and deal.clue.about == betrayer)
+}
+
+// Returns the threat that this answer shows to be a bluff. If it shows two, that's the warning.
+pub fn Scene.bluff_shown_by(self, answer: Move) -> Threat? {
+  if @is_backing_down(answer) { return :warning }
+  refuser = try @refuser()
+  if answer is :surrender(clue) and clue.about == refuser { none } else { :demand }
 }
 
 pub fn View.legal_moves(self) -> List<Move> {

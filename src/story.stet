@@ -109,8 +109,11 @@ pub fn Narrator.tell(self, scene: Scene, at: Size) -> List<Text> {
     ]
     :paid(from, to, price) => ["  {@subject(from)} PAID {@object(to)} {days(price)} to keep quiet."]
     :refused_to_pay(seat) => ["  {@subject(seat)} refused to pay."]
-    :backed_down(seat) => [
+    :backed_down(seat, :warning) => [
       "  {@subject(seat)} had threatened to hit back, and the table noticed the bluff.",
+    ]
+    :backed_down(seat, :demand) => [
+      "  {@subject(seat)} had threatened to talk, and the table noticed the bluff.",
     ]
     :convicted(seat) => [
       "  Motive, means and opportunity! Crumb CONVICTED {@object(seat)}: "

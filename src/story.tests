@@ -46,7 +46,7 @@ test "whispers are told with who said them to whom" {
     :replied(0, 1, true),
     :replied(2, 1, false),
     :warned(2, 1),
-    :backed_down(2),
+    :backed_down(2, :warning),
   ]
   expect whole_story(scene) == [
     `  Agatha whispered to you: "I won't tell if you won't."`,
@@ -72,12 +72,19 @@ test "a broken pact is told, and frees a victim who was under no oath" {
 
 test "blackmail is told with who asked whom, and for how much" {
   var scene = circle_night().scene
-  scene.events = [:demanded(2, 0, 3), :paid(0, 2, 3), :demanded(0, 1, 1), :refused_to_pay(1)]
+  scene.events = [
+    :demanded(2, 0, 3),
+    :paid(0, 2, 3),
+    :demanded(0, 1, 1),
+    :refused_to_pay(1),
+    :backed_down(0, :demand),
+  ]
   expect whole_story(scene) == [
     `  Basil leaned toward you: "Wash 3 days of my dishes, or I talk."`,
     "  You PAID Basil 3 days to keep quiet.",
     `  You leaned toward Agatha: "Wash 1 day of my dishes, or I talk."`,
     "  Agatha refused to pay.",
+    "  You had threatened to talk, and the table noticed the bluff.",
   ]
 }
 
