@@ -146,7 +146,7 @@ test "every printed deal is the printed offer, the totals add up, and the fewest
         convict = words[6].trim_suffix(":")
         expect ["motive", "means", "opportunity"].all(kind => filed.has("{convict} {kind}"))
         days.get_or_insert(convict.lower_ascii(), 0) += 20
-      } else if words is [name, "7", _, _, _, _, total] and total.to_int() is some(number) {
+      } else if words is [name, "7", _, _, _, _, _, total] and total.to_int() is some(number) {
         totals[name.lower_ascii()] = number
       }
     }

@@ -107,6 +107,11 @@ pub fn Scene.total(self, seat: Seat) -> Int {
   @past.sum(night => night.board.days(seat)) + @board.days(seat)
 }
 
+// Counts the events that match, over all the nights so far, including this one.
+pub fn Scene.count_in_game(self, matches: fn(Event) -> Bool) -> Int {
+  @past.sum(night => night.events.count(matches)) + @events.count(matches)
+}
+
 pub fn Scene.cards_left(self, seat: Seat) -> Int {
   clues.hand_size - @board.deals.count(deal => deal.informer == seat)
 }

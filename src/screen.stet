@@ -6,7 +6,7 @@ import ./cast
 import ./clues { Clue, Kind, Seat }
 import ./estimate
 import ./game { nights, player }
-import ./scene { Refusal, Scene, View }
+import ./scene { Event, Refusal, Scene, View }
 import ./story { Narrator, days }
 
 const width = 79
@@ -65,7 +65,7 @@ pub fn pocket(narrator: Narrator, view: View) -> List<Text> {
 }
 
 pub fn case_files(narrator: Narrator, scene: Scene) -> List<Text> {
-  var rows: List<List<Text>> = [["", "On file", "Oath", "Pact", "Holds", "Tonight", "Total"]]
+  var rows: List<List<Text>> = [["", "On file", "Oath", "Pact", "Holds"]]
   for seat, standing in scene.board.standings {
     rows.push([
       narrator.subject(seat),
@@ -73,12 +73,61 @@ pub fn case_files(narrator: Narrator, scene: Scene) -> List<Text> {
       if standing.is_sworn { "sworn" } else { "free" },
       if standing.partner is some(partner) { narrator.object(partner) } else { "-" },
       "{scene.cards_left(seat)}",
-      "{scene.board.days(seat)}",
-      "{scene.total(seat)}",
     ])
   }
 
-  indented(unicode.format_table(rows, [:left, :left, :left, :left, :right, :right, :right]))
+  files = with_days(rows, scene, left_columns: 4)
+  if not scene.allows_blackmail { return files }
+  files + [""] + bought_silences(narrator, scene) + [
+    "  Caught bluffing: {offenders(narrator, scene, (event, seat) => event.is_bluff(seat))}.",
+    "  Broke their word: {offenders(narrator, scene, (event, seat) => event.is_broken_word(seat))}.",
+  ]
+}
+
+// Lays out a heading and a row for each seat, and ends them all with the columns of days owed.
+fn with_days(take rows: List<List<Text>>, scene: Scene, left_columns: Size) -> List<Text> {
+  if scene.allows_blackmail { rows[0].push("Hush") }
+  rows[0].extend(["Tonight", "Total"])
+  for seat, standing in scene.board.standings {
+    if scene.allows_blackmail { rows[seat + 1].push("{standing.hush}") }
+    rows[seat + 1].extend(["{scene.board.days(seat)}", "{scene.total(seat)}"])
+  }
+
+  alignments =
+    List.filled_by(rows[0].size, at => if at < left_columns { unicode.Align.left } else { :right })
+  indented(unicode.format_table(rows, alignments))
+}
+
+fn bought_silences(narrator: Narrator, scene: Scene) -> List<Text> {
+  var lines = List<Text>()
+  for blackmailer, standing in scene.board.standings {
+    for payer in scene.board.seats() {
+      price = standing.paid_by[payer] else continue
+      whose = narrator.possessive(blackmailer)
+      lines.push("  {narrator.subject(payer)} bought {whose} silence for {days(price)}.")
+    }
+  }
+
+  lines
+}
+
+// Lists who has committed this offense in the game so far, and how often.
+fn offenders(narrator: Narrator, scene: Scene, is_offense: fn(Event, Seat) -> Bool) -> Text {
+  var entries = List<Text>()
+  for seat in scene.board.seats() {
+    count = scene.count_in_game(event => is_offense(event, seat))
+    if count > 0 { entries.push("{narrator.object(seat)} {times(count)}") }
+  }
+
+  if entries.is_empty() { "nobody" } else { entries.join(", ") }
+}
+
+fn times(count: Int) -> Text {
+  match count {
+    1 => "once"
+    2 => "twice"
+    else => "{count} times"
+  }
 }
 
 fn case_file(scene: Scene, seat: Seat) -> Text {
@@ -183,20 +232,18 @@ fn hunch(view: View) -> Text {
 }
 
 fn accounts(narrator: Narrator, scene: Scene) -> List<Text> {
-  var rows: List<List<Text>> = [["", "Cook", "Sentence", "Gang", "Leniency", "Tonight", "Total"]]
+  var rows: List<List<Text>> = [["", "Cook", "Sentence", "Gang", "Leniency"]]
   for seat, standing in scene.board.standings {
     amounts = [
       board.chore_days,
       scene.board.sentence(seat),
       standing.forfeits,
       -scene.board.leniency(seat),
-      scene.board.days(seat),
-      scene.total(seat),
     ]
     rows.push([narrator.subject(seat)] + amounts.map(amount => "{amount}"))
   }
 
-  indented(unicode.format_table(rows, [:left, :right, :right, :right, :right, :right, :right]))
+  with_days(rows, scene, left_columns: 1)
 }
 
 pub fn ending(narrator: Narrator, totals: [Int]) -> List<Text> {

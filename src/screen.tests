@@ -1,7 +1,7 @@
 import ./board { Deal }
 import ./detective { Offer }
 import ./helpers { circle_night, clue, keep_silent_until }
-import ./scene { PastNight }
+import ./scene { Betrayal, PastNight }
 
 const narrator = Narrator { rivals: [:agatha, :basil] }
 
@@ -20,10 +20,13 @@ fn view_after(told: [Kind]) -> View {
 
 test "the case files show what's known, and nobody's clues" {
   expect case_files(narrator, view_after([:motive, :means]).scene) == [
-    "          On file        Oath   Pact  Holds  Tonight  Total",
-    "  You     nothing        free   -         2        3      3",
-    "  Agatha  motive, means  free   -         4        7      7",
-    "  Basil   nothing        sworn  -         4        7      7",
+    "          On file        Oath   Pact  Holds  Hush  Tonight  Total",
+    "  You     nothing        free   -         2     0        3      3",
+    "  Agatha  motive, means  free   -         4     0        7      7",
+    "  Basil   nothing        sworn  -         4     0        7      7",
+    "",
+    "  Caught bluffing: nobody.",
+    "  Broke their word: nobody.",
   ]
 }
 
@@ -52,6 +55,7 @@ test "the menu says which clue would convict, and which is no use" {
 test "the night closes with what was held against you, and the accounts" {
   var scene = view_after(Kind.all).scene
   scene.is_over = true
+  scene.board.buy_silence(2, player, 3)
   views = [
     View { seat: 0, hand: [clue(2, :motive)], scene },
     View { seat: 1, hand: [clue(2, :means)], scene },
@@ -63,10 +67,10 @@ test "the night closes with what was held against you, and the accounts" {
     "  Agatha was holding nothing on you.",
     "  Basil was holding your means, and was 57% sure you could hit back.",
     "",
-    "          Cook  Sentence  Gang  Leniency  Tonight  Total",
-    "  You        7         0     4       -12       -1     -1",
-    "  Agatha     7        20     0         0       27     27",
-    "  Basil      7         0     0         0        7      7",
+    "          Cook  Sentence  Gang  Leniency  Hush  Tonight  Total",
+    "  You        7         0     4       -12    -3       -4     -4",
+    "  Agatha     7        20     0         0     0       27     27",
+    "  Basil      7         0     0         0     3       10     10",
   ]
 }
 
@@ -129,7 +133,8 @@ test "the case files show a confession, and keep tonight's days apart from the t
   var scene = view_after([]).scene
   scene.past = [PastNight { board: view_after(Kind.all).scene.board, events: [] }]
   scene.board.confess(1, 9)
-  expect case_files(narrator, scene)[2] == "  Agatha  CONFESSED  sworn  -         4       16     43"
+  expect case_files(narrator, scene)[2]
+    == "  Agatha  CONFESSED  sworn  -         4     0       16     43"
 }
 
 test "the menu offers no warning to a closed case" {
@@ -143,4 +148,36 @@ test "the menu says who is offering a pact" {
   keep_silent_until(edit night, 2)
   night.play(:propose(player))
   expect menu(narrator, night.view(player)) == ["Do you make a pact with Basil? (yes or no)"]
+}
+
+test "the case files show whose silence is bought, and each suspect's record over the game" {
+  var scene = view_after([]).scene
+  scene.board.buy_silence(1, player, 3)
+  scene.board.buy_silence(player, 2, 1)
+  scene.board.buy_silence(1, 2, 6)
+
+  // One clue that breaks both a pact and a bought silence counts once, and the oath not at all.
+  deal = Deal { informer: 2, clue: clue(1, :means), leniency: 2 }
+  plain = Betrayal { deal, forfeit: 4, was_victim_sworn: true, broke_pact: false }
+  events: List<Event> = [
+    :backed_down(0, :warning),
+    :backed_down(1, :demand),
+    :backed_down(1, :warning),
+    :betrayed(plain),
+    :betrayed(Betrayal { ..plain, broke_pact: true, repaid: 2 }),
+  ]
+  scene.past = [PastNight { board: board.Board.new(3), events }]
+  scene.events.extend([:backed_down(1, :demand), :betrayed(Betrayal { ..plain, repaid: 2 })])
+  expect case_files(narrator, scene) == [
+    "          On file  Oath   Pact  Holds  Hush  Tonight  Total",
+    "  You     nothing  sworn  -         4    -2        5     12",
+    "  Agatha  nothing  sworn  -         4     9       16     23",
+    "  Basil   nothing  sworn  -         4    -7        0      7",
+    "",
+    "  Agatha bought your silence for 3 days.",
+    "  You bought Basil's silence for 1 day.",
+    "  Agatha bought Basil's silence for 6 days.",
+    "  Caught bluffing: you once, Agatha 3 times.",
+    "  Broke their word: Basil twice.",
+  ]
 }

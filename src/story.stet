@@ -79,9 +79,12 @@ pub fn Narrator.subject(self, seat: Seat) -> Text { @character(seat)?.title else
 // Names a suspect anywhere else.
 pub fn Narrator.object(self, seat: Seat) -> Text { @character(seat)?.title else "you" }
 
+pub fn Narrator.possessive(self, seat: Seat) -> Text {
+  if seat == player { "your" } else { "{@object(seat)}'s" }
+}
+
 pub fn Narrator.clue(self, clue: Clue) -> Text {
-  whose = if clue.about == player { "your" } else { "{@object(clue.about)}'s" }
-  "{whose} {clue.kind.name} ({evidence.describe(clue, @character(clue.about))})"
+  "{@possessive(clue.about)} {clue.kind.name} ({evidence.describe(clue, @character(clue.about))})"
 }
 
 // Tells the scene's event at this position. It reads only the events up to there, so it's told the
