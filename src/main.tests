@@ -18,6 +18,7 @@ table Line | text: Str {
   last     | "4"
   pact     | "pact b"
   warn     | "warn d"
+  demand   | "b c 2"
   agree    | "yes"
   look     | "table"
   help     | "help"
@@ -405,5 +406,25 @@ test "with --no-blackmail, there's no sign of it, and it can't be typed" with sc
       You slipped out through the scullery window.
 
       """)
+  })
+}
+
+fn after_first_menu(input: Str) -> Text {
+  output = run_command("--suspects 3 --seed 10", input: "\n{input}").stdout
+  text_after(output, "\nWhat do you do?\n")
+}
+
+test "a demand that isn't understood changes nothing, and one that is uses up the whisper"
+    with scenarios {
+  with_program(() => {
+    plain = after_first_menu("b c 1\nwarn Elspeth\n")
+    expect plain.starts_with(`  You leaned toward Clem: "Wash 1 day of my dishes, or I talk."`)
+    reply = plain.lines()[1]
+    expect reply == "  Clem PAID you 1 day to keep quiet." or reply == "  Clem refused to pay."
+    expect plain.contains("\nCrumb is looking at you, so there's no time for another whisper.")
+
+    fumble = each("Clem 0", "Clem 7", "Clem", "Clem two", "Basil 3")
+    expect after_first_menu("blackmail {fumble}\nb c 1\nwarn Elspeth\n")
+      == "That's not one of your choices. Press Enter to see them, or type help.\n{plain}"
   })
 }

@@ -20,8 +20,8 @@ pub fn wrap(line: Str) -> List<Text> {
   List.filled_by(rows.size, at => indent + (if at == 0 { "" } else { "  " }) + rows[at])
 }
 
-pub fn rules() -> List<Text> {
-  """
+pub fn rules(allows_blackmail: Bool) -> List<Text> {
+  basics = """
     All of you stole the pie, and Inspector Crumb accuses you one after another.
     After {nights} pies, whoever has the fewest days of washing dishes wins.
 
@@ -38,10 +38,17 @@ pub fn rules() -> List<Text> {
     Before you answer, you can whisper once. "pact NAME" offers to keep quiet
     about each other tonight. Breaking a pact costs {board.pact_forfeit} days, and is remembered.
     "warn NAME" threatens to hit back. You may bluff, but that's remembered too.
-
-    At any time you can type: table, help or quit.
-    """.lines()
-    .map(line => copy line)
+    """
+  blackmail = """
+    "blackmail NAME DAYS" is a whisper too: they wash 1 to {board.max_price} days of your dishes,
+    or you talk. You can try it on each suspect once a night, but not on a partner,
+    and you needn't hold anything. If they refuse, answer with a clue about them,
+    or it's a bluff. If they pay, those days are theirs, in the Hush column. Inform
+    on them after that, and you pay back double, unless they informed on you first.
+    """
+  commands = "At any time you can type: table, help or quit."
+  text = if allows_blackmail { "{basics}\n\n{blackmail}" } else { basics }
+  "{text}\n\n{commands}".lines().map(line => copy line)
 }
 
 pub fn introductions(narrator: Narrator) -> List<Text> {
@@ -144,9 +151,12 @@ fn indented(table_text: Str) -> List<Text> { table_text.lines().map(line => "  {
 
 // Lists the player's moves, each with all that it would add to their days or take off.
 pub fn menu(narrator: Narrator, view: View) -> List<Text> {
-  if view.scene.courted is not none {
-    return ["Do you make a pact with {narrator.object(view.scene.question.accused)}? (yes or no)"]
+  asker = narrator.object(view.scene.question.accused)
+  if view.scene.price_asked() is some(price) {
+    return ["Do you pay {asker} {days(price)}? (yes or no)"]
   }
+
+  if view.scene.courted is not none { return ["Do you make a pact with {asker}? (yes or no)"] }
 
   var rows: List<List<Text>> = [["s", "stay silent"]]
   if view.scene.question.offer.plea is some(plea) {
@@ -157,7 +167,15 @@ pub fn menu(narrator: Narrator, view: View) -> List<Text> {
     rows.push(["{at + 1}", narrator.clue(clue), terms(view, clue)])
   }
 
-  indented(unicode.format_table(rows, [])) + whispers(narrator, view) + ["What do you do?"]
+  answers = indented(unicode.format_table(rows, [])).flat_map(row => fit_terms(row))
+  answers + whispers(narrator, view) + demands(narrator, view) + ["What do you do?"]
+}
+
+// If a row of the menu is too long, its last term goes below the others.
+fn fit_terms(row: Str) -> List<Text> {
+  if row.size <= width { return [row] }
+  (rest, some(last)) = row.cut_last(',') else return [row]
+  [rest, last.pad_start(rest.size)]
 }
 
 fn whispers(narrator: Narrator, view: View) -> List<Text> {
@@ -172,12 +190,22 @@ fn whispers(narrator: Narrator, view: View) -> List<Text> {
   if choices.is_empty() { [] } else { ["  Or whisper first: {choices.join(", or ")}"] }
 }
 
+fn demands(narrator: Narrator, view: View) -> List<Text> {
+  targets = view.scene.board.seats()
+    .filter(seat => view.scene.refusal(view.hand, :blackmail(seat, 1)) is none)
+  if targets.is_empty() { return [] }
+  names = targets.map(seat => narrator.object(seat)).join("/")
+  ["  Or whisper a price: blackmail {names} DAYS (1 to {board.max_price})"]
+}
+
 fn terms(view: View, clue: Clue) -> Text {
   scene = view.scene
   if scene.refusal(view.hand, :surrender(clue)) is not none { return "no use now" }
   forfeit = scene.board.forfeit(player, clue.about)
+  repayment = scene.board.repayment(player, clue.about)
   var text = "-{scene.question.offer.leniency}"
   if forfeit > 0 { text.add(", gang +{forfeit}") }
+  if repayment > 0 { text.add(", repay +{repayment}") }
   if scene.board.missing(clue.about).size == 1 { text.add(", CONVICTS") }
   text
 }

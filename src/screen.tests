@@ -39,6 +39,7 @@ test "the menu prices every move" {
     "  3  Agatha's opportunity (a nap that nobody saw)  -2, gang +4",
     "  4  Basil's motive (a refused pay rise)           -2, gang +4",
     "  Or whisper first: pact Agatha/Basil, or warn Agatha/Basil",
+    "  Or whisper a price: blackmail Agatha/Basil DAYS (1 to 6)",
     "What do you do?",
   ]
 }
@@ -180,4 +181,42 @@ test "the case files show whose silence is bought, and each suspect's record ove
     "  Caught bluffing: you once, Agatha 3 times.",
     "  Broke their word: Basil twice.",
   ]
+}
+
+test "the menu offers no blackmail of a partner or a closed case" {
+  var view = view_after([])
+  view.scene.board.make_pact(player, 1)
+  expect menu(narrator, view).has("  Or whisper a price: blackmail Basil DAYS (1 to 6)")
+  view.scene.board.confess(2, 9)
+  expect not menu(narrator, view).any(line => line.contains("blackmail"))
+}
+
+test "the menu says who is asking for how much" {
+  var night = circle_night()
+  keep_silent_until(edit night, 2)
+  night.play(:blackmail(player, 3))
+  expect menu(narrator, night.view(player)) == ["Do you pay Basil 3 days? (yes or no)"]
+}
+
+test "the longest clue, with every term at its longest, fits the screen" {
+  var view = view_after([])
+  view.hand = [Clue { about: 1, kind: :opportunity, version: :second }]
+  for kind in [Kind.motive, :means] {
+    view.scene.board.surrender(Deal { informer: 2, clue: clue(1, kind), leniency: 1 })
+  }
+
+  view.scene.board.buy_silence(1, player, 6)
+  lines = menu(Narrator { rivals: [:elspeth, :basil] }, view)
+  expect lines.all(line => line.size <= 79)
+  expect lines[2..4] == [
+    "  1  Elspeth's opportunity (a bicycle at the back door)  -2, gang +4, repay +12",
+    "                                                                       CONVICTS",
+  ]
+}
+
+test "the rules explain blackmail only if there is any, in lines that fit" {
+  allows_blackmail = each(true, false)
+  expect rules(allows_blackmail).any(line => line.contains("blackmail NAME DAYS"))
+    == allows_blackmail
+  expect rules(allows_blackmail).all(line => line.size <= 79)
 }

@@ -30,7 +30,7 @@ fn Session.play(edit self) {
       and every screen.ending(_, totals) returned _ { totals == @game.totals() }
   }
 
-  say(screen.rules() + [""] + screen.introductions(@narrator))
+  say(screen.rules(@game.night.scene.allows_blackmail) + [""] + screen.introductions(@narrator))
   loop {
     @pause()
     @play_night()
@@ -64,12 +64,11 @@ fn Session.play_night(edit self) {
 fn Session.take_turn(edit self) {
   view = @game.player_view()
   menu = [""] + screen.menu(@narrator, view)
-  if view.scene.courted is not none {
-    say([""] + screen.pocket(@narrator, view))
-  } else if not view.scene.has_whispered {
+  if not view.scene.has_whispered or view.scene.price_asked() is not none {
     say([""] + screen.case_files(@narrator, view.scene))
   }
 
+  if view.scene.courted is not none { say([""] + screen.pocket(@narrator, view)) }
   say(menu)
   loop {
     match @read_command() {
@@ -92,7 +91,7 @@ fn Session.read_command(edit self) -> Command {
   line = @input.read_line() else fail Quit {}
   typed = command.parse(line, @game.player_view(), @game.rivals)
   match typed {
-    :help => say(screen.rules())
+    :help => say(screen.rules(@game.night.scene.allows_blackmail))
     :show_table => say(screen.case_files(@narrator, @game.night.scene))
     :move(_) | :blank | :unknown => {}
   }
