@@ -53,6 +53,38 @@ test "a betrayal, a broken pact and a bluff are remembered on both later nights"
   }
 }
 
+test "each night starts with no hush money, and the same suspect can be blackmailed again" {
+  var game = Game.new(3, 10)
+  for move in [Move.blackmail(1, 3), :reply(each(true, false))] { game.night.play(move) }
+  while not game.night.scene.is_over { game.night.play(:stay_silent) }
+  game.start_next_night()
+  board = game.night.scene.board
+  expect board.standings.all(standing => standing.hush == 0) and not board.has_bought_silence(1, 0)
+  keep_silent_until(edit game.night, player)
+  expect game.play(:blackmail(1, 3)) succeeds
+}
+
+test "blackmail doesn't change who sits down, or what they're dealt" (
+  headcount: Headcount,
+  seed: Int,
+) {
+  var game = Game.new(headcount, seed), older = Game.new(headcount, seed, allows_blackmail: false)
+  expect game.rivals == older.rivals
+  for number in 0..3 {
+    if number > 0 {
+      game.start_next_night()
+      older.start_next_night()
+    }
+
+    for seat in clues.seats(headcount) {
+      expect game.night.view(seat).hand == older.night.view(seat).hand
+    }
+
+    finish_night_in_silence(edit game)
+    finish_night_in_silence(edit older)
+  }
+}
+
 test "no two uses of chance get the same numbers" (seed: Int) {
   var numbers = Set<u64>()
   for purpose in Stream.all {

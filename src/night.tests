@@ -431,3 +431,8 @@ pub fn with_other_hands(night: Night, seat: Seat, take hands: List<List<Clue>>) 
   hands[seat] = night.hands[seat]
   Night { ..night, hands }
 }
+
+// Changes what Crumb is offering at this question.
+pub fn fix_offer(edit night: Night, leniency: board.Leniency, plea: board.Plea) {
+  night.scene.question.offer = detective.Offer { leniency, plea }
+}

@@ -1,0 +1,136 @@
+// What the player sees of blackmail, from the first question of a game with Clem and Elspeth. The
+// others' moves are fixed here, whatever they would have chosen.
+import ./clues { Seat }
+import ./game { Game, player }
+import ./helpers { keep_silent_until }
+import ./night { Night, fix_offer }
+import ./scene { Move }
+import ./screen
+import ./story { Narrator }
+
+const narrator = Narrator { rivals: [:clem, :elspeth] }
+const clem: Seat = 1
+const elspeth: Seat = 2
+
+fn first_question() -> Night {
+  game = Game.new(3, 10)
+  expect game.rivals == narrator.rivals and game.night.scene.mover() == player
+  game.night
+}
+
+// Makes the moves, and returns what's told of them, up to Crumb's next question.
+fn told(edit night: Night, moves: [Move]) -> List<Text> {
+  var lines = List<Text>()
+  from = night.scene.events.size
+  for move in moves { night.play(move) }
+  for at in from..night.scene.events.size {
+    if night.scene.events[at] is not :asked(_) { lines.append(narrator.tell(night.scene, at)) }
+  }
+
+  lines
+}
+
+// Surrenders the mover's first clue about this suspect that Crumb still wants.
+fn inform_on(night: Night, victim: Seat) -> Move {
+  moves = night.view(night.scene.mover()).legal_moves()
+  moves.first_where(move => move is :surrender(clue) and clue.about == victim) else panic("no clue")
+}
+
+// Reads each suspect's Hush and Tonight from the case files.
+fn hush_and_tonight(night: Night) -> List<Text> {
+  rows = screen.case_files(narrator, night.scene)[1..4]
+  rows.map(row => row.words().list().last_items(3)[..2].join(" "))
+}
+
+fn record(night: Night) -> Text { screen.case_files(narrator, night.scene)[5..].join("\n") }
+
+fn terms_for_clems_means(night: Night) -> Text {
+  menu = screen.menu(narrator, night.view(player)).join("\n")
+  rest = menu.cut_text("Clem's means (a borrowed ladder)").1 else panic("not in the menu")
+  rest.lines()[0].trim()
+}
+
+fn after_clem_pays() -> Night {
+  var night = first_question()
+  expect told(edit night, [:blackmail(clem, 3), :reply(true)])[1]
+    == "  Clem PAID you 3 days to keep quiet."
+  night
+}
+
+test "Clem pays, and the days stay his when he confesses" {
+  var night = after_clem_pays()
+  expect hush_and_tonight(night) == ["-3 4", "3 10", "0 7"]
+  expect night.scene.board.standings.all(standing => standing.is_sworn)
+  expect told(edit night, [:stay_silent]) == ["  You said nothing."]
+
+  keep_silent_until(edit night, clem)
+  fix_offer(edit night, 3, 9)
+  night.play(:confess)
+  expect hush_and_tonight(night) == ["-3 4", "3 19", "0 7"]
+  expect record(night).starts_with("  Clem bought your silence for 3 days.\n")
+}
+
+test "informing on Clem after he has paid costs double, once" {
+  var night = after_clem_pays()
+  expect terms_for_clems_means(night) == "-2, gang +4, repay +6"
+  expect told(edit night, [inform_on(night, clem)]) == [
+    "  You CRACKED FIRST, and got 2 days off.",
+    "  Crumb filed Clem's means (a borrowed ladder).",
+    "  The gang's price for that: 4 days.",
+    "  You had been paid to keep quiet, and paid Clem back double: 6 days.",
+    "  That freed Clem to talk.",
+  ]
+  expect hush_and_tonight(night) == ["3 12", "-3 4", "0 7"] and night.scene.mover() == clem
+
+  keep_silent_until(edit night, player)
+  fix_offer(edit night, 1, 9)
+  expect told(edit night, [inform_on(night, clem)]).size == 2
+  expect hush_and_tonight(night) == ["3 11", "-3 4", "0 7"]
+  expect record(night) == "  Caught bluffing: nobody.\n  Broke their word: you once."
+}
+
+test "if Clem pays and then informs first, the player keeps the days and may talk" {
+  var night = after_clem_pays()
+  keep_silent_until(edit night, clem)
+  night.play(inform_on(night, player))
+  fix_offer(edit night, 4, 9)
+  expect night.scene.mover() == player and terms_for_clems_means(night) == "-4"
+
+  night.play(inform_on(night, clem))
+  expect hush_and_tonight(night)[player] == "-3 0"
+  expect record(night) == "  Caught bluffing: nobody.\n  Broke their word: nobody."
+}
+
+test "if Clem refuses, anything but a clue about him is a bluff" {
+  var night = first_question()
+  expect told(edit night, [:blackmail(clem, 3), :reply(false)])[1] == "  Clem refused to pay."
+
+  var follows_through = copy night
+  lines = told(edit follows_through, [inform_on(night, clem)])
+  expect not lines.any(line => line.contains("bluff"))
+  expect hush_and_tonight(follows_through)[player] == "0 9"
+
+  answer = each(Move.stay_silent, :confess, inform_on(night, elspeth))
+  expect told(edit night, [answer]).last()
+    == "  You had threatened to talk, and the table noticed the bluff."
+  expect record(night).starts_with("  Caught bluffing: you once.\n")
+
+  keep_silent_until(edit night, player)
+  expect night.play(:blackmail(clem, 1)) fails scene.Refusal.already_blackmailed
+}
+
+test "letting a warned Clem off is no bluff if he pays, and one bluff if he refuses" {
+  var night = first_question()
+  night.play(:warn(clem))
+  keep_silent_until(edit night, clem)
+  night.play(inform_on(night, player))
+
+  pays = each(true, false)
+  lines = told(edit night, [:blackmail(clem, 2), :reply(pays), :stay_silent])
+  if pays {
+    expect lines.size == 3 and record(night).contains("Caught bluffing: nobody.")
+  } else {
+    expect lines[3..] == ["  You had threatened to hit back, and the table noticed the bluff."]
+    expect record(night).contains("Caught bluffing: you once.")
+  }
+}
