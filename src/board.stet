@@ -152,6 +152,11 @@ pub fn Board.has_bought_silence(self, payer: Seat, blackmailer: Seat) -> Bool {
   @standings[blackmailer].paid_by[payer] is not none
 }
 
+// Says whether this suspect has given their word not to inform on that one.
+pub fn Board.owes_silence(self, suspect: Seat, other: Seat) -> Bool {
+  @are_partners(suspect, other) or @has_bought_silence(other, suspect)
+}
+
 // Returns what this suspect would have to pay that one back for informing on them now.
 pub fn Board.repayment(self, informer: Seat, victim: Seat) -> Size {
   if @standings[informer].paid_by[victim] is some(price) { 2 * price } else { 0 }

@@ -1,5 +1,6 @@
 // How a computer suspect decides. It's given a View and nothing else, and weighs each move in days.
 import random
+import ./board { Price }
 import ./cast { Character }
 import ./clues { Clue, Seat }
 import ./estimate { expected_sentence, leaks }
@@ -14,8 +15,11 @@ pub fn choose(view: View, character: Character, edit rng: random.Rng) -> Move us
   claim view.scene.is_over or view.scene.refusal(view.hand, result) is none
 
   moves = view.legal_moves()
-  if view.scene.price_asked() is not none { return :reply(false) }
   if view.scene.courted is not none {
+    if view.scene.price_asked() is some(price) {
+      return :reply(pays(view, character, price, edit rng))
+    }
+
     return best_of([:reply(true)], view, character, edit rng) else :reply(false)
   }
 
@@ -27,6 +31,15 @@ pub fn choose(view: View, character: Character, edit rng: random.Rng) -> Move us
   best_of(answers, view, character, edit rng) else :stay_silent
 }
 
+// The price plays no part in what the silence seems worth, so a lower one is never turned down.
+fn pays(view: View, character: Character, price: Price, edit rng: random.Rng) -> Bool {
+  blackmailer = view.scene.question.accused
+  if view.scene.cards_left(blackmailer) == 0 { return false }
+  F64(price) < worth_of_silence(view, character, blackmailer) + draw_whim(edit rng)
+}
+
+fn draw_whim(edit rng: random.Rng) -> F64 { whim * (2.0 * rng.float() - 1.0) }
+
 // Returns none unless some move is better than doing nothing.
 fn best_of(moves: [Move], view: View, character: Character, edit rng: random.Rng) -> Move? {
   claim if result is some(move) { moves.has(move) and not breaks_new_pact(view, move) }
@@ -35,7 +48,7 @@ fn best_of(moves: [Move], view: View, character: Character, edit rng: random.Rng
   for move in moves {
     // Even a move that's ruled out draws its whim, or the later ones would get other numbers, and
     // old seeds wouldn't replay.
-    gain = gain_from(view, character, move) + whim * (2.0 * rng.float() - 1.0)
+    gain = gain_from(view, character, move) + draw_whim(edit rng)
     if gain > best_gain and not breaks_new_pact(view, move) {
       best = move
       best_gain = gain
@@ -156,6 +169,15 @@ fn gain_from_pact(view: View, character: Character, other: Seat) -> F64 {
 fn reluctance_to_ask(view: View, other: Seat) -> F64 {
   has_asked = view.scene.events.has(:proposed(view.seat, other))
   if has_asked or view.scene.turns_left(other) == 0 { F64.infinity() } else { 1.0 }
+}
+
+// Silence is worth less from somebody who has bluffed before, or who might talk anyway.
+fn worth_of_silence(view: View, character: Character, blackmailer: Seat) -> F64 {
+  scene = view.scene
+  resolve = 0.4 + 0.6 * reputation.credibility(scene, blackmailer)
+  safety = 1.5 * menace(view, blackmailer) * resolve * reputation.trust(scene, blackmailer)
+  safety / character.nerve
+    - 0.5 * character.spite * reputation.grudge(scene, view.seat, blackmailer)
 }
 
 // A warning is for whoever seems most dangerous. A bluff puts one's credibility at stake.

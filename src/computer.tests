@@ -3,7 +3,7 @@ import ./detective
 import ./clues { Headcount, Kind }
 import ./helpers { circle_night, clue, dealt_night, keep_silent_until, random_move }
 import ./night { Night }
-import ./scene { PastNight }
+import ./scene { Betrayal, Event, PastNight }
 
 // Returns the view with another offer on the table, and nothing left to do but answer it.
 fn offered(take view: View, leniency: board.Leniency, plea: board.Plea) -> View {
@@ -229,4 +229,73 @@ test "computer suspects offer pacts and give warnings of their own accord" {
   }
 
   expect moves.any(move => move is :propose(_)) and moves.any(move => move is :warn(_))
+}
+
+// Says whether the target pays the accused this price.
+fn would_pay(take night: Night, target: Seat, price: Price, who: Character, seed: Int) -> Bool {
+  night.play(:blackmail(target, price))
+  choice(night.view(target), who, seed) == :reply(true)
+}
+
+test "whoever would pay a price would pay any lower one" (
+  headcount: Headcount,
+  character: Character,
+  seed: Int,
+) {
+  var night = dealt_night(headcount, seed), rng = random.stream(seed, 2)
+  while not night.scene.is_over {
+    move = random_move(night.view(night.scene.mover()), edit rng)
+    if move is :blackmail(target, _) {
+      replies = List.filled_by(6, at => would_pay(night, target, 6 - at, character, seed))
+      expect replies.is_sorted()
+    }
+
+    night.play(move)
+  }
+}
+
+test "nobody pays a suspect who has no clues left" (character: Character, seed: Int) {
+  var night = circle_night()
+  keep_silent_until(edit night, 0)
+  night.play(:blackmail(1, 1))
+  var view = night.view(1)
+  for given in [clue(1, :motive), clue(1, :means), clue(2, :motive), clue(2, :means)] {
+    view.scene.board.surrender(board.Deal { informer: 0, clue: given, leniency: 1 })
+  }
+
+  expect choice(view, character, seed) == :reply(false)
+}
+
+// Adds up the highest prices that seat 1 would pay seat 0, who did these things last night. Seat 2
+// has put these clues about seat 1 on file.
+fn takings(who: Character, last_night: [Event] = [], on_file: [Kind] = []) -> Int {
+  var days = 0
+  for seed in 0..20 {
+    for price in 1..=6 {
+      var night = dealt_night(4, seed)
+      keep_silent_until(edit night, 0)
+      night.play(:blackmail(1, price))
+      var view = night.view(1)
+      view.scene.past = [PastNight { board: board.Board.new(4), events: copy last_night }]
+      for kind in on_file {
+        view.scene.board.surrender(board.Deal { informer: 2, clue: clue(1, kind), leniency: 1 })
+      }
+
+      if choice(view, who, seed) == :reply(true) { days += 1 }
+    }
+  }
+
+  days
+}
+
+test "the nervous and the cornered pay more, and a bluffer or a cheat gets less" {
+  usual = takings(:basil)
+  expect 20 < usual < 80
+  expect takings(:clem) > usual > takings(:dudley)
+  expect takings(:basil, on_file: [:motive, :means]) > usual
+  expect takings(:basil, [:backed_down(0, :demand)]) < usual - 10
+
+  deal = board.Deal { informer: 0, clue: clue(2, :means), leniency: 1 }
+  cheat = Betrayal { deal, forfeit: 0, was_victim_sworn: false, broke_pact: false, repaid: 2 }
+  expect takings(:basil, [:betrayed(cheat)]) < usual - 10
 }

@@ -71,6 +71,11 @@ fn tells(view: View, holder: Seat, target: Seat) -> F64 {
     if event == :warned(holder, target) {
       likelihood *= 1.0 + 3.0 * reputation.credibility(view.scene, holder)
     }
+
+    // A demand says less than a warning, since it may pay even with nothing behind it.
+    if event.is_demand(holder, target) {
+      likelihood *= 1.0 + reputation.credibility(view.scene, holder)
+    }
   }
 
   likelihood
@@ -97,7 +102,7 @@ fn will_talk(view: View, holder: Seat, target: Seat) -> F64 {
   scene = view.scene
   each_turn = if scene.board.standings[holder].is_sworn { 0.3 } else { 0.55 }
   turns = F64(scene.turns_left(holder)) + 0.7  // Anybody may be betrayed, and get an extra turn.
-  restraint = if scene.board.are_partners(holder, target) {
+  restraint = if scene.board.owes_silence(holder, target) {
     reputation.trust(scene, holder)
   } else {
     0.0

@@ -33,6 +33,18 @@ test "a warning raises the estimate, but by less if it comes from a known bluffe
   expect unwarned < has_something_on(doubtful, 0, 1) < has_something_on(night.view(1), 0, 1)
 }
 
+test "a demand raises the estimate, and paying it lowers the danger" {
+  var night = dealt_night(5, 1)
+  keep_silent_until(edit night, 0)
+  before = has_something_on(night.view(1), 0, 1)
+  night.play(:blackmail(1, 2))
+  expect has_something_on(night.view(1), 0, 1) > before
+
+  unpaid = leaks(night.view(1), 1, [:means])[0]
+  night.play(:reply(true))
+  expect leaks(night.view(1), 1, [:means])[0] < unpaid
+}
+
 test "a suspect is sure of their own hand" {
   view = circle_night().view(0)
   expect has_piece(view, 0, 2, :motive) == 1.0 and has_piece(view, 0, 2, :means) == 0.0
