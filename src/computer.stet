@@ -10,6 +10,9 @@ import ./scene { Move, View }
 // The days by which a suspect's judgment may be off, so that they can't be read like a book.
 const whim = 0.8
 
+// The days that it's worth not to be caught bluffing.
+const pride = 1.5
+
 pub fn choose(view: View, character: Character, edit rng: random.Rng) -> Move uses nothing {
   // A move that was refused would crash the game.
   claim view.scene.is_over or view.scene.refusal(view.hand, result) is none
@@ -27,6 +30,12 @@ pub fn choose(view: View, character: Character, edit rng: random.Rng) -> Move us
   whispers = moves.filter(move => move is :propose(_) | :warn(_))
   if best_of(whispers, view, character, edit rng) is some(whisper) { return whisper }
 
+  // Safety comes before profit. Weighed together, demands would crowd out nearly every warning.
+  demands = moves.filter(
+    move => move is :blackmail(other, price) and price == asking_price(view, character, other)
+  )
+  if best_of(demands, view, character, edit rng) is some(demand) { return demand }
+
   answers = moves.filter(move => move is :confess | :surrender(_))
   best_of(answers, view, character, edit rng) else :stay_silent
 }
@@ -42,14 +51,14 @@ fn draw_whim(edit rng: random.Rng) -> F64 { whim * (2.0 * rng.float() - 1.0) }
 
 // Returns none unless some move is better than doing nothing.
 fn best_of(moves: [Move], view: View, character: Character, edit rng: random.Rng) -> Move? {
-  claim if result is some(move) { moves.has(move) and not breaks_new_pact(view, move) }
+  claim if result is some(move) { moves.has(move) and not breaks_new_promise(view, move) }
 
   var best: Move? = none, best_gain = 0.0
   for move in moves {
     // Even a move that's ruled out draws its whim, or the later ones would get other numbers, and
     // old seeds wouldn't replay.
     gain = gain_from(view, character, move) + draw_whim(edit rng)
-    if gain > best_gain and not breaks_new_pact(view, move) {
+    if gain > best_gain and not breaks_new_promise(view, move) {
       best = move
       best_gain = gain
     }
@@ -58,20 +67,22 @@ fn best_of(moves: [Move], view: View, character: Character, edit rng: random.Rng
   best
 }
 
-// The rules allow it, but it would pay the gang for a clue that could have been sold with no pact.
-fn breaks_new_pact(view: View, move: Move) -> Bool {
-  move is :surrender(clue) and view.scene.new_partner() == clue.about
+// The rules allow it, but it would cost days for a clue that could have been sold with no promise.
+fn breaks_new_promise(view: View, move: Move) -> Bool {
+  move is :surrender(clue)
+    and (view.scene.new_partner() == clue.about or view.scene.new_payer() == clue.about)
 }
 
 // Returns how many days better this move is than doing nothing.
 fn gain_from(view: View, character: Character, move: Move) -> F64 {
   match move {
-    :stay_silent | :reply(false) | :blackmail(_, _) => 0.0
+    :stay_silent | :reply(false) => 0.0
     :confess => gain_from_confessing(view, character)
     :surrender(clue) => gain_from_informing(view, character, clue)
     :reply(true) => gain_from_pact(view, character, view.scene.question.accused)
     :propose(other) => gain_from_pact(view, character, other) - reluctance_to_ask(view, other)
     :warn(other) => gain_from_warning(view, character, other)
+    :blackmail(other, price) => gain_from_blackmail(view, character, other, price)
   }
 }
 
@@ -99,8 +110,9 @@ fn expected_sentence_if_silent(chances: [F64]) -> F64 {
 fn gain_from_informing(view: View, character: Character, clue: Clue) -> F64 {
   scene = view.scene
   victim = clue.about
-  pay = F64(scene.question.offer.leniency - scene.board.forfeit(view.seat, victim))
-  advantage = rivalry(view, victim) * damage(view, clue)
+  repayment = scene.board.repayment(view.seat, victim)
+  pay = F64(scene.question.offer.leniency - scene.board.forfeit(view.seat, victim) - repayment)
+  advantage = rivalry(view, victim) * (damage(view, clue) - F64(repayment))
   cost = backlash(view, victim) / character.nerve + worth_of_waiting(view)
   pay + advantage + feelings(view, character, victim) - cost
 }
@@ -109,9 +121,10 @@ fn gain_from_informing(view: View, character: Character, clue: Clue) -> F64 {
 fn feelings(view: View, character: Character, victim: Seat) -> F64 {
   scene = view.scene
   var worth = character.spite * reputation.grudge(scene, view.seat, victim)
-  if scene.question.betrayer == victim and scene.is_backing_down(:stay_silent) { worth += 1.5 }
+  if scene.question.betrayer == victim and scene.is_backing_down(:stay_silent) { worth += pride }
+  if scene.refuser() == victim { worth += pride }
   if scene.events.has(:warned(victim, view.seat)) { worth += 0.5 * character.spite }  // an insult
-  if scene.board.are_partners(view.seat, victim) { worth -= character.loyalty }
+  if scene.board.owes_silence(view.seat, victim) { worth -= character.loyalty }
   worth
 }
 
@@ -135,7 +148,14 @@ fn damage(view: View, clue: Clue) -> F64 {
 fn backlash(view: View, victim: Seat) -> F64 {
   scene = view.scene
   has_vowed = scene.events.has(:warned(victim, view.seat))
-  resolve = if has_vowed { 0.55 + 0.45 * reputation.credibility(scene, victim) } else { 0.55 }
+  resolve = if scene.board.has_bought_silence(view.seat, victim) {
+    1.0  // It would throw away what was paid, too.
+  } else if has_vowed {
+    0.55 + 0.45 * reputation.credibility(scene, victim)
+  } else {
+    0.55
+  }
+
   rivalry(view, victim) * 2.0 + resolve * menace(view, victim)
 }
 
@@ -180,10 +200,32 @@ fn worth_of_silence(view: View, character: Character, blackmailer: Seat) -> F64 
     - 0.5 * character.spite * reputation.grudge(scene, view.seat, blackmailer)
 }
 
+// The closer the target is to conviction, the higher the price. It doesn't depend on the hand, so
+// it can't give a bluff away.
+fn asking_price(view: View, character: Character, target: Seat) -> Int {
+  character.greed + clues.Kind.all.size - view.scene.board.missing(target).size
+}
+
+// If it's paid, the clues about the target can't be sold. If it isn't, one has to be, or it's a
+// bluff.
+fn gain_from_blackmail(view: View, character: Character, target: Seat, price: Price) -> F64 {
+  scene = view.scene
+  if view.hand.is_empty() { return -F64.infinity() }
+
+  sales = view.hand
+    .filter(clue => clue.about == target and scene.board.wants(clue))
+    .map(clue => gain_from_informing(view, character, clue))
+  best_sale = sales.max_by(gain => gain) else -F64.infinity()
+  if_paid = F64(price) * (1.0 + rivalry(view, target)) - max(best_sale, 0.0)
+  if_refused = best_sale.clamp(-pride, 0.0)
+  odds = (0.2 + 0.3 * reputation.credibility(scene, view.seat)) * reputation.trust(scene, view.seat)
+  odds * if_paid + (1.0 - odds) * if_refused + 0.5 * character.bluster - 0.3
+}
+
 // A warning is for whoever seems most dangerous. A bluff puts one's credibility at stake.
 fn gain_from_warning(view: View, character: Character, other: Seat) -> F64 {
   scene = view.scene
-  is_safe = not scene.board.is_open(view.seat) or scene.board.are_partners(view.seat, other)
+  is_safe = not scene.board.is_open(view.seat) or scene.board.owes_silence(other, view.seat)
   if is_safe or scene.turns_left(other) == 0 { return -F64.infinity() }
 
   is_bluff = not view.hand.any(clue => clue.about == other and scene.board.wants(clue))

@@ -299,3 +299,75 @@ test "the nervous and the cornered pay more, and a bluffer or a cheat gets less"
   cheat = Betrayal { deal, forfeit: 0, was_victim_sworn: false, broke_pact: false, repaid: 2 }
   expect takings(:basil, [:betrayed(cheat)]) < usual - 10
 }
+
+test "even for the best offer, nobody informs on a payer at the question where they were paid" (
+  headcount: Headcount,
+  character: Character,
+  seed: Int,
+) {
+  var night = dealt_night(headcount, seed), rng = random.stream(seed, 2)
+  while not night.scene.is_over {
+    move = random_move(night.view(night.scene.mover()), edit rng)
+    if move is :blackmail(target, _) {
+      var paid = copy night
+      for each in [Move.blackmail(target, 1), :reply(true)] { paid.play(each) }
+      var view = paid.view(paid.scene.mover())
+      view.scene.question.offer.leniency = 6
+      expect not (choice(view, character, seed) is :surrender(given) and given.about == target)
+    }
+
+    night.play(move)
+  }
+}
+
+// Counts how often seat 2, who has just been betrayed by seat 1, informs on seat 0 for this offer.
+// Some moves are made at an earlier question of theirs, and some at this one.
+fn sales(who: Character, leniency: board.Leniency, earlier: [Move], now: [Move] = []) -> Int {
+  var count = 0
+  for seed in 0..50 {
+    var night = circle_night(seed)
+    keep_silent_until(edit night, 2)
+    for move in earlier { night.play(move) }
+    keep_silent_until(edit night, 1)
+    night.play(:surrender(clue(2, :means)))
+    for move in now { night.play(move) }
+    var view = offered(night.view(2), leniency, 11)
+    view.hand.retain(held => held.about == 0)
+    if choice(view, who, seed) is :surrender(_) { count += 1 }
+  }
+
+  count
+}
+
+test "a higher price buys a surer silence, and Agatha's is sure at any price" {
+  paid = sales(:elspeth, 6, [:blackmail(0, 1), :reply(true)])
+  expect paid > 0 and sales(:elspeth, 6, [:blackmail(0, 6), :reply(true)]) == 0
+  expect sales(:agatha, 6, []) > 0 and sales(:agatha, 6, [:blackmail(0, 1), :reply(true)]) == 0
+}
+
+test "a blackmailer who is refused is likelier to talk" {
+  expect sales(:basil, 2, [], now: [:blackmail(0, 3), :reply(false)]) > sales(:basil, 2, []) + 10
+}
+
+// Returns the prices that are asked over some nights at a table where everybody has this character.
+fn prices_asked(who: Character) -> List<Int> {
+  var prices = List<Int>()
+  for seed in 0..10 {
+    var night = dealt_night(4, seed), rng = random.stream(seed, 2)
+    while not night.scene.is_over {
+      move = choose(night.view(night.scene.mover()), who, edit rng)
+      if move is :blackmail(_, price) { prices.push(price) }
+      night.play(move)
+    }
+  }
+
+  prices
+}
+
+test "everybody blackmails, and not always for the same price" {
+  expect Set.of(prices_asked(each(Character.all))).size > 1
+}
+
+test "Dudley asks for more than Clem does" {
+  expect prices_asked(:dudley).min() == 3 and prices_asked(:clem).max() == 3
+}

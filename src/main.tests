@@ -77,13 +77,15 @@ test "help prints the rules again, and table shows four suspects by default" wit
   })
 }
 
-test "the player sees the case files before an answer, and their pocket before a pact"
+test "the player sees the case files before an answer, their pocket before a pact, and both before paying"
     with scenarios {
   with_program(() => {
     output = run_command("--suspects 6 --seed 1", input: "s\nno\n".repeat(100)).stdout
     pacts = output.count("Do you make a pact")
-    expect pacts > 0 and output.count("In your pocket you have:") == 3 + pacts
-    expect output.count("  On file  ") == output.count("  s  stay silent")
+    demands = output.count("Do you pay")
+    expect pacts > 0 and demands > 0
+    expect output.count("In your pocket you have:") == 3 + pacts + demands
+    expect output.count("  On file  ") == output.count("  s  stay silent") + demands
     for night in 1..=3 { expect output.count("=== Night {night} of 3") == 1 }
   })
 }
@@ -96,6 +98,17 @@ test "the player is in a pact only if they said yes" with scenarios {
     expect offers > 0
     expect output.count("You shook on a PACT") == if reply == "yes" { offers } else { 0 }
     expect output.count("You pretended not to hear") == if reply == "no" { offers } else { 0 }
+  })
+}
+
+test "the player pays only if they said yes, and is asked about every demand" with scenarios {
+  with_program(() => {
+    reply = each("yes", "no")
+    output = run_command("--suspects 6 --seed 1", input: "s\n{reply}\n".repeat(100)).stdout
+    demands = output.count("leaned toward you")
+    expect demands > 0 and output.count("Do you pay") == demands
+    expect output.count("You PAID") == if reply == "yes" { demands } else { 0 }
+    expect output.count("You refused to pay") == if reply == "no" { demands } else { 0 }
   })
 }
 
@@ -119,14 +132,20 @@ test "every printed deal is the printed offer, the totals add up, and the fewest
   seed: Int,
   lines: List<Line>,
 ) with scenarios {
-  input = lines.map(line => "{line.text}\n").join("") + "yes\n1\n2\ns\n".repeat(100)
+  input = lines.map(line => "{line.text}\n").join("") + "yes\nb c 2\n1\n2\ns\n".repeat(100)
   with_program(() => {
     output = run_command("--suspects {suspects} --seed {seed}", input: input).stdout
     var days = Map<Text, Int>(), filed = Set<Text>(), totals = Map<Text, Int>()
     var leniency: Int? = none, plea: Int? = none, speaker = ""
+    var price: Int? = none, payments = Map<(Text, Text), Int>(), refund = 0, victim = "", hush = 0
     for line in output.cut_text("=== Night 1").1?.lines() else [] {
       words = line.words().list()
-      if line.starts_with("=== Night") { filed = Set() }
+      if line.starts_with("=== Night") {
+        filed = Set()
+        payments = Map()
+      }
+
+      if line.is_empty() { expect refund == 0 and hush == 0 }
       if line.starts_with("  Crumb") and line.contains(" off for a clue") {
         leniency = number_before(line, " off for a clue")
         plea = number_before(line, " for confessing")
@@ -143,11 +162,28 @@ test "every printed deal is the printed offer, the totals add up, and the fewest
         point = "{words[2].trim_suffix("'s").replace("your", "you")} {words[3]}"
         expect not filed.has(point)
         filed.add(point)
+        victim = point.cut(' ').0.lower_ascii()
+        refund = 2 * (payments.swap_remove((victim, speaker)) else 0)
+        _ = payments.swap_remove((speaker, victim))
+      } else if line.contains(" leaned toward ") {
+        price = number_before(line, " of my dishes")
+      } else if line.contains(" PAID ") {
+        expect number_before(line, " to keep quiet") == price
+        paid = price.take() else panic("no price was printed")
+        payments[(words[0].lower_ascii(), words[2].lower_ascii())] = paid
+        days.get_or_insert(words[0].lower_ascii(), 0) += paid
+        days.get_or_insert(words[2].lower_ascii(), 0) -= paid
+      } else if line.contains(" back double: ") {
+        expect refund > 0 and number_before(line, ".") == refund
+        days.get_or_insert(speaker, 0) += refund
+        days.get_or_insert(victim, 0) -= refund
+        refund = 0
       } else if line.contains("Crumb CONVICTED") {
         convict = words[6].trim_suffix(":")
         expect ["motive", "means", "opportunity"].all(kind => filed.has("{convict} {kind}"))
         days.get_or_insert(convict.lower_ascii(), 0) += 20
-      } else if words is [name, "7", _, _, _, _, _, total] and total.to_int() is some(number) {
+      } else if words is [name, "7", _, _, _, moved, _, total] and total.to_int() is some(number) {
+        hush += moved.to_int() else panic("no Hush")
         totals[name.lower_ascii()] = number
       }
     }
@@ -175,7 +211,7 @@ fn check_bluffs_follow_answers(output: Str) {
     expect passage.count("noticed the bluff") == 1 and bluff.ends_with("noticed the bluff.")
 
     (bluffer, _) = bluff.cut_text("had threatened")
-    answers = [" said nothing.", " CONFESSED, ", " TALKED, "]
+    answers = [" said nothing.", " CONFESSED, ", " TALKED, ", " CRACKED FIRST, "]
     expect lines.any(line => line.starts_with(bluffer) and answers.any(each => line.contains(each)))
   }
 }
