@@ -184,6 +184,30 @@ pub fn Board.surrender(edit self, deal: Deal) {
   proved require @wants(deal.clue)
   require deal.informer != deal.clue.about
 
+  // A betrayal touches only its two suspects, and ends whatever bound them to each other.
+  spec before = old self
+  claim @deals == before.deals + [deal] and @standings.size == before.standings.size
+  claim every seat, standing in @standings {
+    was = before.standings[seat]
+    is_informer = seat == deal.informer
+    is_victim = seat == deal.clue.about
+    other = if is_informer { deal.clue.about } else { deal.informer }
+    repaid = 2 * (before.standings[deal.informer].paid_by[deal.clue.about] else 0)
+    if is_informer or is_victim {
+      not standing.is_sworn
+        and standing.partner == (if was.partner == other { none } else { was.partner })
+        and standing.hush == was.hush + (if is_informer { repaid } else { -repaid })
+        and standing.forfeits
+          == was.forfeits + (if is_informer { before.forfeit(deal.informer, other) } else { 0 })
+        and (standing.verdict == was.verdict or (is_victim and standing.verdict is :convicted))
+        and every payer: Seat {
+          standing.paid_by[payer] == if payer == other { none } else { was.paid_by[payer] }
+        }
+    } else {
+      standing == was
+    }
+  }
+
   informer = deal.informer
   victim = deal.clue.about
 

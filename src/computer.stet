@@ -17,6 +17,13 @@ pub fn choose(view: View, character: Character, edit rng: random.Rng) -> Move us
   // A move that was refused would crash the game.
   claim view.scene.is_over or view.scene.refusal(view.hand, result) is none
 
+  // Nobody pays a blackmailer who has no clues left.
+  claim if view.scene.courted is not none
+      and view.scene.price_asked() is not none
+      and view.scene.cards_left(view.scene.question.accused) == 0 {
+    result == :reply(false)
+  }
+
   moves = view.legal_moves()
   if view.scene.courted is not none {
     if view.scene.price_asked() is some(price) {
@@ -40,11 +47,18 @@ pub fn choose(view: View, character: Character, edit rng: random.Rng) -> Move us
   best_of(answers, view, character, edit rng) else :stay_silent
 }
 
-// The price plays no part in what the silence seems worth, so a lower one is never turned down.
 fn pays(view: View, character: Character, price: Price, edit rng: random.Rng) -> Bool {
   blackmailer = view.scene.question.accused
   if view.scene.cards_left(blackmailer) == 0 { return false }
-  F64(price) < worth_of_silence(view, character, blackmailer) + draw_whim(edit rng)
+  F64(price) < worth_of_silence(without_price(view), character, blackmailer) + draw_whim(edit rng)
+}
+
+// Silence is valued as if the demand were for one day. If a higher price could make a threat seem
+// more serious, somebody might pay it who would have refused a lower one.
+fn without_price(take view: View) -> View {
+  _ = view.scene.events.pop()
+  view.scene.events.push(:demanded(view.scene.question.accused, view.seat, 1))
+  view
 }
 
 fn draw_whim(edit rng: random.Rng) -> F64 { whim * (2.0 * rng.float() - 1.0) }

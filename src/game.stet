@@ -1,6 +1,6 @@
 // A whole game: three pies, on three nights, at one table.
 import random
-import ./board { Standing }
+import ./board { Price, Standing }
 import ./cast { Character }
 import ./clues { Headcount, Seat }
 import ./computer
@@ -70,11 +70,18 @@ pub fn Game.start_next_night(edit self) {
   spec last = old @night.scene
   claim @night.scene.past == last.past + [PastNight { board: last.board, events: last.events }]
 
-  // The same suspects start again, under oath, with no pacts and nothing on file.
+  // The same suspects start again, under oath, with no pacts, no hush money and nothing on file.
   claim @rivals == old @rivals and @night.scene.board.standings.size == last.board.standings.size
   claim @night.scene.board.deals.is_empty() and not @night.scene.is_over
   claim every standing in @night.scene.board.standings {
-    standing == Standing { verdict: :unproven, is_sworn: true, partner: none, forfeits: 0 }
+    standing == Standing {
+      verdict: :unproven,
+      is_sworn: true,
+      partner: none,
+      forfeits: 0,
+      hush: 0,
+      paid_by: [none; clues.max_suspects],
+    }
   }
 
   scene = @night.scene
@@ -159,6 +166,7 @@ pub fn deciding_gives_nothing_away(take a: Game, take b: Game) -> ProofOnly<Bool
   b.play_computer()
 
   // It's much quicker to prove for one kind of move at a time.
+  prove identical(a.night.scene.board, b.night.scene.board) by { cases move }
   prove differ_only_in_hands(a, b) by { cases move }
   proof_only(differ_only_in_hands(a, b))
 }
@@ -175,6 +183,31 @@ pub fn a_computer_keeps_a_new_pact(take game: Game, partner: Seat) -> Bool {
     :surrender(clue) => clue.about != partner
     :propose(_) | :reply(_) | :warn(_) | :blackmail(_, _) => false
   }
+}
+
+// Once a computer suspect is paid, their next move answers the question, and isn't a clue about the
+// payer.
+pub fn a_computer_keeps_a_new_silence(take game: Game, payer: Seat, price: Price) -> Bool {
+  claim result
+
+  game.night.play(:blackmail(payer, price)) catch _ { return true }
+  game.night.play(:reply(true)) catch _ { return true }
+  match game.computer_move() {
+    :stay_silent | :confess => true
+    :surrender(clue) => clue.about != payer
+    :propose(_) | :reply(_) | :warn(_) | :blackmail(_, _) => false
+  }
+}
+
+// A computer suspect who would pay a price would pay any lower one at that moment.
+pub fn a_computer_would_pay_less(game: Game, target: Seat, price: Price, lower: Price) -> Bool {
+  require lower <= price
+  claim result
+
+  var dear = copy game, cheap = copy game
+  dear.night.play(:blackmail(target, price)) catch _ { return true }
+  cheap.night.play(:blackmail(target, lower)) catch _ { return false }
+  dear.computer_move() != :reply(true) or cheap.computer_move() == :reply(true)
 }
 
 pub fn Game.totals(self) -> List<Int> {

@@ -3,7 +3,7 @@ import random
 import ./board { Board, Deal, Price, owed }
 import ./clues { Clue, Headcount, Seat }
 import ./detective { Detective, Question, is_fair_plea }
-import ./scene { Betrayal, Move, PastNight, Scene, Threat, View, is_defied }
+import ./scene { Betrayal, Move, PastNight, Scene, Threat, View, has_demanded, is_defied }
 
 pub type Night { pub readonly scene: Scene, hands: List<List<Clue>>, detective: Detective }
 
@@ -79,6 +79,9 @@ pub fn a_move_gives_nothing_away(
   var a = copy night, b = Night { ..night, hands: other_hands }
   a.play(move) catch _ { return proof_only(true) }
   b.play(move) catch _ { return proof_only(true) }
+
+  // It's much quicker to prove for one kind of move at a time.
+  prove differ_only_in_hands(a, b) by { cases move }
   proof_only(differ_only_in_hands(a, b))
 }
 
@@ -114,6 +117,10 @@ spec fn called_bluff(scene: Scene, move: Move) -> Threat? {
   }
 }
 
+spec fn hush_added(before: Board, after: Board, seat: Int) -> Int {
+  (after.standings.get(seat)?.hush else 0) - (before.standings.get(seat)?.hush else 0)
+}
+
 // Makes a move for the suspect whose turn it is, or fails with a Refusal.
 pub fn Night.play(edit self, move: Move) {
   spec asked = old @scene.question
@@ -122,11 +129,11 @@ pub fn Night.play(edit self, move: Move) {
   spec awaits_answer = not old @scene.is_over and old @scene.courted is none
 
   claim if fails { identical(self, old self) }
-  claim @scene.past == old @scene.past
+  claim @scene.past == old @scene.past and @scene.allows_blackmail == old @scene.allows_blackmail
   claim if succeeds { @scene.events.size > (old @scene.events).size }
   claim if offers_fair_plea(old @scene) { offers_fair_plea(@scene) }
 
-  // Nobody is ever forced to talk, to confess or to accept a pact.
+  // Nobody is ever forced to talk, to confess, to accept a pact or to pay.
   claim if move is :stay_silent { succeeds == awaits_answer }
   claim if move is :reply(_) { succeeds == (not old @scene.is_over and not awaits_answer) }
 
@@ -140,7 +147,10 @@ pub fn Night.play(edit self, move: Move) {
     @scene.board.deals
         == before.deals + [Deal { informer: accused, clue, leniency: asked.offer.leniency }]
       and owed(@scene.board, accused)
-        == owed(before, accused) - asked.offer.leniency + before.forfeit(accused, clue.about)
+        == owed(before, accused)
+          - asked.offer.leniency
+          + before.forfeit(accused, clue.about)
+          + hush_added(before, @scene.board, accused)
       and not @scene.board.standings[clue.about].is_sworn
       and @scene.board.standings[clue.about].partner != accused
       and @scene.mover() == clue.about
@@ -179,11 +189,12 @@ pub fn Night.play(edit self, move: Move) {
         and (standing.verdict is :convicted or (move is :confess and seat == accused)))
   }
 
-  // Nobody else's days change, unless this move convicts them.
+  // Nobody else's days change, unless this move convicts them, apart from hush money.
   claim every seat, standing in @scene.board.standings {
     seat == accused
       or owed(@scene.board, seat)
         == owed(before, seat)
+          + hush_added(before, @scene.board, seat)
           + if standing.verdict == before.standings[seat].verdict {
             0
           } else {
@@ -191,7 +202,50 @@ pub fn Night.play(edit self, move: Move) {
           }
   }
 
-  claim move is :confess | :surrender(_) or owed(@scene.board, accused) == owed(before, accused)
+  claim move is :confess | :surrender(_)
+    or owed(@scene.board, accused)
+      == owed(before, accused) + hush_added(before, @scene.board, accused)
+
+  // Hush money moves only when the suspect who was asked says yes, by just the price asked, and
+  // when a blackmailer informs on somebody whose payment stands, by twice that payment.
+  spec price_asked = (old @scene).price_asked()
+  claim every seat, standing in @scene.board.standings {
+    standing.hush
+      == before.standings[seat].hush + match move {
+        :reply(true) if succeeds and old @scene.courted == seat => price_asked else 0
+        :reply(true) if succeeds and seat == accused => -(price_asked else 0)
+        :surrender(clue) if succeeds and seat == accused =>
+          2 * (before.standings[accused].paid_by[clue.about] else 0)
+        :surrender(clue) if succeeds and seat == clue.about =>
+          -2 * (before.standings[accused].paid_by[seat] else 0)
+        else => 0
+      }
+  }
+
+  // A payment stands from that yes until either side informs on the other, so it's repaid once at
+  // most.
+  claim every seat, standing in @scene.board.standings {
+    every payer: Seat {
+      standing.paid_by[payer] == match move {
+        :reply(true)
+          if succeeds
+            and price_asked is not none
+            and seat == accused
+            and old @scene.courted == payer => price_asked
+        :surrender(clue) if succeeds and seat == accused and payer == clue.about => none
+        :surrender(clue) if succeeds and seat == clue.about and payer == accused => none
+        else => before.standings[seat].paid_by[payer]
+      }
+    }
+  }
+
+  // The price is the one that was whispered. It and the reply are forgotten after one more move.
+  claim if succeeds {
+    replier = if price_asked is none { none } else { old @scene.courted }
+    @scene.price_asked() == (if move is :blackmail(_, price) { some(price) } else { none })
+      and @scene.new_payer() == (if move is :reply(true) { replier } else { none })
+      and @scene.refuser() == (if move is :reply(false) { replier } else { none })
+  }
 
   // The offer stands until it's answered, and then it changes.
   claim if succeeds and not @scene.is_over {
@@ -202,8 +256,8 @@ pub fn Night.play(edit self, move: Move) {
     }
   }
 
-  // The accused may whisper once before answering: a pact if neither side has one, or a first
-  // warning to a suspect whose case is open.
+  // The accused may whisper once before answering: a pact if neither side has one, a first warning
+  // to a suspect whose case is open, or a first demand of one who isn't their partner either.
   spec may_whisper = awaits_answer and not old @scene.has_whispered
   claim if move is :propose(other) {
     succeeds
@@ -223,8 +277,25 @@ pub fn Night.play(edit self, move: Move) {
         and not (old @scene.events).has(:warned(accused, other)))
   }
 
-  // A whisper is used up until the next question, and only the suspect who was offered a pact gets
-  // to reply.
+  claim if move is :blackmail(other, _) {
+    succeeds
+      == (may_whisper
+        and old @scene.allows_blackmail
+        and other != accused
+        and other < before.standings.size
+        and before.standings[other].verdict is :unproven
+        and before.standings[accused].partner != other
+        and not has_demanded(old @scene.events, accused, other))
+  }
+
+  claim every suspect: Seat, target: Seat {
+    has_demanded(@scene.events, suspect, target)
+      == (has_demanded(old @scene.events, suspect, target)
+        or (succeeds and suspect == accused and move is :blackmail(other, _) and other == target))
+  }
+
+  // A whisper is used up until the next question, and only the suspect who was offered a pact or
+  // asked to pay gets to reply.
   claim if succeeds and not @scene.is_over {
     @scene.has_whispered == match move {
       :propose(_) | :warn(_) | :blackmail(_, _) => true
@@ -234,13 +305,15 @@ pub fn Night.play(edit self, move: Move) {
   }
 
   claim if succeeds {
-    @scene.courted == if move is :propose(other) { some(other) } else { none }
+    @scene.courted
+      == if move is :propose(other) | :blackmail(other, _) { some(other) } else { none }
   }
 
   // A pact begins when it's accepted, and lasts until one side informs on the other.
   claim every seat, standing in @scene.board.standings {
     partner = before.standings[seat].partner
     standing.partner == match move {
+      :reply(_) if price_asked is not none => partner
       :reply(true) if succeeds and seat == accused => old @scene.courted
       :reply(true) if succeeds and old @scene.courted == seat => some(accused)
       :surrender(clue) if succeeds and seat == accused and partner == clue.about => none
@@ -309,6 +382,11 @@ pub fn Night.play(edit self, move: Move) {
     :reply(accepts) => @reply(accepts)
     :warn(other) => @warn(other)
     :blackmail(other, price) => @blackmail(other, price)
+  }
+
+  // Likewise, it's quicker to show that the move added no bluff before the real one is added.
+  prove every seat: Seat, threat: Threat {
+    bluffs(@scene, seat, threat) == bluffs(old @scene, seat, threat)
   }
 
   if bluff is some(threat) {

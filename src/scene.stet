@@ -182,7 +182,19 @@ fn Scene.blackmail_refusal(self, other: Seat) -> Refusal? {
   if not @allows_blackmail { return :no_blackmail }
   if not @board.is_open(other) { return :case_is_closed }
   if @board.are_partners(@mover(), other) { return :other_is_partner }
-  if @events.any(event => event.is_demand(@mover(), other)) { :already_blackmailed } else { none }
+  if @has_blackmailed(@mover(), other) { :already_blackmailed } else { none }
+}
+
+pub spec fn has_demanded(events: [Event], suspect: Seat, target: Seat) -> Bool {
+  any event in events {
+    event is :demanded(from, to, _) and from == suspect and to == target
+  }
+}
+
+fn Scene.has_blackmailed(self, suspect: Seat, target: Seat) -> Bool {
+  claim result == has_demanded(@events, suspect, target)
+
+  @events.any(event => event.is_demand(suspect, target))
 }
 
 // The target has informed on this suspect at some time after being warned by them.
@@ -223,6 +235,8 @@ pub fn Scene.bluff_shown_by(self, answer: Move) -> Threat? {
 }
 
 pub fn View.legal_moves(self) -> List<Move> {
+  claim every move in result { @scene.refusal(@hand, move) is none }
+
   var moves: List<Move> = [:stay_silent, :confess, :reply(true), :reply(false)]
   for clue in @hand { moves.push(:surrender(clue)) }
   for other in @scene.board.seats() {
