@@ -77,7 +77,7 @@ test "help prints the rules again, and table shows four suspects by default" wit
   })
 }
 
-test "the player sees the case files before an answer, their pocket before a pact, and both before paying"
+test "the case files come before an answer, the pocket before a pact, and both before paying"
     with scenarios {
   with_program(() => {
     output = run_command("--suspects 6 --seed 1", input: "s\nno\n".repeat(100)).stdout

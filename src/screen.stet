@@ -85,10 +85,11 @@ pub fn case_files(narrator: Narrator, scene: Scene) -> List<Text> {
 
   files = with_days(rows, scene, left_columns: 4)
   if not scene.allows_blackmail { return files }
-  files + [""] + bought_silences(narrator, scene) + [
-    "  Caught bluffing: {offenders(narrator, scene, (event, seat) => event.is_bluff(seat))}.",
-    "  Broke their word: {offenders(narrator, scene, (event, seat) => event.is_broken_word(seat))}.",
-  ]
+
+  bluffers = offenders(narrator, scene, (event, seat) => event.is_bluff(seat))
+  cheats = offenders(narrator, scene, (event, seat) => event.is_broken_word(seat))
+  record: List<Text> = ["  Caught bluffing: {bluffers}.", "  Broke their word: {cheats}."]
+  files + [""] + bought_silences(narrator, scene) + record
 }
 
 // Lays out a heading and a row for each seat, and ends them all with the columns of days owed.

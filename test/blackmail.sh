@@ -23,7 +23,8 @@ play_all quiet | awk '
     print "blackmailed in " games " games, " empty " times with nothing held"
     print "among themselves, " paid " paid and " refused " refused"
     fifth = (paid + refused) / 5
-    exit !(finished == 1000 && games > 500 && empty > 0 && paid >= fifth && refused >= fifth && fifth > 0)
+    is_mixed = fifth > 0 && paid >= fifth && refused >= fifth
+    exit !(finished == 1000 && games > 500 && empty > 0 && is_mixed)
   }'
 
 play_all greedy | awk '
