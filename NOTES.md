@@ -59,6 +59,8 @@
   own clue convicts the payer still repays double.
 - Breaking your word means informing on a partner, or on somebody whose payment stands. Breaking the
   oath doesn't count. The case files count that, and bluffs of both kinds, over the whole game.
+- A computer suspect blackmails only when no pact or warning is worth its whisper, and never with an
+  empty hand. It asks 1 to 3 days, by character, plus 1 for each clue on file against its target.
 - A computer suspect never confesses once no other suspect has both a turn and a clue left.
 - After each night, the player is shown what the others still held against them. The computer
   suspects are not.
