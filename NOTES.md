@@ -1,8 +1,7 @@
 # Notes
 
 ## Open questions about the spec
-- One clue can break both a pact and a bought silence. Is that breaking your word once or twice? For
-  now it costs both prices, but is counted and remembered once, as an answer is one bluff at most.
+None.
 
 ## Rules that must always hold
 1. Nobody is convicted unless they confessed, or a motive, a means and an opportunity have all been
@@ -26,6 +25,9 @@
     somebody who has no clues left, or informs on a payer at the question where they were paid.
 16. With `--no-blackmail`, a game prints exactly what it did before there was blackmail. A seed
     deals the same hands either way.
+17. The guide to prices changes nothing in the game. The same seed and moves bring the same replies,
+    answers and totals as they did before there was a guide.
+18. The guide names exactly the suspects whom the player can blackmail at that moment.
 
 ## Other rules that a player would notice
 - Two different clues prove each point against a suspect. Once one is on file, the other is no use.
@@ -59,6 +61,11 @@
   own clue convicts the payer still repays double.
 - Breaking your word means informing on a partner, or on somebody whose payment stands. Breaking the
   oath doesn't count. The case files count that, and bluffs of both kinds, over the whole game.
+- A clue that breaks both a pact and a bought silence costs both prices, and is one broken word.
+- The guide is worked out from what the player can see, because of rule 8, and uses no chance. It
+  gives 0 for everybody once the player has no clues left.
+- Over many demands, the guide's price is paid at least two times in three, and one day more is paid
+  less than half the time. At a single question, there may be no figure of which both are true.
 - A computer suspect blackmails only when no pact or warning is worth its whisper, and never with an
   empty hand. It asks 1 to 3 days, by character, plus 1 for each clue on file against its target.
 - A computer suspect never confesses once no other suspect has both a turn and a clue left.
