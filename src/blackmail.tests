@@ -89,6 +89,19 @@ test "informing on Clem after he has paid costs double, once" {
   expect record(night) == "  Caught bluffing: nobody.\n  Broke their word: you once."
 }
 
+test "a clue that breaks both a pact and a bought silence costs both, and is one broken word" {
+  var night = after_clem_pays()
+  night.play(:stay_silent)
+  keep_silent_until(edit night, player)
+  for move in [Move.propose(clem), :reply(true)] { night.play(move) }
+  fix_offer(edit night, 2, 9)
+  expect terms_for_clems_means(night) == "-2, gang +7, repay +6"
+
+  night.play(inform_on(night, clem))
+  expect hush_and_tonight(night) == ["3 15", "-3 4", "0 7"]
+  expect record(night) == "  Caught bluffing: nobody.\n  Broke their word: you once."
+}
+
 test "if Clem pays and then informs first, the player keeps the days and may talk" {
   var night = after_clem_pays()
   keep_silent_until(edit night, clem)

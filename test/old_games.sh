@@ -1,6 +1,7 @@
 #!/bin/sh
-# With --no-blackmail, $PROGRAM prints just what it did before there was blackmail. The checksums
-# were taken from that older program.
+# With --no-blackmail, $PROGRAM prints just what it did before there was blackmail. Without it, it
+# prints what it did before there was a guide to prices. The checksums were taken from those older
+# programs.
 set -eu
 
 for _ in $(seq 100); do printf 's\nno\n'; done > quiet
@@ -10,9 +11,11 @@ done > busy
 
 play() { "$PROGRAM" --no-blackmail --suspects "$1" --seed "$2" < "$3"; }
 
+play_with_blackmail() { "$PROGRAM" --suspects "$1" --seed "$2" < "$3"; }
+
 play_many() {
   for suspects in 3 4 5 6; do
-    for seed in $(seq 0 49); do play "$suspects" "$seed" "$1"; done
+    for seed in $(seq 0 49); do "$1" "$suspects" "$seed" "$2"; done
   done
 }
 
@@ -22,5 +25,7 @@ check() {
 }
 
 play 3 18 quiet | check 'the quiet game with seed 18' '1305946913 25989'
-play_many quiet | check 'the quiet games' '3636714333 6413609'
-play_many busy | check 'the busy games' '2508661383 11690625'
+play_many play quiet | check 'the quiet games' '3636714333 6413609'
+play_many play busy | check 'the busy games' '2508661383 11690625'
+play_many play_with_blackmail quiet | check 'the quiet games with blackmail' '2885855416 8385731'
+play_many play_with_blackmail busy | check 'the busy games with blackmail' '3853426232 14764306'
