@@ -13,6 +13,10 @@ const whim = 0.8
 // The days that it's worth not to be caught bluffing.
 const pride = 1.5
 
+// The chance of being paid at which a price counts as likely. A day more or less moves that chance
+// by a lot, so on average the highest likely price is paid far more often, and the next far less.
+const likely = 0.6
+
 pub fn choose(view: View, character: Character, edit rng: random.Rng) -> Move uses nothing {
   // A move that was refused would crash the game.
   claim view.scene.is_over or view.scene.refusal(view.hand, result) is none
@@ -59,6 +63,18 @@ fn without_price(take view: View) -> View {
   _ = view.scene.events.pop()
   view.scene.events.push(:demanded(view.scene.question.accused, view.seat, 1))
   view
+}
+
+// Returns the highest price that the target is likely to pay if the viewer asks now, or 0 if none
+// is. It foresees `pays` with neither the target's whim nor their hand, which it would give away.
+pub fn likely_price(view: View, target: Seat, character: Character) -> Int uses nothing {
+  if view.scene.cards_left(view.seat) == 0 { return 0 }
+
+  var imagined = estimate.imagined_view(view, target)
+  imagined.scene.events.push(:demanded(view.seat, target, 1))
+  likely_whim = whim * (1.0 - 2.0 * likely)
+  limit = worth_of_silence(imagined, character, view.seat) + likely_whim
+  limit.to_int_clamped(0, board.max_price)
 }
 
 fn draw_whim(edit rng: random.Rng) -> F64 { whim * (2.0 * rng.float() - 1.0) }

@@ -371,3 +371,54 @@ test "everybody blackmails, and not always for the same price" {
 test "Dudley asks for more than Clem does" {
   expect prices_asked(:dudley).min() == 3 and prices_asked(:clem).max() == 3
 }
+
+// Returns what seat 0, who did these things last night, can expect from seat 1. Seat 2 has put
+// these clues about seat 1 on file.
+fn forecast(who: Character, last_night: [Event] = [], on_file: [Kind] = []) -> Int {
+  var night = dealt_night(4, 1)
+  keep_silent_until(edit night, 0)
+  var view = night.view(0)
+  view.scene.past = [PastNight { board: board.Board.new(4), events: copy last_night }]
+  for kind in on_file {
+    view.scene.board.surrender(board.Deal { informer: 2, clue: clue(1, kind), leniency: 1 })
+  }
+
+  likely_price(view, 1, who)
+}
+
+test "the likely price follows the target's nerve and danger, and the blackmailer's record" {
+  usual = forecast(:clem)
+  expect usual > forecast(:dudley)
+  expect forecast(:clem, on_file: [:motive, :means]) > usual
+  expect forecast(:clem, [:backed_down(0, :demand)]) < usual
+
+  deal = board.Deal { informer: 0, clue: clue(2, :means), leniency: 1 }
+  cheat = Betrayal { deal, forfeit: 0, was_victim_sworn: false, broke_pact: false, repaid: 2 }
+  expect forecast(:clem, [:betrayed(cheat)]) < usual
+}
+
+test "whoever is asked, at any table, the likely price is mostly paid, and a day more isn't" {
+  headcount: Headcount = each(3, 4, 5, 6)
+  who = each(Character.all)
+  var paid = List<Bool>(), paid_more = List<Bool>()
+  for seed in 0..30 {
+    var night = dealt_night(headcount, seed), rng = random.stream(seed, 2)
+    while not night.scene.is_over {
+      view = night.view(night.scene.mover())
+      move = random_move(view, edit rng)
+      if move is :blackmail(target, _) {
+        price = likely_price(view, target, who)
+        whims = rng.below(1_000_000)
+        if price > 0 { paid.push(would_pay(night, target, price, who, whims)) }
+        if price < 6 {
+          paid_more.push(would_pay(night, target, price + 1, who, whims))
+        }
+      }
+
+      night.play(move)
+    }
+  }
+
+  expect paid.size >= 30 and 3 * paid.count(is_paid => is_paid) >= 2 * paid.size
+  expect 2 * paid_more.count(is_paid => is_paid) < paid_more.size
+}

@@ -59,6 +59,15 @@ fn unseen(view: View) -> List<Clue> {
     .filter(clue => not view.hand.has(clue) and not board.deals.any(deal => deal.clue == clue))
 }
 
+// Puts the viewer in another suspect's place, with a typical hand for the one that they can't see.
+// It's spread evenly over the clues that the other could be holding.
+pub fn imagined_view(view: View, other: Seat) -> View {
+  pool = unseen(view).filter(clue => clue.about != other)
+  held = view.scene.cards_left(other)
+  hand = List.filled_by(held, at => pool[(2 * at + 1) * pool.size / (2 * held)])
+  View { seat: other, hand, scene: view.scene }
+}
+
 // Returns how much likelier the holder's behavior is if they have something on the target.
 fn tells(view: View, holder: Seat, target: Seat) -> F64 {
   var likelihood = 1.0

@@ -84,3 +84,21 @@ test "all night, every estimate is a chance, and never rules out the truth" (
 test "a certainty isn't rounded above 1" {
   check_estimates_all_night(4, 15, allows_blackmail: false)
 }
+
+test "an imagined hand is one that its holder could have, for all that the viewer knows" (
+  headcount: Headcount,
+  seed: Int,
+) {
+  var night = dealt_night(headcount, seed), rng = random.stream(seed, 2)
+  while not night.scene.is_over {
+    view = night.view(0)
+    for other in view.scene.board.seats()[1..] {
+      hand = imagined_view(view, other).hand
+      expect hand.size == night.view(other).hand.size and Set.of(hand).size == hand.size
+      expect not hand.any(held => held.about == other or view.hand.has(held))
+      expect not view.scene.board.deals.any(deal => hand.has(deal.clue))
+    }
+
+    night.play(random_move(night.view(night.scene.mover()), edit rng))
+  }
+}
