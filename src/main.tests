@@ -428,6 +428,7 @@ test "with --no-blackmail, there's no sign of it, and it can't be typed" with sc
   with_program(() => {
     output = old_quiet_game(3, 18)
     expect not output.contains("Hush") and not output.contains("blackmail")
+    expect not output.contains("Likely to pay")
     expect output.ends_with("""
       === Dudley won, with 4 days off ===
       You have 61 days to think about it. The sink is that way.
@@ -462,5 +463,64 @@ test "a demand that isn't understood changes nothing, and one that is uses up th
     fumble = each("Clem 0", "Clem 7", "Clem", "Clem two", "Basil 3")
     expect after_first_menu("blackmail {fumble}\nb c 1\nwarn Elspeth\n")
       == "That's not one of your choices. Press Enter to see them, or type help.\n{plain}"
+  })
+}
+
+const guide_opening = "  Likely to pay, at most: "
+
+fn guides(output: Str) -> List<Str> {
+  output.lines().filter(line => line.starts_with(guide_opening))
+}
+
+test "the guide comes under the offer of blackmail, and is the same when it's shown again"
+    with scenarios {
+  with_program(() => {
+    output = run_command("--suspects 3 --seed 10", input: "\n\ntable\nhelp\n").stdout
+    menu_ending = """
+      DAYS (1 to 6)
+        Likely to pay, at most: Clem 3, Elspeth 2.
+      What do you do?
+      """
+    expect output.count("\n  Or whisper a price: blackmail Clem/Elspeth {menu_ending}\n") == 4
+    expect guides(output).size == 4
+  })
+}
+
+test "once Clem has paid, there's no guide until the next accusation, and he isn't in it"
+    with scenarios {
+  with_program(() => {
+    rest = after_first_menu("b c 1\ns\nno\nno\n")
+    (meanwhile, some(accusation)) = rest.cut_text("Crumb accused you.") else panic("not accused")
+    expect meanwhile.contains("Clem PAID you 1 day") and meanwhile.count("(yes or no)") == 2
+    expect not meanwhile.contains("Or whisper a price") and guides(meanwhile).is_empty()
+    expect guides(accusation) == ["  Likely to pay, at most: Elspeth 2."]
+  })
+}
+
+test "at six seats, the guide names all five suspects on one line" with scenarios {
+  with_program(() => {
+    output = run_command("--suspects 6 --seed 1", input: "\n" + "no\n".repeat(9)).stdout
+    expect guides(output)
+      == ["  Likely to pay, at most: Agatha 2, Basil 2, Clem 2, Dudley 2, Elspeth 2."]
+  })
+}
+
+test "whatever is typed, there's a guide just under each offer of blackmail, to the same suspects" (
+  suspects: Headcount,
+  seed: Int,
+  lines: List<Line>,
+) with scenarios {
+  input = lines.map(line => "{line.text}\n").join("") + "s\nno\n".repeat(100)
+  with_program(() => {
+    output = run_command("--suspects {suspects} --seed {seed}", input: input).stdout
+    rows = output.lines()
+    expect guides(output).size == output.count("Or whisper a price")
+    for at, row in rows {
+      offer = row.strip_prefix("  Or whisper a price: blackmail ") else continue
+      figures = rows[at + 1].strip_prefix(guide_opening)?.strip_suffix(".") else panic("no guide")
+      entries = figures.split_text(", ").list()
+      expect entries.map(entry => entry.cut(' ').0).join("/") == offer.cut(' ').0
+      expect entries.all(entry => entry.cut(' ').1?.to_int() is some(0..=6))
+    }
   })
 }

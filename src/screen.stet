@@ -4,6 +4,7 @@ import unicode/wrapping
 import ./board
 import ./cast
 import ./clues { Clue, Kind, Seat }
+import ./computer
 import ./estimate
 import ./game { nights, player }
 import ./scene { Event, Refusal, Scene, View }
@@ -192,11 +193,26 @@ fn whispers(narrator: Narrator, view: View) -> List<Text> {
 }
 
 fn demands(narrator: Narrator, view: View) -> List<Text> {
-  targets = view.scene.board.seats()
+  guide = price_guide(narrator, view)
+  if guide.is_empty() { return [] }
+  names = guide.map(entry => narrator.object(entry.target)).join("/")
+  figures = guide.map(entry => "{narrator.object(entry.target)} {entry.price}").join(", ")
+  [
+    "  Or whisper a price: blackmail {names} DAYS (1 to {board.max_price})",
+    "  Likely to pay, at most: {figures}.",
+  ]
+}
+
+data Forecast { target: Seat, price: Int }
+
+// Lists the suspects whom the player can blackmail now, each with the most they're likely to pay.
+fn price_guide(narrator: Narrator, view: View) -> List<Forecast> uses nothing {
+  view.scene.board.seats()
     .filter(seat => view.scene.refusal(view.hand, :blackmail(seat, 1)) is none)
-  if targets.is_empty() { return [] }
-  names = targets.map(seat => narrator.object(seat)).join("/")
-  ["  Or whisper a price: blackmail {names} DAYS (1 to {board.max_price})"]
+    .map(target => Forecast {
+      target,
+      price: computer.likely_price(view, target, narrator.rivals[target - 1]),
+    })
 }
 
 fn terms(view: View, clue: Clue) -> Text {

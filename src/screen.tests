@@ -40,6 +40,7 @@ test "the menu prices every move" {
     "  4  Basil's motive (a refused pay rise)           -2, gang +4",
     "  Or whisper first: pact Agatha/Basil, or warn Agatha/Basil",
     "  Or whisper a price: blackmail Agatha/Basil DAYS (1 to 6)",
+    "  Likely to pay, at most: Agatha 3, Basil 2.",
     "What do you do?",
   ]
 }
@@ -188,7 +189,17 @@ test "the menu offers no blackmail of a partner or a closed case" {
   view.scene.board.make_pact(player, 1)
   expect menu(narrator, view).has("  Or whisper a price: blackmail Basil DAYS (1 to 6)")
   view.scene.board.confess(2, 9)
-  expect not menu(narrator, view).any(line => line.contains("blackmail"))
+  expect not menu(narrator, view).any(line => line.contains("blackmail") or line.contains("Likely"))
+}
+
+test "the guide gives 0 for everybody once the player has no clues left" {
+  var view = view_after([:motive, :means])
+  for kind in [Kind.motive, :means] {
+    view.scene.board.surrender(Deal { informer: player, clue: clue(2, kind), leniency: 1 })
+  }
+
+  view.hand = []
+  expect menu(narrator, view).has("  Likely to pay, at most: Agatha 0, Basil 0.")
 }
 
 test "the menu says who is asking for how much" {
