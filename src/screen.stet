@@ -46,6 +46,10 @@ pub fn rules(allows_blackmail: Bool) -> List<Text> {
     and you needn't hold anything. If they refuse, answer with a clue about them,
     or it's a bluff. If they pay, those days are theirs, in the Hush column. Inform
     on them after that, and you pay back double, unless they informed on you first.
+
+    "Likely to pay", in the menu, is the most that each suspect will probably pay
+    if you ask now, or 0 if even 1 day is unlikely. It's a guide, not a promise,
+    and you can still ask any price.
     """
   commands = "At any time you can type: table, help or quit."
   text = if allows_blackmail { "{basics}\n\n{blackmail}" } else { basics }

@@ -1,7 +1,7 @@
 #!/bin/sh
 # With --no-blackmail, $PROGRAM prints just what it did before there was blackmail. Without it, it
-# prints what it did before there was a guide to prices, apart from that guide. The checksums were
-# taken from those older programs.
+# prints what it did before there was a guide to prices, apart from that guide and its paragraph in
+# the rules. The checksums were taken from those older programs.
 set -eu
 
 for _ in $(seq 100); do printf 's\nno\n'; done > quiet
@@ -12,7 +12,8 @@ done > busy
 play() { "$PROGRAM" --no-blackmail --suspects "$1" --seed "$2" < "$3"; }
 
 play_with_blackmail() {
-  "$PROGRAM" --suspects "$1" --seed "$2" < "$3" | sed '/^  Likely to pay, at most: /d'
+  "$PROGRAM" --suspects "$1" --seed "$2" < "$3" |
+    sed -e '/^  Likely to pay, at most: /d' -e '/^"Likely to pay", in the menu/,/^$/d'
 }
 
 play_many() {
