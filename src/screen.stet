@@ -1,12 +1,12 @@
 // The tables and menus that the player is shown.
 import unicode
 import unicode/wrapping
-import ./board
+import ./board { Price }
 import ./cast
 import ./clues { Clue, Kind, Seat }
 import ./computer
 import ./estimate
-import ./game { nights, player }
+import ./game { Game, nights, player }
 import ./scene { Event, Refusal, Scene, View }
 import ./story { Narrator, days }
 
@@ -211,12 +211,36 @@ data Forecast { target: Seat, price: Int }
 
 // Lists the suspects whom the player can blackmail now, each with the most they're likely to pay.
 fn price_guide(narrator: Narrator, view: View) -> List<Forecast> uses nothing {
+  claim every entry in result { 0 <= entry.price <= 6 }
+  claim every entry in result { entry.price == 0 or view.scene.cards_left(view.seat) != 0 }
+
   view.scene.board.seats()
     .filter(seat => view.scene.refusal(view.hand, :blackmail(seat, 1)) is none)
     .map(target => Forecast {
       target,
       price: computer.likely_price(view, target, narrator.rivals[target - 1]),
     })
+}
+
+// The guide names a suspect exactly when the player's demand of them would be allowed, at any
+// price.
+pub fn the_guide_names_just_the_targets(take game: Game, target: Seat, price: Price) -> Bool {
+  require game.night.scene.mover() == player
+  claim result
+
+  guide = price_guide(Narrator { rivals: game.rivals }, game.player_view())
+  is_named = guide.any(entry => entry.target == target)
+  game.play(:blackmail(target, price)) catch _ { return not is_named }
+  is_named
+}
+
+// Whatever the others hold, and whatever the seed, the guide is the same.
+pub fn the_guide_gives_nothing_away(a: Game, b: Game, narrator: Narrator) -> Bool {
+  proved require identical(a.night.scene, b.night.scene)
+  claim result
+
+  if a.player_view().hand != b.player_view().hand { return true }
+  price_guide(narrator, a.player_view()) == price_guide(narrator, b.player_view())
 }
 
 fn terms(view: View, clue: Clue) -> Text {

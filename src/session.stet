@@ -62,6 +62,9 @@ fn Session.play_night(edit self) {
 
 // Asks until the player makes a legal move.
 fn Session.take_turn(edit self) {
+  // However often the menu and its guide are shown, the move is made in the game as it stood.
+  claim before Game.play(game, _) { identical(game, old @game) }
+
   view = @game.player_view()
   menu = [""] + screen.menu(@narrator, view)
   if not view.scene.has_whispered or view.scene.price_asked() is not none {
