@@ -45,6 +45,16 @@ blackmail too, and you answer them with `yes` or `no`.
 - Computer suspects pay more when they're close to conviction and think that you hold something, and
   less if you've bluffed or broken your word.
 
+Whenever you can blackmail somebody, the menu has a guide to prices:
+
+    Or whisper a price: blackmail Clem/Elspeth DAYS (1 to 6)
+    Likely to pay, at most: Clem 3, Elspeth 2.
+
+Each figure is the highest price that the suspect is likely to pay if you ask now, or 0 if even 1
+day is unlikely. It follows who they are, how close they are to conviction and your own record, and
+uses only what you can see. It's no promise, and you can still ask any price. Over 1,000 games at
+four seats, asking for the highest figure was paid 86% of the time, and asking for a day more 26%.
+
 ## What's proved, and what's tested
 The proofs cover the calls that return. That a game always ends, without a crash, is only tested.
 
@@ -88,6 +98,14 @@ Proved of the hidden hands:
   they get different numbers is only tested, and their independence is left to the generator.
 - The terminal's code can't ask for another hand until the night is over. It could still work one
   out, from the seed or by trying moves on a copy of the night. That it shows none is only tested.
+
+Proved of the guide to prices:
+- It names exactly the suspects whom you can blackmail at that moment, each with a figure from 0 to
+  6, which is 0 if the case files show you holding no clues. That the menu prints those names and
+  figures, and how often they come true, is only tested.
+- Given the same moves and your own hand, it's the same whatever the others hold.
+- However often it's shown, your move is made in the game as it stood before. That a seed brings the
+  same replies, answers and totals as before there was a guide is only tested.
 
 Proved of a whole game:
 - Each night's case files and events are carried into the next, which starts with everybody sworn,
