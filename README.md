@@ -56,70 +56,80 @@ uses only what you can see. It's no promise, and you can still ask any price. Ov
 four seats, asking for the highest figure was paid 86% of the time, and asking for a day more 26%.
 
 ## What's proved, and what's tested
-The proofs cover the calls that return. That a game always ends, without a crash, is only tested.
+The proofs are about the game's own record of what happens. These are only tested, for every rule
+below:
+- What's printed, including the story, the menu, the tables, the guide and the ending.
+- That the move you type is the one that's handed to the game.
+- Whose turn it is, and when a night ends. That includes putting a pact or a demand to the right
+  suspect for their yes or no. Only that a betrayed suspect answers next is proved.
+- That a game always ends, without a crash.
 
 Proved of every move:
-- The move that's played is the one that was chosen.
+- The game plays the move that it's handed. A refused move changes nothing.
+- Whoever is accused may stay silent, and may confess if their case is open. The plea is 9 days,
+  plus 1 for each clue on file against them, give or take 2.
 - A suspect who hasn't confessed is convicted exactly when all three kinds of clue have been
   surrendered against them. Nobody confesses but by their own move, and a verdict never changes.
-- Surrendering a clue takes off exactly the days offered, and adds only the gang's forfeit, which is
-  4 days for the oath and 3 for a pact, and any repayment. Confessing adds exactly the plea. Nobody
-  else's days change, unless the move convicts them or moves hush money.
-- Hush money moves only between a blackmailer and their target, and always adds up to zero. It moves
-  when the target says yes, by exactly the price asked. It moves back, doubled, when the blackmailer
-  informs on somebody whose payment stands. A payment stands until either informs on the other, so
-  it's repaid once at most. That the Hush column prints these numbers is only tested.
-- A clue is paid for at most once a night, and only to its holder, who is never refused if it adds
-  to an open case. No clue leaves a hand in any other way. A refused move changes nothing.
-- Whoever is due to answer may stay silent, and may confess if their case is open. The plea is 9
-  days, plus 1 for each clue on file against them, give or take 2.
-- Whoever is betrayed is freed from the oath and from any pact with the betrayer, and is asked next.
-  Within a night, only a betrayal ends an oath or a pact. A pact takes a yes from the suspect who
-  was offered it.
-- Whoever is due to answer may whisper once to another suspect: a pact exactly when neither has one,
-  a warning exactly when it's their first to that suspect tonight and that case is open, or a demand
-  on the same terms, if the game has blackmail and they aren't partners. Whoever is asked may always
-  say no. A bluff is recorded exactly when NOTES.md says, once, and after the answer that shows it.
-  That it's printed there is only tested.
+- Surrendering a clue takes off exactly the days offered. All that it can add is 4 days for breaking
+  the oath, 3 for breaking a pact, and any hush money to repay. Confessing adds exactly the plea.
+  Nobody else's days change, unless the move convicts them or moves hush money.
+- A clue earns days off at most once a night, and only for its holder. Crumb always takes one that
+  adds to an open case, and no clue leaves a hand in any other way.
 - Within a night, the days offered for a clue change after every answer.
+- Whoever is betrayed is freed from the oath and from any pact with the betrayer, and answers next.
+  Within a night, only a betrayal ends an oath or a pact.
+
+Proved of whispers:
+- The accused may whisper once before answering, to another suspect, on just these terms:
+  - A pact, if neither of them has one.
+  - A warning, if that suspect's case is open, and it's their first warning to them tonight.
+  - A demand, if the game has blackmail, that suspect's case is open, they aren't partners, and
+    it's their first demand of them tonight.
+- A pact or a payment takes a yes, and no is always allowed.
+- Hush money moves only between a blackmailer and their target, so it always adds up to zero. A yes
+  moves exactly the price asked.
+- A payment stands until either of the two informs on the other, or the night ends. A blackmailer
+  who informs on the payer while it stands repays exactly double, once.
+- A bluff is recorded once, after the answer that shows it. Just what counts as one is in NOTES.md,
+  and that's proved too.
+
+Proved of the computer suspects:
+- Each chooses a legal move, in its own character, from its own hand and what the whole table has
+  seen. Given the same moves so far, it chooses the same one whatever the others hold or held.
+- One whose offer of a pact is accepted, or who is paid, doesn't inform on that partner or payer at
+  the same question. That it may do so later is only tested.
+- One that would pay a price would pay any lower one at that moment. None pays a blackmailer whom
+  the case files show holding no clues. That this count is right, and that they ever pay, is only
+  tested.
 
 Proved of the hidden hands:
 - Nobody is dealt a clue about themselves, or one that's in another hand. That each hand has four
   different clues is only tested.
-- A computer suspect chooses a legal move, from its own view and in its own character. Given the
-  same moves so far, it chooses the same one whatever the others hold or held.
-- When a computer suspect's offer of a pact is accepted, its answer to that question isn't a clue
-  about that partner. That it may still break the pact later is only tested.
-- When a computer suspect is paid, its answer to that question isn't a clue about the payer. One
-  that would pay a price would pay any lower one at that moment. None pays a blackmailer whom the
-  case files show holding no clues. That this count is right, and that they ever pay, is only
-  tested.
-- The deal, the detective and each computer decision ask for different streams of the seed. That
-  they get different numbers is only tested, and their independence is left to the generator.
-- The terminal's code can't ask for another hand until the night is over. It could still work one
-  out, from the seed or by trying moves on a copy of the night. That it shows none is only tested.
+- The deal, Crumb and each computer decision ask for separate runs of random numbers. That the runs
+  differ is only tested, and the generator is trusted to keep one from hinting at another.
+- The code that talks to you can't ask for another hand until the night is over. It could still work
+  one out, from the seed or by trying out moves, so that you're never shown one is only tested.
 
 Proved of the guide to prices:
 - It names exactly the suspects whom you can blackmail at that moment, each with a figure from 0 to
-  6, which is 0 if the case files show you holding no clues. That the menu prints those names and
-  figures, and how often they come true, is only tested.
+  6, which is 0 if the case files show you holding no clues. How often the figures come true is only
+  tested.
 - Given the same moves and your own hand, it's the same whatever the others hold.
-- However often it's shown, your move is made in the game as it stood before. That a seed brings the
-  same replies, answers and totals as before there was a guide is only tested.
+- Showing it, however often, changes nothing in the game.
 
 Proved of a whole game:
-- Each night's case files and events are carried into the next, which starts with everybody sworn,
-  no pacts, no hush money and nothing on file. What the computer suspects make of those events is
-  only tested.
-- The ending is given each suspect's days over all three nights, and the winners of a list of totals
-  are exactly those with the fewest. That it prints their names is only tested.
-- The function that puts a number of days into words is never given a negative one. That the ending
-  uses it, and gives the true totals as days off or days of dishes, is only tested.
+- Each night's case files and events are kept for the nights after. A new night starts with
+  everybody sworn, no pacts, no hush money and nothing on file.
+- The final totals are each suspect's days over all three nights, and a suspect counts as a winner
+  exactly when nobody has fewer.
+- The code that words a number of days, as in "3 days", is never given a negative one. That the
+  ending uses it is only tested.
 
-Also only tested: the order of turns and when a night ends, the 7 days for a pie and the 20 for a
-conviction, the record of events other than warnings, demands and bluffs, reading commands, all the
-printed text, the computer suspects' estimates and judgment, and that `--no-blackmail` replays old
-games.
+Also only tested:
+- The 7 days for a pie, and the 20 for a conviction.
+- The computer suspects' estimates and judgment, and what they make of earlier nights.
+- The record of events other than warnings, demands and bluffs.
+- That old seeds replay as they did before the guide, or with `--no-blackmail`, before blackmail.
 
 Checked as the game runs, which would stop if one failed: that the player and the computer suspects
 move only in their turn, that nobody pays for a silence that they've already bought, and that a
