@@ -55,6 +55,10 @@ day is unlikely. It follows who they are, how close they are to conviction and y
 uses only what you can see. It's no promise, and you can still ask any price. Over 1,000 games at
 four seats, asking for the highest figure was paid 86% of the time, and asking for a day more 26%.
 
+## Old seeds
+A seed and moves from an older version still replay, apart from the guide to prices. For a game from
+before there was blackmail, add `--no-blackmail`.
+
 ## What's proved, and what's tested
 The proofs are about the game's own record of what happens. These are only tested, for every rule
 below:

@@ -1,7 +1,6 @@
 #!/bin/sh
-# With --no-blackmail, $PROGRAM prints just what it did before there was blackmail. Without it, it
-# prints what it did before there was a guide to prices, apart from that guide and its paragraph in
-# the rules. The checksums were taken from those older programs.
+# Old seeds replay, with blackmail or without. Change a checksum only for a change that README.md
+# lists under "Old seeds", and only after comparing these games with the previous program's.
 set -eu
 
 for _ in $(seq 100); do printf 's\nno\n'; done > quiet
@@ -10,11 +9,7 @@ for _ in $(seq 100); do
 done > busy
 
 play() { "$PROGRAM" --no-blackmail --suspects "$1" --seed "$2" < "$3"; }
-
-play_with_blackmail() {
-  "$PROGRAM" --suspects "$1" --seed "$2" < "$3" |
-    sed -e '/^  Likely to pay, at most: /d' -e '/^"Likely to pay", in the menu/,/^$/d'
-}
+play_with_blackmail() { "$PROGRAM" --suspects "$1" --seed "$2" < "$3"; }
 
 play_many() {
   for suspects in 3 4 5 6; do
@@ -30,5 +25,5 @@ check() {
 play 3 18 quiet | check 'the quiet game with seed 18' '1305946913 25989'
 play_many play quiet | check 'the quiet games' '3636714333 6413609'
 play_many play busy | check 'the busy games' '2508661383 11690625'
-play_many play_with_blackmail quiet | check 'the quiet games with blackmail' '2885855416 8385731'
-play_many play_with_blackmail busy | check 'the busy games with blackmail' '3853426232 14764306'
+play_many play_with_blackmail quiet | check 'the quiet games with blackmail' '3478005246 8600878'
+play_many play_with_blackmail busy | check 'the busy games with blackmail' '962761817 15451490'
