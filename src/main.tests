@@ -524,3 +524,51 @@ test "whatever is typed, there's a guide just under each offer of blackmail, to 
     }
   })
 }
+
+// Presses Enter to begin the game, and types these lines.
+fn output_of(options: Str, lines: [Str]) -> Text {
+  run_command(options, input: "\n{lines.join("\n")}\n").stdout
+}
+
+test "Clem won't pay at the night's last turn, when it would take two more clues to convict him"
+    with scenarios {
+  with_program(() => {
+    demand = "b Clem {each(1, 5)}"
+    lines = ["no", "b Dudley 2", "s", "b Agatha 1", "s", "s", "no", "no", demand[..], "s"]
+    output = output_of("--seed 0", lines)
+    expect guides(output).last() == "  Likely to pay, at most: Clem 0."
+
+    rest = text_after(output, "You leaned toward Clem")
+    expect rest.lines()[1] == "  Clem refused to pay."
+    expect rest.contains("said nothing.\n  You had threatened to talk, and the table noticed the")
+    expect rest.contains("\n  Clem       7         0     4        -6    -2        3      3\n")
+  })
+}
+
+test "Basil still pays at the night's last turn, when one more clue would convict him"
+    with scenarios {
+  with_program(() => {
+    output = output_of("--seed 808", ["no", "s", "s", "b Basil 1"])
+    expect guides(output).last() == "  Likely to pay, at most: Basil 6, Dudley 0."
+    expect output.contains("\n  Basil PAID you 1 day to keep quiet.\n")
+  })
+}
+
+test "the guide counts an extra turn that's under way, and not the suspect's own turns"
+    with scenarios {
+  with_program(() => {
+    output = output_of("--suspects 3 --seed 10", ["s", "no", "no", "s", "no", "s", "no"])
+    expect guides(output).last_items(2) == [
+      "  Likely to pay, at most: Clem 2, Elspeth 0.",
+      "  Likely to pay, at most: Clem 0, Elspeth 0.",
+    ]
+  })
+}
+
+test "Clem doesn't confess with one turn left against him, and two clues to go" with scenarios {
+  with_program(() => {
+    output = output_of("--suspects 3 --seed 6816", ["s", "no", "no", "no", "s", "s"])
+    rest = text_after(output, "Crumb filed Clem's means (a nosebag full of crumbs).")
+    expect rest.contains("Crumb wheeled on Clem.") and not rest.contains("Clem CONFESSED")
+  })
+}
