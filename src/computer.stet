@@ -28,6 +28,11 @@ pub fn choose(view: View, character: Character, edit rng: random.Rng) -> Move us
     result == :reply(false)
   }
 
+  // Nobody gives days away while silence would see them through.
+  claim if view.scene.is_safe(view.seat) {
+    result != :confess and (result != :reply(true) or view.scene.price_asked() is none)
+  }
+
   moves = view.legal_moves()
   if view.scene.courted is not none {
     if view.scene.price_asked() is some(price) {

@@ -65,32 +65,70 @@ test "nobody confesses at the night's last question, when silence would end it" 
   expect choice(offered(night.view(1), 1, 9), each(Character.all), each(0..10)) != :confess
 }
 
-// Plays on in silence, to see whether anybody else would be asked while they still had a clue.
-fn could_be_betrayed_later(take night: Night, seat: Seat) -> Bool {
+// Returns every position of a random night. Nobody whispers or confesses, so that cases stay open
+// and hands run out.
+fn positions(headcount: Headcount, seed: Int) -> List<Night> {
+  var night = dealt_night(headcount, seed), rng = random.stream(seed, 2), all = List<Night>()
+  while not night.scene.is_over {
+    all.push(night)
+    moves = night.view(night.scene.mover()).legal_moves()
+    answers = moves.filter(move => move is :stay_silent | :surrender(_))
+    night.play(rng.choice(answers) else panic("silence is always allowed"))
+  }
+
+  all
+}
+
+// Plays on in silence, supposing that each of the others spends a clue on this seat at every turn.
+fn could_be_convicted(take night: Night, seat: Seat) -> Bool {
+  var held = night.scene.board.seats().map(each => night.view(each).hand.size)
+  var on_file = night.scene.board.deals.count(deal => deal.clue.about == seat)
   while not night.scene.is_over {
     asked = night.scene.mover()
-    if asked != seat and not night.view(asked).hand.is_empty() { return true }
+    if asked != seat and held[asked] > 0 {
+      held[asked] -= 1
+      on_file += 1
+    }
+
     night.play(:stay_silent)
   }
 
-  false
+  on_file >= 3
 }
 
-test "even the cheapest plea is turned down once nobody is left to talk" (
+test "whoever can't be convicted is safe, and turns down the cheapest plea and the lowest price" (
   headcount: Headcount,
   character: Character,
   seed: Int,
 ) {
-  var night = dealt_night(headcount, seed), rng = random.stream(seed, 2)
-  while not night.scene.is_over {
+  for night in positions(headcount, seed) {
     view = night.view(night.scene.mover())
-    if view.scene.board.is_open(view.seat) and not could_be_betrayed_later(night, view.seat) {
-      expect choice(offered(view, 1, 1), character, seed) != :confess
+    for seat in view.scene.board.seats().filter(each => view.scene.board.is_open(each)) {
+      is_safe = not could_be_convicted(night, seat)
+      expect view.scene.is_safe(seat) == is_safe
+      if is_safe and seat == view.seat {
+        expect choice(offered(view, 1, 1), character, seed) != :confess
+      } else if is_safe {
+        expect not would_pay(night, seat, 1, character, seed)
+        expect likely_price(view, seat, character) == 0
+      }
     }
+  }
+}
 
-    // Nobody whispers or confesses, so that cases stay open and hands run out.
-    answers = view.legal_moves().filter(move => move is :stay_silent | :surrender(_))
-    night.play(rng.choice(answers) else panic("silence is always allowed"))
+test "whatever the others do, a safe suspect who keeps silent stays safe, and isn't convicted" (
+  headcount: Headcount,
+  seed: Int,
+) {
+  for night in positions(headcount, seed) {
+    view = night.view(night.scene.mover())
+    for seat in view.scene.board.seats().filter(each => view.scene.is_safe(each)) {
+      for move in view.legal_moves().filter(each => seat != view.seat or each is :stay_silent) {
+        var next = copy night
+        next.play(move)
+        expect next.scene.board.is_open(seat) and (next.scene.is_over or next.scene.is_safe(seat))
+      }
+    }
   }
 }
 

@@ -123,6 +123,20 @@ pub fn Scene.turns_left(self, seat: Seat) -> Int {
   )
 }
 
+// Says whether silence is sure to see this suspect through the night. One betrayal can lead to
+// another, but a run of them takes somebody's turn and clue to start, and this suspect's silence
+// ends it after one clue about them.
+pub fn Scene.is_safe(self, suspect: Seat) -> Bool {
+  chances = @board.seats().sum(seat => if seat == suspect { 0 } else { @chances_to_talk(seat) })
+  chances < @board.missing(suspect).size
+}
+
+// Counts this suspect's turns, including the question now being put, as far as their clues last.
+fn Scene.chances_to_talk(self, seat: Seat) -> Int {
+  turns = @turns_left(seat) + if seat == @question.accused { 1 } else { 0 }
+  min(turns, @cards_left(seat))
+}
+
 // Returns who has just accepted a pact from the accused, who has yet to answer.
 pub fn Scene.new_partner(self) -> Seat? {
   if @events.last() is some(:replied(partner, _, true)) { partner } else { none }

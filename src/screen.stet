@@ -213,6 +213,7 @@ data Forecast { target: Seat, price: Int }
 fn price_guide(narrator: Narrator, view: View) -> List<Forecast> uses nothing {
   claim every entry in result { 0 <= entry.price <= 6 }
   claim every entry in result { entry.price == 0 or view.scene.cards_left(view.seat) != 0 }
+  claim every entry in result { entry.price == 0 or not view.scene.is_safe(entry.target) }
 
   view.scene.board.seats()
     .filter(seat => view.scene.refusal(view.hand, :blackmail(seat, 1)) is none)
