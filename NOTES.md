@@ -23,11 +23,12 @@ None.
 14. A blackmailer who informs on somebody whose payment still stands repays exactly double, once.
 15. A computer suspect who would pay a price would pay any lower one at that moment. None pays
     somebody who has no clues left, or informs on a payer at the question where they were paid.
-16. With `--no-blackmail`, a game prints exactly what it did before there was blackmail. A seed
-    deals the same hands either way.
+16. With `--no-blackmail`, a game prints exactly what it did before there was blackmail, until one
+    of the changes under "Old seeds" in README.md comes up. A seed deals the same hands either way.
 17. The guide to prices changes nothing in the game. The same seed and moves bring the same replies,
-    answers and totals as they did before there was a guide.
+    answers and totals as they did before there was a guide, until one of those changes comes up.
 18. The guide names exactly the suspects whom the player can blackmail at that moment.
+19. No computer suspect pays or confesses while safe, as README.md defines it.
 
 ## Other rules that a player would notice
 - Two different clues prove each point against a suspect. Once one is on file, the other is no use.
@@ -68,7 +69,8 @@ None.
   less than half the time. At a single question, there may be no figure of which both are true.
 - A computer suspect blackmails only when no pact or warning is worth its whisper, and never with an
   empty hand. It asks 1 to 3 days, by character, plus 1 for each clue on file against its target.
-- A computer suspect never confesses once no other suspect has both a turn and a clue left.
+- Being safe changes nothing else. A safe suspect may still whisper or inform, and may be warned or
+  blackmailed by anybody. Their refusal counts as any other does.
 - After each night, the player is shown what the others still held against them. The computer
   suspects are not.
 - Suspects who tie for the fewest days share the win.

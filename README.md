@@ -31,6 +31,10 @@ Each pie costs everybody 7 days to begin with, and is three rounds of accusation
 - Computer suspects count the clues, and read your threats and silences, to estimate what you hold.
   They remember betrayals, broken words and called bluffs from one night to the next. The case files
   show how often each suspect has been caught bluffing or breaking their word.
+- A suspect is safe when silence is sure to see them through. Count each other suspect's turns left
+  tonight, including the question now being put, but no more turns than they hold clues. Safe means
+  that these add up to fewer than the clues still needed for a conviction. A computer suspect who's
+  safe neither confesses nor pays a blackmailer. You still may.
 
 ### Blackmail
 You can try it on each suspect once a night, if their case is open and they aren't your partner. You
@@ -51,13 +55,16 @@ Whenever you can blackmail somebody, the menu has a guide to prices:
     Likely to pay, at most: Clem 3, Elspeth 2.
 
 Each figure is the highest price that the suspect is likely to pay if you ask now, or 0 if even 1
-day is unlikely. It follows who they are, how close they are to conviction and your own record, and
-uses only what you can see. It's no promise, and you can still ask any price. Over 1,000 games at
-four seats, asking for the highest figure was paid 86% of the time, and asking for a day more 26%.
+day is unlikely, as it is when they're safe. It follows who they are, how close they are to
+conviction and your own record, and uses only what you can see. It's no promise, and you can still
+ask any price. Over 1,000 games at four seats, asking for the highest figure was paid 86% of the
+time, and asking for a day more 26%.
 
 ## Old seeds
 A seed and moves from an older version still replay, apart from the guide to prices. For a game from
-before there was blackmail, add `--no-blackmail`.
+before there was blackmail, add `--no-blackmail`. With that option or without, there are these
+exceptions and no others, and a game is the same until one of them comes up:
+1. A computer suspect who's safe neither pays nor confesses, and the guide shows 0 for them.
 
 ## What's proved, and what's tested
 The proofs are about the game's own record of what happens. These are only tested, for every rule
@@ -105,6 +112,8 @@ Proved of the computer suspects:
 - One that would pay a price would pay any lower one at that moment. None pays a blackmailer whom
   the case files show holding no clues. That this count is right, and that they ever pay, is only
   tested.
+- None pays or confesses when the game counts them as safe. That this count is right, and that
+  silence does see them through, is only tested.
 
 Proved of the hidden hands:
 - Nobody is dealt a clue about themselves, or one that's in another hand. That each hand has four
@@ -116,8 +125,8 @@ Proved of the hidden hands:
 
 Proved of the guide to prices:
 - It names exactly the suspects whom you can blackmail at that moment, each with a figure from 0 to
-  6, which is 0 if the case files show you holding no clues. How often the figures come true is only
-  tested.
+  6, which is 0 if the case files show you holding no clues, or if the game counts that suspect as
+  safe. How often the figures come true is only tested.
 - Given the same moves and your own hand, it's the same whatever the others hold.
 - Showing it, however often, changes nothing in the game.
 
@@ -133,7 +142,7 @@ Also only tested:
 - The 7 days for a pie, and the 20 for a conviction.
 - The computer suspects' estimates and judgment, and what they make of earlier nights.
 - The record of events other than warnings, demands and bluffs.
-- That old seeds replay as they did before the guide, or with `--no-blackmail`, before blackmail.
+- That old seeds replay, with the exceptions above.
 
 Checked as the game runs, which would stop if one failed: that the player and the computer suspects
 move only in their turn, that nobody pays for a silence that they've already bought, and that a

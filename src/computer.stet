@@ -5,7 +5,7 @@ import ./cast { Character }
 import ./clues { Clue, Seat }
 import ./estimate { expected_sentence, leaks }
 import ./reputation
-import ./scene { Move, View }
+import ./scene { Move, Scene, View }
 
 // The days by which a suspect's judgment may be off, so that they can't be read like a book.
 const whim = 0.8
@@ -58,8 +58,13 @@ pub fn choose(view: View, character: Character, edit rng: random.Rng) -> Move us
 
 fn pays(view: View, character: Character, price: Price, edit rng: random.Rng) -> Bool {
   blackmailer = view.scene.question.accused
-  if view.scene.cards_left(blackmailer) == 0 { return false }
-  F64(price) < worth_of_silence(without_price(view), character, blackmailer) + draw_whim(edit rng)
+  unpriced = without_price(view)
+  if is_empty_threat(unpriced.scene, blackmailer, view.seat) { return false }
+  F64(price) < worth_of_silence(unpriced, character, blackmailer) + draw_whim(edit rng)
+}
+
+fn is_empty_threat(scene: Scene, blackmailer: Seat, target: Seat) -> Bool {
+  scene.cards_left(blackmailer) == 0 or scene.is_safe(target)
 }
 
 // Silence is valued as if the demand were for one day. If a higher price could make a threat seem
@@ -73,7 +78,7 @@ fn without_price(take view: View) -> View {
 // Returns the highest price that the target is likely to pay if the viewer asks now, or 0 if none
 // is. It foresees `pays` with neither the target's whim nor their hand, which it would give away.
 pub fn likely_price(view: View, target: Seat, character: Character) -> Int uses nothing {
-  if view.scene.cards_left(view.seat) == 0 { return 0 }
+  if is_empty_threat(view.scene, view.seat, target) { return 0 }
 
   var imagined = estimate.imagined_view(view, target)
   imagined.scene.events.push(:demanded(view.seat, target, 1))
@@ -86,20 +91,24 @@ fn draw_whim(edit rng: random.Rng) -> F64 { whim * (2.0 * rng.float() - 1.0) }
 
 // Returns none unless some move is better than doing nothing.
 fn best_of(moves: [Move], view: View, character: Character, edit rng: random.Rng) -> Move? {
-  claim if result is some(move) { moves.has(move) and not breaks_new_promise(view, move) }
+  claim if result is some(move) { moves.has(move) and not is_ruled_out(view, move) }
 
   var best: Move? = none, best_gain = 0.0
   for move in moves {
     // Even a move that's ruled out draws its whim, or the later ones would get other numbers, and
     // old seeds wouldn't replay.
     gain = gain_from(view, character, move) + draw_whim(edit rng)
-    if gain > best_gain and not breaks_new_promise(view, move) {
+    if gain > best_gain and not is_ruled_out(view, move) {
       best = move
       best_gain = gain
     }
   }
 
   best
+}
+
+fn is_ruled_out(view: View, move: Move) -> Bool {
+  breaks_new_promise(view, move) or (move is :confess and view.scene.is_safe(view.seat))
 }
 
 // The rules allow it, but it would cost days for a clue that could have been sold with no promise.
@@ -123,18 +132,8 @@ fn gain_from(view: View, character: Character, move: Move) -> F64 {
 
 fn gain_from_confessing(view: View, character: Character) -> F64 {
   plea = view.scene.question.offer.plea else panic("only a legal move is weighed")
-  if is_silence_safe(view) { return -F64(plea) }
-
   chances = leaks(view, view.seat, view.scene.board.missing(view.seat))
   expected_sentence_if_silent(chances) / character.nerve - F64(plea)
-}
-
-// The estimates allow everybody an extra turn, but it takes a betrayal to bring one about, and only
-// a suspect with both a turn and a clue left can start that.
-fn is_silence_safe(view: View) -> Bool {
-  scene = view.scene
-  others = scene.board.seats().filter(seat => seat != view.seat)
-  others.all(seat => scene.turns_left(seat) == 0 or scene.cards_left(seat) == 0)
 }
 
 // Silence turns down this plea, but the next betrayal brings another unless it's the last.

@@ -6,7 +6,7 @@ import ./clues { Headcount, Seat }
 import ./computer
 import ./detective { Detective }
 import ./night { Night }
-import ./scene { Move, PastNight, View, owed_in_all }
+import ./scene { Move, PastNight, Scene, View, owed_in_all }
 
 pub const nights = 3
 pub const player: Seat = 0
@@ -207,6 +207,9 @@ pub fn a_computer_would_pay_less(game: Game, target: Seat, price: Price, lower: 
   var dear = copy game, cheap = copy game
   dear.night.play(:blackmail(target, price)) catch _ { return true }
   cheap.night.play(:blackmail(target, lower)) catch _ { return false }
+
+  // It's much quicker to prove once the two are known to differ only in the price.
+  prove identical(dear.night.scene, Scene { ..cheap.night.scene, events: dear.night.scene.events })
   dear.computer_move() != :reply(true) or cheap.computer_move() == :reply(true)
 }
 
