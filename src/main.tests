@@ -572,3 +572,29 @@ test "Clem doesn't confess with one turn left against him, and two clues to go" 
     expect rest.contains("Crumb wheeled on Clem.") and not rest.contains("Clem CONFESSED")
   })
 }
+
+test "keeping a pact with Clem is no bluff, though he was warned and then talked" with scenarios {
+  with_program(() => {
+    output = output_of("--suspects 6 --seed 862", ["w Clem", "4", "no", "no", "p Clem", "s"])
+    rest = text_after(output, "Clem shook on a PACT with you.")
+    expect rest.contains("\n  You met his eye, and said nothing.\n\nCrumb accused you.")
+    expect rest.contains("\n  Caught bluffing: Elspeth once.\n")
+  })
+}
+
+test "nor is it a bluff when Elspeth keeps such a pact with Dudley" with scenarios {
+  with_program(() => {
+    output = output_of("--seed 310", ["p Basil", "s"])
+    expect text_after(output, "Dudley shook on a PACT with Elspeth.")
+      .starts_with("\n  Elspeth met his eye, and said nothing.\n\n")
+  })
+}
+
+test "an offer of a pact that's turned down excuses no warning" with scenarios {
+  with_program(() => {
+    output = output_of("--suspects 3 --seed 2577", ["no", "w Agatha", "s", "s", "p Agatha", "s"])
+    rest = text_after(output, "You whispered to Agatha")
+    expect rest.lines()[1] == "  Agatha pretended not to hear."
+    expect rest.contains("\n  You had threatened to hit back, and the table noticed the bluff.\n")
+  })
+}
