@@ -117,6 +117,16 @@ spec fn called_bluff(scene: Scene, move: Move) -> Threat? {
   }
 }
 
+// Only a clue about the refuser makes good on a demand, and that's never a clue about a partner.
+pub fn a_refuser_is_no_partner(take night: Night, target: Seat, price: Price) -> Bool {
+  claim result
+
+  night.play(:blackmail(target, price)) catch _ { return true }
+  night.play(:reply(false)) catch _ { return false }
+  scene = night.scene
+  scene.refuser() == target and not scene.board.are_partners(scene.question.accused, target)
+}
+
 spec fn hush_added(before: Board, after: Board, seat: Int) -> Int {
   (after.standings.get(seat)?.hush else 0) - (before.standings.get(seat)?.hush else 0)
 }
@@ -352,6 +362,11 @@ pub fn Night.play(edit self, move: Move) {
         } else {
           0
         }
+  }
+
+  // Sparing a partner is never taken for backing down from a warning.
+  claim if asked.betrayer is not none and before.standings.get(accused)?.partner == asked.betrayer {
+    bluffs(@scene, accused, :warning) == bluffs(old @scene, accused, :warning)
   }
 
   // It goes after all of the answer that shows it. Only the next question, if any, comes later.
