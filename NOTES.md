@@ -29,6 +29,7 @@ None.
     answers and totals as they did before there was a guide, until one of those changes comes up.
 18. The guide names exactly the suspects whom the player can blackmail at that moment.
 19. No computer suspect pays or confesses while safe, as README.md defines it.
+20. Nobody is caught bluffing for not informing on their partner.
 
 ## Other rules that a player would notice
 - Two different clues prove each point against a suspect. Once one is on file, the other is no use.
@@ -51,7 +52,8 @@ None.
   a night, and blackmail them once, whether or not they pay.
 - A warning counts as a bluff each time that its target betrays you afterward and you don't answer
   with a clue about them, unless you've already given one that night, their case is closed or they
-  have paid you at this question.
+  have paid you or made a pact with you at this question. An offer that's refused excuses nothing,
+  and nor does a pact with somebody else.
 - A refused demand is a bluff unless the answer to that question is a clue about the refuser, even
   if the blackmailer gave one earlier. An answer is one bluff at most, and the warning's line wins.
 - Neither asking nor paying lifts an oath. A suspect may pay, or be paid by, several others at once,

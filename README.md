@@ -65,6 +65,7 @@ A seed and moves from an older version still replay, apart from the guide to pri
 before there was blackmail, add `--no-blackmail`. With that option or without, there are these
 exceptions and no others, and a game is the same until one of them comes up:
 1. A computer suspect who's safe neither pays nor confesses, and the guide shows 0 for them.
+2. A pact with a betrayer whom you'd warned excuses that answer from being a bluff, for anybody.
 
 ## What's proved, and what's tested
 The proofs are about the game's own record of what happens. These are only tested, for every rule
@@ -102,7 +103,7 @@ Proved of whispers:
 - A payment stands until either of the two informs on the other, or the night ends. A blackmailer
   who informs on the payer while it stands repays exactly double, once.
 - A bluff is recorded once, after the answer that shows it. Just what counts as one is in NOTES.md,
-  and that's proved too.
+  and that's proved too. Nobody is caught bluffing for not informing on their partner.
 
 Proved of the computer suspects:
 - Each chooses a legal move, in its own character, from its own hand and what the whole table has

@@ -162,12 +162,18 @@ pub fn deciding_gives_nothing_away(take a: Game, take b: Game) -> ProofOnly<Bool
 
   move = a.computer_move()
   if b.computer_move() != move { return proof_only(true) }
+
+  // The proof goes by way of what that move alone would make of each night.
+  var a_night = copy a.night, b_night = copy b.night
   a.play_computer()
+  a_night.play(move) catch _ { return proof_only(false) }
+  prove identical(a.night, a_night)
   b.play_computer()
+  b_night.play(move) catch _ { return proof_only(false) }
+  prove identical(b.night, b_night)
 
   // It's much quicker to prove for one kind of move at a time.
-  prove identical(a.night.scene.board, b.night.scene.board) by { cases move }
-  prove differ_only_in_hands(a, b) by { cases move }
+  prove night.differ_only_in_hands(a_night, b_night) by { cases move }
   proof_only(differ_only_in_hands(a, b))
 }
 

@@ -90,7 +90,8 @@ spec fn bluffs(scene: Scene, seat: Seat, threat: Threat) -> Int {
 }
 
 // The accused has been betrayed by somebody they had already warned, whose case is open and who
-// hasn't just paid them, and even after this answer will have given no clue about them tonight.
+// hasn't just paid them or made a pact with them, and even after this answer will have given no
+// clue about them tonight.
 spec fn drops_warning(scene: Scene, move: Move) -> Bool {
   accused = scene.question.accused
   betrayer = scene.question.betrayer else return false
@@ -99,6 +100,7 @@ spec fn drops_warning(scene: Scene, move: Move) -> Bool {
     and scene.board.standings.get(betrayer)?.verdict == :unproven
     and every deal in scene.board.deals { deal.informer != accused or deal.clue.about != betrayer }
     and scene.new_payer() != betrayer
+    and scene.board.standings.get(accused)?.partner != betrayer
 }
 
 // The accused has just been refused, and answers with anything but a clue about the refuser.

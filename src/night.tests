@@ -308,6 +308,28 @@ test "a payment doesn't excuse the warning when the payer informs again" {
   expect all_bluffs(night) == [Event.backed_down(0, :warning)]
 }
 
+test "a warned betrayer who makes a pact may be let off, but no other offer or pact excuses that" {
+  var night = night_with_a_defied_warning()
+  other: Seat = each(1, 2)
+  accepts = each(true, false)
+  answer = each(Move.stay_silent, :confess, :surrender(clue(1, :means)))
+  for move in [Move.propose(other), :reply(accepts), answer] { night.play(move) }
+  if other == 2 and accepts {
+    expect all_bluffs(night).is_empty()
+  } else {
+    expect all_bluffs(night) == [Event.backed_down(0, :warning)]
+  }
+}
+
+test "a pact doesn't excuse the warning when the partner informs again" {
+  var night = night_with_a_defied_warning()
+  for move in [Move.propose(2), :reply(true), :stay_silent] { night.play(move) }
+  keep_silent_until(edit night, 2)
+  expect all_bluffs(night).is_empty()
+  for move in [Move.surrender(clue(0, :motive)), :stay_silent] { night.play(move) }
+  expect all_bluffs(night) == [Event.backed_down(0, :warning)]
+}
+
 // The totals are kept here from the rules' own words, with none of the board's arithmetic.
 test "any night ends, and its totals match a tally kept by hand" (headcount: Headcount, seed: Int) {
   var night = dealt_night(headcount, seed), rng = random.stream(seed, 2)

@@ -229,7 +229,8 @@ fn Scene.is_warning_defied(self, suspect: Seat, target: Seat) -> Bool {
 }
 
 // Says whether this answer lets a betrayer off, though the accused had warned them beforehand and
-// has yet to make good on it, and hasn't just been paid to let them off.
+// has yet to make good on it. A payment or a pact at this question excuses that. Any pact between
+// the two is that new, since the betrayal would have ended an older one.
 pub fn Scene.is_backing_down(self, answer: Move) -> Bool {
   accused = @question.accused
   betrayer = @question.betrayer else return false
@@ -238,6 +239,7 @@ pub fn Scene.is_backing_down(self, answer: Move) -> Bool {
     and @board.is_open(betrayer)
     and not hits_back
     and @new_payer() != betrayer
+    and not @board.are_partners(accused, betrayer)
     and not @board.deals.any(deal => deal.informer == accused and deal.clue.about == betrayer)
 }
 
