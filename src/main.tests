@@ -598,3 +598,31 @@ test "an offer of a pact that's turned down excuses no warning" with scenarios {
     expect rest.contains("\n  You had threatened to hit back, and the table noticed the bluff.\n")
   })
 }
+
+const pause = "Press Enter to go on.\n"
+
+test "between nights, the table is the night that has ended, and Enter begins the next"
+    with scenarios {
+  with_program(() => {
+    night_1 = ["s", "no", "no", "s", "no", "s", "no", "s"]
+    output = output_of("--suspects 3 --seed 10", night_1 + ["table", ""])
+    expect output.split_text(pause).get(2) == """
+                 On file      Oath   Pact     Holds  Hush  Tonight  Total
+        You      opportunity  free   -            4     0        7      7
+        Clem     nothing      free   Elspeth      3     0        5      5
+        Elspeth  nothing      sworn  Clem         4     0        7      7
+
+        Caught bluffing: Elspeth once.
+        Broke their word: nobody.
+
+
+      """
+    expect text_after(output, "=== Night 2").contains("""
+      In your pocket you have:
+        Clem's means (a borrowed ladder)
+        Clem's opportunity (straw in the larder)
+        Elspeth's means (a hollow hymn book)
+        Elspeth's means (a greasy collection plate)
+      """)
+  })
+}
