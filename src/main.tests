@@ -5,6 +5,7 @@ import ./clues { Clue, Kind }
 import ./game { Game, player }
 import ./helpers { random_move }
 import ./scene { Move, View }
+import ./screen
 import ./story { Narrator }
 
 fn with_program(scene: fn()) { scenarios.run(main, autostart: false, scene) }
@@ -624,5 +625,36 @@ test "between nights, the table is the night that has ended, and Enter begins th
         Elspeth's means (a hollow hymn book)
         Elspeth's means (a greasy collection plate)
       """)
+  })
+}
+
+// Returns the last two columns of the table that has this heading, row by row.
+fn tonight_and_total(output: Str, heading: Str) -> List<Text> {
+  rows = text_after(output, heading).cut_text("\n\n").0.lines()
+  rows.map(row => row.words().list().last_items(2).join(" "))
+}
+
+test "a table between any two nights shows how the first ended, and changes nothing" (
+  suspects: Headcount,
+  seed: Int,
+) with scenarios {
+  allows_blackmail = each(true, false)
+  var game = Game.new(suspects, seed, allows_blackmail), rng = random.new(seed)
+  narrator = Narrator { rivals: game.rivals }
+  rehearsals = List.filled_by(3, _ => rehearse(edit game, narrator, edit rng))
+  option = if allows_blackmail { "" } else { " --no-blackmail" }
+  command = "--suspects {suspects} --seed {seed}{option}"
+  with_program(() => {
+    plain = run_command(command, input: rehearsals.map(night => night.input).join("")).stdout
+    input = rehearsals.map(night => "table\n{night.input}").join("")
+    parts = run_command(command, input: input).stdout.split_text(pause).list()
+    [opening, _, night_1, table_1, night_2, table_2, night_3] = parts else panic("not six pauses")
+    expect [opening, night_1, night_2, night_3].join(pause) == plain
+
+    for at, (night, shown) in [(night_1, table_1), (night_2, table_2)] {
+      expect tonight_and_total(shown, "On file") == tonight_and_total(night, "Leniency")
+      files = screen.case_files(narrator, rehearsals[at].showdown[player].scene)
+      expect shown == "{files.flat_map(line => screen.wrap(line)).join("\n")}\n\n"
+    }
   })
 }
