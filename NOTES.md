@@ -75,6 +75,8 @@ None.
   blackmailed by anybody. Their refusal counts as any other does.
 - After each night, the player is shown what the others still held against them. The computer
   suspects are not.
+- Between nights, `table` shows the night that has just ended as it stood at the end, including its
+  pacts and bought silences. Before the first night, it shows that night's empty files.
 - Suspects who tie for the fewest days share the win.
 - A winning total below zero is announced as days off, and any other as days of dishes. A player who
   loses with zero or less is told that they have no dishes to wash. The tables keep their minus

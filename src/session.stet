@@ -31,10 +31,11 @@ fn Session.play(edit self) {
   }
 
   say(screen.rules(@game.night.scene.allows_blackmail) + [""] + screen.introductions(@narrator))
+  @pause()
   loop {
-    @pause()
     @play_night()
     if @game.is_over() { break }
+    @pause()  // This comes first, so that `table` shows the night that has just ended.
     @game.start_next_night()
   }
 

@@ -24,6 +24,6 @@ check() {
 
 play 3 18 quiet | check 'the quiet game with seed 18' '1305946913 25989'
 play_many play quiet | check 'the quiet games' '3636714333 6413609'
-play_many play busy | check 'the busy games' '1795932539 11690399'
+play_many play busy | check 'the busy games' '2160210494 11692779'
 play_many play_with_blackmail quiet | check 'the quiet games with blackmail' '557794577 8626403'
-play_many play_with_blackmail busy | check 'the busy games with blackmail' '2629574213 15479651'
+play_many play_with_blackmail busy | check 'the busy games with blackmail' '2832285077 15488197'
