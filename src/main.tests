@@ -658,3 +658,13 @@ test "a table between any two nights shows how the first ended, and changes noth
     }
   })
 }
+
+// Joins each line that was too long for the screen back together.
+fn unwrapped(output: Str) -> Text { output.replace("\n    ", " ") }
+
+test "Clem and Elspeth are 99% sure, and no more, that the player could hit back" with scenarios {
+  with_program(() => {
+    output = output_of("--suspects 3 --seed 128", ["yes", "w Clem", "s", "w Elspeth", "s", "s"])
+    expect unwrapped(output).count(", and was 99% sure you could hit back.\n") == 2
+  })
+}
