@@ -1,6 +1,8 @@
+import random
 import ./board { Deal }
+import ./clues { Headcount }
 import ./detective { Offer }
-import ./helpers { circle_night, clue, keep_silent_until }
+import ./helpers { circle_night, clue, dealt_night, keep_silent_until, random_move }
 import ./scene { Betrayal, PastNight }
 
 const narrator = Narrator { rivals: [:agatha, :basil] }
@@ -74,6 +76,24 @@ test "the night closes with what was held against you, and the accounts" {
     "  Agatha     7        20     0         0     0       27     27",
     "  Basil      7         0     0         0     3       10     10",
   ]
+}
+
+test "all night, a hunch is the suspect's estimate to the nearest percent, but never above 99" (
+  headcount: Headcount,
+  seed: Int,
+) {
+  var night = dealt_night(headcount, seed), rng = random.stream(seed, 2)
+  while not night.scene.is_over {
+    for seat in night.scene.board.seats()[1..].filter(each => night.scene.board.is_open(each)) {
+      view = night.view(seat)
+      told = hunch(view).words().filter_map(word => word.strip_suffix("%")?.to_int())
+      percent = 100.0 * estimate.has_something_on(view, player, seat)
+      expect told.size == 1
+      expect if percent > 99.0 { told[0] == 99 } else { (F64(told[0]) - percent).abs() <= 0.5 }
+    }
+
+    night.play(random_move(night.view(night.scene.mover()), edit rng))
+  }
 }
 
 test "the ending names every winner" {
