@@ -67,6 +67,7 @@ exceptions and no others, and a game is the same until one of them comes up:
 1. A computer suspect who's safe neither pays nor confesses, and the guide shows 0 for them.
 2. A pact with a betrayer whom you'd warned excuses that answer from being a bluff, for anybody.
 3. Between nights, `table` shows the night that has just ended.
+4. After a night, a suspect is at most 99% sure that you could hit back.
 
 ## What's proved, and what's tested
 The proofs are about the game's own record of what happens. These are only tested, for every rule

@@ -301,7 +301,9 @@ pub fn night_closing(narrator: Narrator, views: [View]) -> List<Text> {
 
 fn hunch(view: View) -> Text {
   if not view.scene.board.is_open(view.seat) { return "" }
-  percent = 100.0 * estimate.has_something_on(view, player, view.seat)
+
+  // It's only a guess, so it's never told as a certainty.
+  percent = min(100.0 * estimate.has_something_on(view, player, view.seat), 99.0)
   ", and was {percent.to_fixed(0)}% sure you could hit back"
 }
 

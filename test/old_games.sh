@@ -22,8 +22,8 @@ check() {
   if [ "$sum" != "$2" ]; then echo "$1 changed: the checksum is now $sum"; exit 1; fi
 }
 
-play 3 18 quiet | check 'the quiet game with seed 18' '1305946913 25989'
-play_many play quiet | check 'the quiet games' '3636714333 6413609'
+play 3 18 quiet | check 'the quiet game with seed 18' '634598351 25988'
+play_many play quiet | check 'the quiet games' '533598942 6413566'
 play_many play busy | check 'the busy games' '2160210494 11692779'
-play_many play_with_blackmail quiet | check 'the quiet games with blackmail' '557794577 8626403'
-play_many play_with_blackmail busy | check 'the busy games with blackmail' '2832285077 15488197'
+play_many play_with_blackmail quiet | check 'the quiet games with blackmail' '1297783496 8626364'
+play_many play_with_blackmail busy | check 'the busy games with blackmail' '947290460 15488195'
