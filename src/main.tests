@@ -668,3 +668,11 @@ test "Clem and Elspeth are 99% sure, and no more, that the player could hit back
     expect unwrapped(output).count(", and was 99% sure you could hit back.\n") == 2
   })
 }
+
+test "the reveal lists three clues with a comma, and two without" with scenarios {
+  with_program(() => {
+    output = unwrapped(output_of("--suspects 3 --seed 141", ["no", "s", "s", "s"]))
+    expect output.contains("Agatha was holding your means and opportunity, and was ")
+    expect output.contains("Clem was holding your motive, means and opportunity, and was 96% sure ")
+  })
+}
