@@ -78,6 +78,27 @@ test "the night closes with what was held against you, and the accounts" {
   ]
 }
 
+test "whatever was held against you is listed as it would be spoken" {
+  (kinds, wording): (List<Kind>, Text) = each(
+    ([], "nothing on you"),
+    ([:motive], "your motive"),
+    ([:means], "your means"),
+    ([:opportunity], "your opportunity"),
+    ([:motive, :means], "your motive and means"),
+    ([:motive, :opportunity], "your motive and opportunity"),
+    ([:means, :opportunity], "your means and opportunity"),
+    ([:motive, :means, :opportunity], "your motive, means and opportunity"),
+  )
+  var scene = view_after([]).scene, hand = kinds.reversed().map(kind => clue(player, kind))
+  if each(true, false) and hand.first() is some(held) {
+    hand.push(Clue { ..held, version: :second })
+  }
+
+  scene.is_over = true
+  views = [View { seat: player, hand: [], scene }, View { seat: 1, hand, scene }]
+  expect night_closing(narrator, views)[2].starts_with("  Agatha was holding {wording}, and was ")
+}
+
 test "all night, a hunch is the suspect's estimate to the nearest percent, but never above 99" (
   headcount: Headcount,
   seed: Int,
