@@ -290,13 +290,19 @@ pub fn night_closing(narrator: Narrator, views: [View]) -> List<Text> {
     held = if kinds.is_empty() {
       "nothing on you"
     } else {
-      "your {kinds.map(kind => kind.name).join(" and ")}"
+      "your {listed(kinds.map(kind => copy kind.name))}"
     }
 
     lines.push("  {name} was holding {held}{hunch(view)}.")
   }
 
   lines + [""] + accounts(narrator, views[player].scene)
+}
+
+// Joins one or more words, as in "a, b and c".
+fn listed(words: [Text]) -> Text {
+  last = words[words.size - 1]
+  if words.size == 1 { last } else { "{words[..words.size - 1].join(", ")} and {last}" }
 }
 
 fn hunch(view: View) -> Text {
@@ -324,9 +330,7 @@ fn accounts(narrator: Narrator, scene: Scene) -> List<Text> {
 
 pub fn ending(narrator: Narrator, totals: [Int]) -> List<Text> {
   winners = clues.seats(totals.size).filter(seat => game.is_winner(totals, seat))
-  names = winners.map(seat => narrator.subject(seat))
-  last = names[names.size - 1]
-  who = if names.size == 1 { last } else { "{names[..names.size - 1].join(", ")} and {last}" }
+  who = listed(winners.map(seat => narrator.subject(seat)))
   fewest = totals[winners[0]]
   outcome = if fewest < 0 { "{days(-fewest)} off" } else { "{days(fewest)} of dishes" }
   parting = if game.is_winner(totals, player) {

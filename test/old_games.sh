@@ -23,7 +23,7 @@ check() {
 }
 
 play 3 18 quiet | check 'the quiet game with seed 18' '634598351 25988'
-play_many play quiet | check 'the quiet games' '533598942 6413566'
-play_many play busy | check 'the busy games' '2160210494 11692779'
-play_many play_with_blackmail quiet | check 'the quiet games with blackmail' '1297783496 8626364'
-play_many play_with_blackmail busy | check 'the busy games with blackmail' '947290460 15488195'
+play_many play quiet | check 'the quiet games' '282022017 6413539'
+play_many play busy | check 'the busy games' '915158312 11692761'
+play_many play_with_blackmail quiet | check 'the quiet games with blackmail' '3901111155 8626337'
+play_many play_with_blackmail busy | check 'the busy games with blackmail' '4198399254 15488153'
