@@ -676,3 +676,14 @@ test "the reveal lists three clues with a comma, and two without" with scenarios
     expect output.contains("Clem was holding your motive, means and opportunity, and was 96% sure ")
   })
 }
+
+test "after a long reason for a refusal, the question has a line of its own" with scenarios {
+  with_program(() => {
+    expect output_of("--suspects 3 --seed 10", ["warn c", "warn e"]).ends_with("""
+      Crumb is looking at you, so there's no time for another whisper.
+      What do you do?
+      You slipped out through the scullery window.
+
+      """)
+  })
+}
