@@ -256,7 +256,9 @@ fn terms(view: View, clue: Clue) -> Text {
   text
 }
 
-pub table explain(refusal: Refusal) -> Str {
+pub fn ask_again(refusal: Refusal) -> List<Text> { ["{explain(refusal)} What do you do?"] }
+
+table explain(refusal: Refusal) -> Str {
   :night_is_over       => "Crumb has gone home."
   :nothing_to_confess  => "Your case is closed, so there's nothing left to confess."
   :not_in_hand         => "You don't hold that clue."

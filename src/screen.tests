@@ -165,6 +165,14 @@ test "a long line is broken, and keeps its indent" {
   expect wrap("  " + "pie ".repeat(20)) == ["  " + "pie ".repeat(19).trim(), "    pie"]
 }
 
+test "after any refusal, the question is whole: beside the reason if it fits, and else below it" {
+  refusal = each(Refusal.all)
+  reason = explain(refusal)
+  separator = if "{reason} What do you do?".size <= 79 { " " } else { "\n" }
+  expect ask_again(refusal).flat_map(line => wrap(line)).join("\n")
+    == "{reason}{separator}What do you do?"
+}
+
 test "the menu shows what breaking a pact would add" {
   var view = view_after([])
   view.scene.board.make_pact(player, 2)

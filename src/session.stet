@@ -78,7 +78,7 @@ fn Session.take_turn(edit self) {
     match @read_command() {
       :move(move) => {
         @game.play(move) catch refusal {
-          say(["{screen.explain(refusal)} What do you do?"])
+          say(screen.ask_again(refusal))
           continue
         }
 
