@@ -68,7 +68,8 @@ exceptions and no others, and a game is the same until one of them comes up:
 2. A pact with a betrayer whom you'd warned excuses that answer from being a bluff, for anybody.
 3. Between nights, `table` shows the night that has just ended.
 4. After a night, a suspect is at most 99% sure that you could hit back.
-5. After a night, three clues are listed as "your motive, means and opportunity".
+5. After a night, three clues are listed as "your motive, means and opportunity". After a refused
+   move, "What do you do?" has a line of its own if it doesn't fit after the reason.
 
 ## What's proved, and what's tested
 The proofs are about the game's own record of what happens. These are only tested, for every rule

@@ -11,6 +11,7 @@ import ./scene { Event, Refusal, Scene, View }
 import ./story { Narrator, days }
 
 const width = 79
+const prompt = "What do you do?"
 const pies: [Str; nights] = ["gooseberry pie", "treacle pie", "prize-winning pork pie"]
 
 // Breaks a line that's too long, and indents the rest of it a little further.
@@ -174,7 +175,7 @@ pub fn menu(narrator: Narrator, view: View) -> List<Text> {
   }
 
   answers = indented(unicode.format_table(rows, [])).flat_map(row => fit_terms(row))
-  answers + whispers(narrator, view) + demands(narrator, view) + ["What do you do?"]
+  answers + whispers(narrator, view) + demands(narrator, view) + [prompt]
 }
 
 // If a row of the menu is too long, its last term goes below the others.
@@ -256,7 +257,11 @@ fn terms(view: View, clue: Clue) -> Text {
   text
 }
 
-pub fn ask_again(refusal: Refusal) -> List<Text> { ["{explain(refusal)} What do you do?"] }
+// Explains a refused move. The prompt goes below if it doesn't fit, since `wrap` would split it.
+pub fn ask_again(refusal: Refusal) -> List<Text> {
+  line = "{explain(refusal)} {prompt}"
+  if line.size <= width { [line] } else { [explain(refusal), prompt] }
+}
 
 table explain(refusal: Refusal) -> Str {
   :night_is_over       => "Crumb has gone home."

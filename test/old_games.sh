@@ -24,6 +24,6 @@ check() {
 
 play 3 18 quiet | check 'the quiet game with seed 18' '634598351 25988'
 play_many play quiet | check 'the quiet games' '282022017 6413539'
-play_many play busy | check 'the busy games' '915158312 11692761'
+play_many play busy | check 'the busy games' '1915930859 11690947'
 play_many play_with_blackmail quiet | check 'the quiet games with blackmail' '3901111155 8626337'
-play_many play_with_blackmail busy | check 'the busy games with blackmail' '4198399254 15488153'
+play_many play_with_blackmail busy | check 'the busy games with blackmail' '3125422188 15483309'
