@@ -7,7 +7,7 @@ another. After three pies, the fewest days of washing dishes wins.
     stet build
     tmp/main                         # four suspects, and a new game each time
     tmp/main --suspects 6 --seed 7   # 3 to 6 suspects. The same seed and moves replay a game
-    tmp/main --no-blackmail          # the game as it was before blackmail, so old seeds replay
+    tmp/main --no-blackmail          # the game as it was before blackmail, for "Old seeds" below
 
 ## How to play
 Each pie costs everybody 7 days to begin with, and is three rounds of accusations. Crumb's offer is
@@ -61,11 +61,12 @@ ask any price. Over 1,000 games at four seats, asking for the highest figure was
 time, and asking for a day more 26%.
 
 ## Old seeds
-A seed and moves from an older version still replay, apart from the guide to prices. For a game from
-before there was blackmail, add `--no-blackmail`. With that option or without, there are these
-exceptions and no others, and a game is the same until one of them comes up:
+A seed and moves play as they did before there was a guide to prices, or with `--no-blackmail`, as
+they did before there was blackmail. Either way there are these five exceptions and no others, and a
+game is the same until one of them comes up:
 1. A computer suspect who's safe neither pays nor confesses, and the guide shows 0 for them.
-2. A pact with a betrayer whom you'd warned excuses that answer from being a bluff, for anybody.
+2. Whoever is betrayed after a warning, and then makes a pact with the betrayer, isn't caught
+   bluffing for that answer.
 3. Between nights, `table` shows the night that has just ended.
 4. After a night, a suspect is at most 99% sure that you could hit back.
 5. After a night, three clues are listed as "your motive, means and opportunity". After a refused

@@ -1,5 +1,8 @@
 # Reviews
 
+The owner has decided all six of the questions below. The guide's figure in 2 stays, since its
+bounds are about many demands. The other five were changed, as README.md says under "Old seeds".
+
 ## 2027-01-09, at 7ee779b: no bug found
 
 ### What was tried
