@@ -1,6 +1,6 @@
 // These tests run the real main on a simulated machine.
 import random
-import server/scenarios { becomes_true, run_command, start_command }
+import server/scenarios { becomes_true, CommandResult, run_command, start_command }
 import ./clues { Clue, Kind }
 import ./game { Game, player }
 import ./helpers { random_move }
@@ -8,7 +8,22 @@ import ./scene { Move, View }
 import ./screen
 import ./story { Narrator }
 
-fn with_program(scene: fn()) { scenarios.run(main, autostart: false, scene) }
+fn with_machine(scene: fn()) { scenarios.run(main, autostart: false, scene) }
+
+fn run_game(options: Str, input: Str = "") -> CommandResult {
+  var result: CommandResult? = none
+  with_machine(() => { result = run_command(options, input: input) })
+  result else panic("the program never ran")
+}
+
+fn output_of(options: Str, input: Str) -> Text { run_game(options, input).stdout }
+
+// Presses Enter to begin the game, and types these lines.
+fn typed(lines: [Str]) -> Text { "\n{lines.join("\n")}\n" }
+
+// The player stays silent, and says no to everybody. Whichever of the two is out of place is
+// refused, which costs nothing.
+const quiet: Text = "s\nno\n".repeat(100)
 
 // What a player might type, in or out of place.
 table Line | text: Str {
@@ -26,23 +41,37 @@ table Line | text: Str {
   nonsense | "\u{1b}[2J pie"
 }
 
+fn anything(lines: [Line]) -> Text { lines.map(line => "{line.text}\n").join("") }
+
+// The player warns whoever can be warned, and then gives this answer if it's allowed.
+fn blustering(answer: Line) -> Text {
+  "no\nwarn a\nwarn b\nwarn c\nwarn d\nwarn e\n{answer.text}\ns\n".repeat(100)
+}
+
+fn text_after(output: Str, marker: Str) -> Str {
+  output.cut_text(marker).1 else panic("never printed: {marker}")
+}
+
+fn after_first_menu(output: Str) -> Text { text_after(output, "\nWhat do you do?\n") }
+
+// Joins each line that was too long for the screen back together.
+fn unwrapped(output: Str) -> Text { output.replace("\n    ", " ") }
+
 test "whatever is typed, the game reaches a winner, in lines that fit the screen" (
   suspects: Headcount,
   seed: Int,
   lines: List<Line>,
 ) with scenarios {
-  input = lines.map(line => "{line.text}\n").join("") + "s\nno\n".repeat(100)
-  with_program(() => {
-    run = run_command("--suspects {suspects} --seed {seed}", input: input)
-    expect run.exit_code == 0 and run.stderr == ""
-    expect run.stdout.count("=== Night") == 3 and run.stdout.count(" won, with ") == 1
-    expect run.stdout.ends_with("\n") and run.stdout.is_ascii()
-    expect run.stdout.lines().all(line => line.size < 80)
-  })
+  input = anything(lines) + quiet
+  run = run_game("--suspects {suspects} --seed {seed}", input)
+  expect run.exit_code == 0 and run.stderr == ""
+  expect run.stdout.count("=== Night") == 3 and run.stdout.count(" won, with ") == 1
+  expect run.stdout.ends_with("\n") and run.stdout.is_ascii()
+  expect run.stdout.lines().all(line => line.size < 80)
 }
 
 test "each question is shown before its answer is read" with scenarios {
-  with_program(() => {
+  with_machine(() => {
     process = start_command("--seed 1")
     expect becomes_true(1s, () => process.stdout().ends_with("Press Enter to go on.\n"))
     process.type_text("\nno\nno\nno\n\n")  // Any pacts are turned down on the way.
@@ -53,71 +82,57 @@ test "each question is shown before its answer is read" with scenarios {
 }
 
 test "quitting, or running out of input, ends the game politely" with scenarios {
-  with_program(() => {
-    run = run_command("--seed 1", input: each("", "\n", "q\n", "\nquit\ns\n"))
-    expect run.exit_code == 0 and run.stdout.ends_with("scullery window.\n")
-  })
+  run = run_game("--seed 1", each("", "\n", "q\n", "\nquit\ns\n"))
+  expect run.exit_code == 0 and run.stdout.ends_with("scullery window.\n")
 }
 
 test "a refused move is explained, and doesn't use up the turn" with scenarios {
-  with_program(() => {
-    plain = run_command("--seed 1", input: "\nno\nno\nno\nc\n").stdout
-    fumbled = run_command("--seed 1", input: "\nno\nno\nno\nyes\nc\n").stdout
-    refusal = "Nobody has offered you a pact. What do you do?\n"
-    expect plain.contains("You CONFESSED") and fumbled.count(refusal) == plain.count(refusal) + 1
-    expect fumbled.replace(refusal, "") == plain.replace(refusal, "")
-  })
+  plain = output_of("--seed 1", typed(["no", "no", "no", "c"]))
+  fumbled = output_of("--seed 1", typed(["no", "no", "no", "yes", "c"]))
+  refusal = "Nobody has offered you a pact. What do you do?\n"
+  expect plain.contains("You CONFESSED") and fumbled.count(refusal) == plain.count(refusal) + 1
+  expect fumbled.replace(refusal, "") == plain.replace(refusal, "")
 }
 
 test "help prints the rules again, and table shows four suspects by default" with scenarios {
-  with_program(() => {
-    output = run_command("--seed 1", input: "help\ntable\n").stdout
-    expect output.count("All of you stole the pie") == 2
-    expect output.lines().count(line => line.contains("nothing  sworn")) == 4
-    expect not output.contains("=== Night")
-  })
+  output = output_of("--seed 1", "help\ntable\n")
+  expect output.count("All of you stole the pie") == 2
+  expect output.lines().count(line => line.contains("nothing  sworn")) == 4
+  expect not output.contains("=== Night")
 }
 
 test "the case files come before an answer, the pocket before a pact, and both before paying"
     with scenarios {
-  with_program(() => {
-    output = run_command("--suspects 6 --seed 1", input: "s\nno\n".repeat(100)).stdout
-    pacts = output.count("Do you make a pact")
-    demands = output.count("Do you pay")
-    expect pacts > 0 and demands > 0
-    expect output.count("In your pocket you have:") == 3 + pacts + demands
-    expect output.count("  On file  ") == output.count("  s  stay silent") + demands
-    for night in 1..=3 { expect output.count("=== Night {night} of 3") == 1 }
-  })
+  output = output_of("--suspects 6 --seed 1", quiet)
+  pacts = output.count("Do you make a pact")
+  demands = output.count("Do you pay")
+  expect pacts > 0 and demands > 0
+  expect output.count("In your pocket you have:") == 3 + pacts + demands
+  expect output.count("  On file  ") == output.count("  s  stay silent") + demands
+  for night in 1..=3 { expect output.count("=== Night {night} of 3") == 1 }
 }
 
 test "the player is in a pact only if they said yes" with scenarios {
-  with_program(() => {
-    reply = each("yes", "no")
-    output = run_command("--suspects 6 --seed 1", input: "s\n{reply}\n".repeat(100)).stdout
-    offers = output.count("Do you make a pact")
-    expect offers > 0
-    expect output.count("You shook on a PACT") == if reply == "yes" { offers } else { 0 }
-    expect output.count("You pretended not to hear") == if reply == "no" { offers } else { 0 }
-  })
+  reply = each("yes", "no")
+  output = output_of("--suspects 6 --seed 1", "s\n{reply}\n".repeat(100))
+  offers = output.count("Do you make a pact")
+  expect offers > 0
+  expect output.count("You shook on a PACT") == if reply == "yes" { offers } else { 0 }
+  expect output.count("You pretended not to hear") == if reply == "no" { offers } else { 0 }
 }
 
 test "the player pays only if they said yes, and is asked about every demand" with scenarios {
-  with_program(() => {
-    reply = each("yes", "no")
-    output = run_command("--suspects 6 --seed 1", input: "s\n{reply}\n".repeat(100)).stdout
-    demands = output.count("leaned toward you")
-    expect demands > 0 and output.count("Do you pay") == demands
-    expect output.count("You PAID") == if reply == "yes" { demands } else { 0 }
-    expect output.count("You refused to pay") == if reply == "no" { demands } else { 0 }
-  })
+  reply = each("yes", "no")
+  output = output_of("--suspects 6 --seed 1", "s\n{reply}\n".repeat(100))
+  demands = output.count("leaned toward you")
+  expect demands > 0 and output.count("Do you pay") == demands
+  expect output.count("You PAID") == if reply == "yes" { demands } else { 0 }
+  expect output.count("You refused to pay") == if reply == "no" { demands } else { 0 }
 }
 
 test "the table seats three to six" with scenarios {
-  with_program(() => {
-    expect run_command("--suspects {each(3, 6)}").exit_code == 0
-    expect run_command("--suspects {each(2, 7)}").exit_code == 2
-  })
+  expect run_game("--suspects {each(3, 6)}").exit_code == 0
+  expect run_game("--suspects {each(2, 7)}").exit_code == 2
 }
 
 // Returns the number just before this marker, as in "3 days off".
@@ -133,75 +148,72 @@ test "every printed deal is the printed offer, the totals add up, and the fewest
   seed: Int,
   lines: List<Line>,
 ) with scenarios {
-  input = lines.map(line => "{line.text}\n").join("") + "yes\nb c 2\n1\n2\ns\n".repeat(100)
-  with_program(() => {
-    output = run_command("--suspects {suspects} --seed {seed}", input: input).stdout
-    var days = Map<Text, Int>(), filed = Set<Text>(), totals = Map<Text, Int>()
-    var leniency: Int? = none, plea: Int? = none, speaker = ""
-    var price: Int? = none, payments = Map<(Text, Text), Int>(), refund = 0, victim = "", hush = 0
-    for line in output.cut_text("=== Night 1").1?.lines() else [] {
-      words = line.words().list()
-      if line.starts_with("=== Night") {
-        filed = Set()
-        payments = Map()
-      }
-
-      if line.is_empty() { expect refund == 0 and hush == 0 }
-      if line.starts_with("  Crumb") and line.contains(" off for a clue") {
-        leniency = number_before(line, " off for a clue")
-        plea = number_before(line, " for confessing")
-      } else if line.contains(" TALKED, ") or line.contains(" CRACKED FIRST, ") {
-        speaker = words[0].lower_ascii()
-        expect number_before(line, " off.") == leniency
-        days.get_or_insert(speaker, 0) -= leniency else panic("no offer was printed")
-      } else if line.contains(" CONFESSED, ") {
-        expect number_before(line, ". Case closed") == plea
-        days.get_or_insert(words[0].lower_ascii(), 0) += plea else panic("no plea was printed")
-      } else if line.starts_with("  The gang's price") {
-        days.get_or_insert(speaker, 0) += number_before(line, ".") else panic("no price")
-      } else if line.starts_with("  Crumb filed") {
-        point = "{words[2].trim_suffix("'s").replace("your", "you")} {words[3]}"
-        expect not filed.has(point)
-        filed.add(point)
-        victim = point.cut(' ').0.lower_ascii()
-        refund = 2 * (payments.swap_remove((victim, speaker)) else 0)
-        _ = payments.swap_remove((speaker, victim))
-      } else if line.contains(" leaned toward ") {
-        price = number_before(line, " of my dishes")
-      } else if line.contains(" PAID ") {
-        expect number_before(line, " to keep quiet") == price
-        paid = price.take() else panic("no price was printed")
-        payments[(words[0].lower_ascii(), words[2].lower_ascii())] = paid
-        days.get_or_insert(words[0].lower_ascii(), 0) += paid
-        days.get_or_insert(words[2].lower_ascii(), 0) -= paid
-      } else if line.contains(" back double: ") {
-        expect refund > 0 and number_before(line, ".") == refund
-        days.get_or_insert(speaker, 0) += refund
-        days.get_or_insert(victim, 0) -= refund
-        refund = 0
-      } else if line.contains("Crumb CONVICTED") {
-        convict = words[6].trim_suffix(":")
-        expect ["motive", "means", "opportunity"].all(kind => filed.has("{convict} {kind}"))
-        days.get_or_insert(convict.lower_ascii(), 0) += 20
-      } else if words is [name, "7", _, _, _, moved, _, total] and total.to_int() is some(number) {
-        hush += moved.to_int() else panic("no Hush")
-        totals[name.lower_ascii()] = number
-      }
+  input = anything(lines) + "yes\nb c 2\n1\n2\ns\n".repeat(100)
+  output = output_of("--suspects {suspects} --seed {seed}", input)
+  var days = Map<Text, Int>(), filed = Set<Text>(), totals = Map<Text, Int>()
+  var leniency: Int? = none, plea: Int? = none, speaker = ""
+  var price: Int? = none, payments = Map<(Text, Text), Int>(), refund = 0, victim = "", hush = 0
+  for line in output.cut_text("=== Night 1").1?.lines() else [] {
+    words = line.words().list()
+    if line.starts_with("=== Night") {
+      filed = Set()
+      payments = Map()
     }
 
-    expect totals.size == suspects
-    for name, total in totals { expect total == 3 * 7 + (days.get(name) else 0) }
-
-    fewest = totals.values().min()
-    ending =
-      output.lines().first_where(line => line.contains(" won, with ")) else panic("no winner")
-    days_off = number_before(ending, " off ===")
-    expect (days_off.map(count => -count) else number_before(ending, " of dishes")) == fewest
-    expect not ending.contains("-")
-    for name, total in totals {
-      expect ending.lower_ascii().contains(name) == (total == fewest)
+    if line.is_empty() { expect refund == 0 and hush == 0 }
+    if line.starts_with("  Crumb") and line.contains(" off for a clue") {
+      leniency = number_before(line, " off for a clue")
+      plea = number_before(line, " for confessing")
+    } else if line.contains(" TALKED, ") or line.contains(" CRACKED FIRST, ") {
+      speaker = words[0].lower_ascii()
+      expect number_before(line, " off.") == leniency
+      days.get_or_insert(speaker, 0) -= leniency else panic("no offer was printed")
+    } else if line.contains(" CONFESSED, ") {
+      expect number_before(line, ". Case closed") == plea
+      days.get_or_insert(words[0].lower_ascii(), 0) += plea else panic("no plea was printed")
+    } else if line.starts_with("  The gang's price") {
+      days.get_or_insert(speaker, 0) += number_before(line, ".") else panic("no price")
+    } else if line.starts_with("  Crumb filed") {
+      point = "{words[2].trim_suffix("'s").replace("your", "you")} {words[3]}"
+      expect not filed.has(point)
+      filed.add(point)
+      victim = point.cut(' ').0.lower_ascii()
+      refund = 2 * (payments.swap_remove((victim, speaker)) else 0)
+      _ = payments.swap_remove((speaker, victim))
+    } else if line.contains(" leaned toward ") {
+      price = number_before(line, " of my dishes")
+    } else if line.contains(" PAID ") {
+      expect number_before(line, " to keep quiet") == price
+      paid = price.take() else panic("no price was printed")
+      payments[(words[0].lower_ascii(), words[2].lower_ascii())] = paid
+      days.get_or_insert(words[0].lower_ascii(), 0) += paid
+      days.get_or_insert(words[2].lower_ascii(), 0) -= paid
+    } else if line.contains(" back double: ") {
+      expect refund > 0 and number_before(line, ".") == refund
+      days.get_or_insert(speaker, 0) += refund
+      days.get_or_insert(victim, 0) -= refund
+      refund = 0
+    } else if line.contains("Crumb CONVICTED") {
+      convict = words[6].trim_suffix(":")
+      expect ["motive", "means", "opportunity"].all(kind => filed.has("{convict} {kind}"))
+      days.get_or_insert(convict.lower_ascii(), 0) += 20
+    } else if words is [name, "7", _, _, _, moved, _, total] and total.to_int() is some(number) {
+      hush += moved.to_int() else panic("no Hush")
+      totals[name.lower_ascii()] = number
     }
-  })
+  }
+
+  expect totals.size == suspects
+  for name, total in totals { expect total == 3 * 7 + (days.get(name) else 0) }
+
+  fewest = totals.values().min()
+  ending = output.lines().first_where(line => line.contains(" won, with ")) else panic("no winner")
+  days_off = number_before(ending, " off ===")
+  expect (days_off.map(count => -count) else number_before(ending, " of dishes")) == fewest
+  expect not ending.contains("-")
+  for name, total in totals {
+    expect ending.lower_ascii().contains(name) == (total == fewest)
+  }
 }
 
 // A blank line comes before each question, and before the end of the night.
@@ -217,26 +229,18 @@ fn check_bluffs_follow_answers(output: Str) {
   }
 }
 
-// The player warns whoever can be warned, and then gives this answer if it's allowed.
-fn blustering_game(suspects: Headcount, seed: Int, answer: Line) -> Text {
-  turn = "no\nwarn a\nwarn b\nwarn c\nwarn d\nwarn e\n{answer.text}\ns\n"
-  run_command("--suspects {suspects} --seed {seed}", input: turn.repeat(100)).stdout
-}
-
 test "whoever bluffs, it's told once, as the last line of their answer" (
   suspects: Headcount,
   seed: Int,
   answer: Line,
 ) with scenarios {
-  with_program(() => check_bluffs_follow_answers(blustering_game(suspects, seed, answer)))
+  check_bluffs_follow_answers(output_of("--suspects {suspects} --seed {seed}", blustering(answer)))
 }
 
 test "the player's own bluff is told after their answer" with scenarios {
-  with_program(() => {
-    output = blustering_game(3, 1, :silent)
-    expect output.contains("said nothing.\n  You had threatened to hit back")
-    check_bluffs_follow_answers(output)
-  })
+  output = output_of("--suspects 3 --seed 1", blustering(:silent))
+  expect output.contains("said nothing.\n  You had threatened to hit back")
+  check_bluffs_follow_answers(output)
 }
 
 fn spelled(move: Move, view: View, narrator: Narrator) -> Text {
@@ -304,74 +308,57 @@ test "the player is shown their own clues, and no others until they're filed or 
   narrator = Narrator { rivals: game.rivals }
   rehearsals = List.filled_by(3, _ => rehearse(edit game, narrator, edit rng))
   input = rehearsals.map(night => night.input).join("")
-  with_program(() => {
-    output = run_command("--suspects {suspects} --seed {seed}", input: input).stdout
-    nights = output.split_text("=== Night").list()
-    expect nights.size == 4 and output.contains(" won, with ")
-    for at, night in rehearsals { check_clues_shown(nights[at + 1], night, narrator) }
-  })
-}
-
-// The player stays silent, and turns down every pact. Whichever of the two is out of place is
-// refused, which costs nothing. There's no blackmail, as when these seeds were first played.
-fn old_quiet_game(suspects: Headcount, seed: Int) -> Text {
-  command = "--no-blackmail --suspects {suspects} --seed {seed}"
-  run_command(command, input: "s\nno\n".repeat(100)).stdout
-}
-
-fn text_after(output: Str, marker: Str) -> Str {
-  output.cut_text(marker).1 else panic("never printed: {marker}")
+  output = output_of("--suspects {suspects} --seed {seed}", input)
+  nights = output.split_text("=== Night").list()
+  expect nights.size == 4 and output.contains(" won, with ")
+  for at, night in rehearsals { check_clues_shown(nights[at + 1], night, narrator) }
 }
 
 test "Elspeth doesn't answer with a clue about Clem just after making a pact with him"
     with scenarios {
-  with_program(() => {
-    rest = text_after(old_quiet_game(3, 10), """
-      --- Round 2 of 3 ---
+  output = output_of("--no-blackmail --suspects 3 --seed 10", quiet)
+  rest = text_after(output, """
+    --- Round 2 of 3 ---
 
-      Crumb accused Clem. "My nose is never wrong twice in one evening."
-        Crumb raised the offer: 6 days off for a clue, or 10 days for confessing.
-        Clem CRACKED FIRST, and got 6 days off.
-        Crumb filed Elspeth's motive (a very long Lent).
-        The gang's price for that: 4 days.
-        That freed Elspeth to talk.
+    Crumb accused Clem. "My nose is never wrong twice in one evening."
+      Crumb raised the offer: 6 days off for a clue, or 10 days for confessing.
+      Clem CRACKED FIRST, and got 6 days off.
+      Crumb filed Elspeth's motive (a very long Lent).
+      The gang's price for that: 4 days.
+      That freed Elspeth to talk.
 
-      Crumb wheeled on Elspeth. "Well? Are you going to take that?"
-        Crumb lowered the offer: 5 days off for a clue, or 10 days for confessing.
-        Elspeth whispered to Clem: "I won't tell if you won't."
-        Clem shook on a PACT with Elspeth.
-      """)
-    (answer, _) = rest.cut_text("\n\n")
-    expect answer.starts_with("\n  Elspeth ")
-    expect not answer.contains("Crumb filed Clem's") and not answer.contains("The gang's price")
-  })
+    Crumb wheeled on Elspeth. "Well? Are you going to take that?"
+      Crumb lowered the offer: 5 days off for a clue, or 10 days for confessing.
+      Elspeth whispered to Clem: "I won't tell if you won't."
+      Clem shook on a PACT with Elspeth.
+    """)
+  (answer, _) = rest.cut_text("\n\n")
+  expect answer.starts_with("\n  Elspeth ")
+  expect not answer.contains("Crumb filed Clem's") and not answer.contains("The gang's price")
 }
 
 test "Clem still breaks a pact at his next question" with scenarios {
-  with_program(() => {
-    round_2 = text_after(text_after(old_quiet_game(3, 764), "=== Night 3"), "--- Round 2")
-    round_3 = text_after(text_after(round_2, "Dudley shook on a PACT with Clem."), "--- Round 3")
-    expect round_3.contains("""
-      Clem TALKED, and got 6 days off.
-        Crumb filed Dudley's means (a jammy cavalry saber).
-        So much for the pact.
-      """)
-    expect round_3.contains("\n=== Clem won, with 1 day of dishes ===\n")
-  })
+  output = output_of("--no-blackmail --suspects 3 --seed 764", quiet)
+  round_2 = text_after(text_after(output, "=== Night 3"), "--- Round 2")
+  round_3 = text_after(text_after(round_2, "Dudley shook on a PACT with Clem."), "--- Round 3")
+  expect round_3.contains("""
+    Clem TALKED, and got 6 days off.
+      Crumb filed Dudley's means (a jammy cavalry saber).
+      So much for the pact.
+    """)
+  expect round_3.contains("\n=== Clem won, with 1 day of dishes ===\n")
 }
 
 test "the player may break a new pact at once, at the price shown" with scenarios {
-  with_program(() => {
-    output = run_command("--suspects 3 --seed 10", input: "\npact Clem\n1\n").stdout
-    rest = text_after(output, "Clem shook on a PACT with you.")
-    expect rest.contains("  1  Clem's means (a borrowed ladder)             -2, gang +7\n")
-    expect text_after(rest, "What do you do?\n  ").starts_with("""
-      You CRACKED FIRST, and got 2 days off.
-        Crumb filed Clem's means (a borrowed ladder).
-        So much for the pact.
-        The gang's price for that: 7 days.
-      """)
-  })
+  output = output_of("--suspects 3 --seed 10", typed(["pact Clem", "1"]))
+  rest = text_after(output, "Clem shook on a PACT with you.")
+  expect rest.contains("  1  Clem's means (a borrowed ladder)             -2, gang +7\n")
+  expect text_after(rest, "What do you do?\n  ").starts_with("""
+    You CRACKED FIRST, and got 2 days off.
+      Crumb filed Clem's means (a borrowed ladder).
+      So much for the pact.
+      The gang's price for that: 7 days.
+    """)
 }
 
 test "a winning total below zero is announced as days off" with scenarios {
@@ -381,90 +368,80 @@ test "a winning total below zero is announced as days off" with scenarios {
     (4, 764, "Agatha and Clem won, with 3 days off", 41),
     (3, 309, "Dudley won, with 0 days of dishes", 61),
   )
-  with_program(() => {
-    expect old_quiet_game(suspects, seed).lines().last_items(2)
-      == ["=== {result} ===", "You have {own} days to think about it. The sink is that way."]
-  })
+  output = output_of("--no-blackmail --suspects {suspects} --seed {seed}", quiet)
+  expect output.lines().last_items(2)
+    == ["=== {result} ===", "You have {own} days to think about it. The sink is that way."]
 }
 
 test "the last table keeps its minus signs" with scenarios {
-  with_program(() => {
-    expect old_quiet_game(3, 18)
-      .contains("\n  Dudley     7         0     4       -15       -4     -4\n\n=== Dudley won, ")
-  })
+  output = output_of("--no-blackmail --suspects 3 --seed 18", quiet)
+  expect output.contains(
+    "\n  Dudley     7         0     4       -15       -4     -4\n\n=== Dudley won, "
+  )
 }
 
 // Returns the rest of the first night, from its third round.
 fn first_round_3(output: Str) -> Str { text_after(output.cut_text("=== Night 2").0, "--- Round 3") }
 
 test "a bluff is told after the silence that shows it" with scenarios {
-  with_program(() => {
-    expect first_round_3(old_quiet_game(3, 887)).contains("""
-      Crumb wheeled on Basil. "I knew that already. Who else was there?"
-        Crumb lowered the offer: 4 days off for a clue, or 12 days for confessing.
-        Basil studied the ceiling, and said nothing.
-        Basil had threatened to hit back, and the table noticed the bluff.
+  output = output_of("--no-blackmail --suspects 3 --seed 887", quiet)
+  expect first_round_3(output).contains("""
+    Crumb wheeled on Basil. "I knew that already. Who else was there?"
+      Crumb lowered the offer: 4 days off for a clue, or 12 days for confessing.
+      Basil studied the ceiling, and said nothing.
+      Basil had threatened to hit back, and the table noticed the bluff.
 
-      Crumb accused you.
-      """)
-  })
+    Crumb accused you.
+    """)
 }
 
 test "a bluff is told after the conviction that its answer brings about" with scenarios {
-  with_program(() => {
-    expect first_round_3(old_quiet_game(3, 916)).contains("""
-      Crumb wheeled on Basil. "I knew that already. Who else was there?"
-        Crumb lowered the offer: 4 days off for a clue, or 10 days for confessing.
-        Basil TALKED, and got 4 days off.
-        Crumb filed your means (a sticky library card).
-        Motive, means and opportunity! Crumb CONVICTED you: 20 days.
-        Basil had threatened to hit back, and the table noticed the bluff.
+  output = output_of("--no-blackmail --suspects 3 --seed 916", quiet)
+  expect first_round_3(output).contains("""
+    Crumb wheeled on Basil. "I knew that already. Who else was there?"
+      Crumb lowered the offer: 4 days off for a clue, or 10 days for confessing.
+      Basil TALKED, and got 4 days off.
+      Crumb filed your means (a sticky library card).
+      Motive, means and opportunity! Crumb CONVICTED you: 20 days.
+      Basil had threatened to hit back, and the table noticed the bluff.
 
-      Crumb wheeled on you.
-      """)
-  })
+    Crumb wheeled on you.
+    """)
 }
 
 test "with --no-blackmail, there's no sign of it, and it can't be typed" with scenarios {
-  with_program(() => {
-    output = old_quiet_game(3, 18)
-    expect not output.contains("Hush") and not output.contains("blackmail")
-    expect not output.contains("Likely to pay")
-    expect output.ends_with("""
-      === Dudley won, with 4 days off ===
-      You have 61 days to think about it. The sink is that way.
+  output = output_of("--no-blackmail --suspects 3 --seed 18", quiet)
+  expect not output.contains("Hush") and not output.contains("blackmail")
+  expect not output.contains("Likely to pay")
+  expect output.ends_with("""
+    === Dudley won, with 4 days off ===
+    You have 61 days to think about it. The sink is that way.
 
-      """)
+    """)
 
-    typed = each("blackmail Agatha 3", "b d 3")
-    fumbled = run_command("--no-blackmail --suspects 3 --seed 18", input: "\nno\n{typed}\n").stdout
-    expect fumbled.ends_with("""
-      What do you do?
-      That's not one of your choices. Press Enter to see them, or type help.
-      You slipped out through the scullery window.
+  demand = each("blackmail Agatha 3", "b d 3")
+  fumbled = output_of("--no-blackmail --suspects 3 --seed 18", typed(["no", demand]))
+  expect fumbled.ends_with("""
+    What do you do?
+    That's not one of your choices. Press Enter to see them, or type help.
+    You slipped out through the scullery window.
 
-      """)
-  })
-}
-
-fn after_first_menu(input: Str) -> Text {
-  output = run_command("--suspects 3 --seed 10", input: "\n{input}").stdout
-  text_after(output, "\nWhat do you do?\n")
+    """)
 }
 
 test "a demand that isn't understood changes nothing, and one that is uses up the whisper"
     with scenarios {
-  with_program(() => {
-    plain = after_first_menu("b c 1\nwarn Elspeth\n")
-    expect plain.starts_with(`  You leaned toward Clem: "Wash 1 day of my dishes, or I talk."`)
-    reply = plain.lines()[1]
-    expect reply == "  Clem PAID you 1 day to keep quiet." or reply == "  Clem refused to pay."
-    expect plain.contains("\nCrumb is looking at you, so there's no time for another whisper.")
+  options = "--suspects 3 --seed 10"
+  plain = after_first_menu(output_of(options, typed(["b c 1", "warn Elspeth"])))
+  expect plain.starts_with(`  You leaned toward Clem: "Wash 1 day of my dishes, or I talk."`)
+  reply = plain.lines()[1]
+  expect reply == "  Clem PAID you 1 day to keep quiet." or reply == "  Clem refused to pay."
+  expect plain.contains("\nCrumb is looking at you, so there's no time for another whisper.")
 
-    fumble = each("Clem 0", "Clem 7", "Clem", "Clem two", "Basil 3")
-    expect after_first_menu("blackmail {fumble}\nb c 1\nwarn Elspeth\n")
-      == "That's not one of your choices. Press Enter to see them, or type help.\n{plain}"
-  })
+  fumble = each("Clem 0", "Clem 7", "Clem", "Clem two", "Basil 3")
+  fumbled = output_of(options, typed(["blackmail {fumble}", "b c 1", "warn Elspeth"]))
+  expect after_first_menu(fumbled)
+    == "That's not one of your choices. Press Enter to see them, or type help.\n{plain}"
 }
 
 const guide_opening = "  Likely to pay, at most: "
@@ -475,35 +452,29 @@ fn guides(output: Str) -> List<Str> {
 
 test "the guide comes under the offer of blackmail, and is the same when it's shown again"
     with scenarios {
-  with_program(() => {
-    output = run_command("--suspects 3 --seed 10", input: "\n\ntable\nhelp\n").stdout
-    menu_ending = """
-      DAYS (1 to 6)
-        Likely to pay, at most: Clem 3, Elspeth 2.
-      What do you do?
-      """
-    expect output.count("\n  Or whisper a price: blackmail Clem/Elspeth {menu_ending}\n") == 4
-    expect guides(output).size == 4
-  })
+  output = output_of("--suspects 3 --seed 10", typed(["", "table", "help"]))
+  menu_ending = """
+    DAYS (1 to 6)
+      Likely to pay, at most: Clem 3, Elspeth 2.
+    What do you do?
+    """
+  expect output.count("\n  Or whisper a price: blackmail Clem/Elspeth {menu_ending}\n") == 4
+  expect guides(output).size == 4
 }
 
 test "once Clem has paid, there's no guide until the next accusation, and he isn't in it"
     with scenarios {
-  with_program(() => {
-    rest = after_first_menu("b c 1\ns\nno\nno\n")
-    (meanwhile, some(accusation)) = rest.cut_text("Crumb accused you.") else panic("not accused")
-    expect meanwhile.contains("Clem PAID you 1 day") and meanwhile.count("(yes or no)") == 2
-    expect not meanwhile.contains("Or whisper a price") and guides(meanwhile).is_empty()
-    expect guides(accusation) == ["  Likely to pay, at most: Elspeth 2."]
-  })
+  rest = after_first_menu(output_of("--suspects 3 --seed 10", typed(["b c 1", "s", "no", "no"])))
+  (meanwhile, some(accusation)) = rest.cut_text("Crumb accused you.") else panic("not accused")
+  expect meanwhile.contains("Clem PAID you 1 day") and meanwhile.count("(yes or no)") == 2
+  expect not meanwhile.contains("Or whisper a price") and guides(meanwhile).is_empty()
+  expect guides(accusation) == ["  Likely to pay, at most: Elspeth 2."]
 }
 
 test "at six seats, the guide names all five suspects on one line" with scenarios {
-  with_program(() => {
-    output = run_command("--suspects 6 --seed 1", input: "\n" + "no\n".repeat(9)).stdout
-    expect guides(output)
-      == ["  Likely to pay, at most: Agatha 2, Basil 2, Clem 2, Dudley 2, Elspeth 2."]
-  })
+  output = output_of("--suspects 6 --seed 1", "\n" + "no\n".repeat(9))
+  expect guides(output)
+    == ["  Likely to pay, at most: Agatha 2, Basil 2, Clem 2, Dudley 2, Elspeth 2."]
 }
 
 test "whatever is typed, there's a guide just under each offer of blackmail, to the same suspects" (
@@ -511,121 +482,100 @@ test "whatever is typed, there's a guide just under each offer of blackmail, to 
   seed: Int,
   lines: List<Line>,
 ) with scenarios {
-  input = lines.map(line => "{line.text}\n").join("") + "s\nno\n".repeat(100)
-  with_program(() => {
-    output = run_command("--suspects {suspects} --seed {seed}", input: input).stdout
-    rows = output.lines()
-    expect guides(output).size == output.count("Or whisper a price")
-    for at, row in rows {
-      offer = row.strip_prefix("  Or whisper a price: blackmail ") else continue
-      figures = rows[at + 1].strip_prefix(guide_opening)?.strip_suffix(".") else panic("no guide")
-      entries = figures.split_text(", ").list()
-      expect entries.map(entry => entry.cut(' ').0).join("/") == offer.cut(' ').0
-      expect entries.all(entry => entry.cut(' ').1?.to_int() is some(0..=6))
-    }
-  })
-}
-
-// Presses Enter to begin the game, and types these lines.
-fn output_of(options: Str, lines: [Str]) -> Text {
-  run_command(options, input: "\n{lines.join("\n")}\n").stdout
+  input = anything(lines) + quiet
+  output = output_of("--suspects {suspects} --seed {seed}", input)
+  rows = output.lines()
+  expect guides(output).size == output.count("Or whisper a price")
+  for at, row in rows {
+    offer = row.strip_prefix("  Or whisper a price: blackmail ") else continue
+    figures = rows[at + 1].strip_prefix(guide_opening)?.strip_suffix(".") else panic("no guide")
+    entries = figures.split_text(", ").list()
+    expect entries.map(entry => entry.cut(' ').0).join("/") == offer.cut(' ').0
+    expect entries.all(entry => entry.cut(' ').1?.to_int() is some(0..=6))
+  }
 }
 
 test "Clem won't pay at the night's last turn, when it would take two more clues to convict him"
     with scenarios {
-  with_program(() => {
-    demand = "b Clem {each(1, 5)}"
-    lines = ["no", "b Dudley 2", "s", "b Agatha 1", "s", "s", "no", "no", demand[..], "s"]
-    output = output_of("--seed 0", lines)
-    expect guides(output).last() == "  Likely to pay, at most: Clem 0."
+  demand = "b Clem {each(1, 5)}"
+  lines = ["no", "b Dudley 2", "s", "b Agatha 1", "s", "s", "no", "no", demand[..], "s"]
+  output = output_of("--seed 0", typed(lines))
+  expect guides(output).last() == "  Likely to pay, at most: Clem 0."
 
-    rest = text_after(output, "You leaned toward Clem")
-    expect rest.lines()[1] == "  Clem refused to pay."
-    expect rest.contains("said nothing.\n  You had threatened to talk, and the table noticed the")
-    expect rest.contains("\n  Clem       7         0     4        -6    -2        3      3\n")
-  })
+  rest = text_after(output, "You leaned toward Clem")
+  expect rest.lines()[1] == "  Clem refused to pay."
+  expect rest.contains("said nothing.\n  You had threatened to talk, and the table noticed the")
+  expect rest.contains("\n  Clem       7         0     4        -6    -2        3      3\n")
 }
 
 test "Basil still pays at the night's last turn, when one more clue would convict him"
     with scenarios {
-  with_program(() => {
-    output = output_of("--seed 808", ["no", "s", "s", "b Basil 1"])
-    expect guides(output).last() == "  Likely to pay, at most: Basil 6, Dudley 0."
-    expect output.contains("\n  Basil PAID you 1 day to keep quiet.\n")
-  })
+  output = output_of("--seed 808", typed(["no", "s", "s", "b Basil 1"]))
+  expect guides(output).last() == "  Likely to pay, at most: Basil 6, Dudley 0."
+  expect output.contains("\n  Basil PAID you 1 day to keep quiet.\n")
 }
 
 test "the guide counts an extra turn that's under way, and not the suspect's own turns"
     with scenarios {
-  with_program(() => {
-    output = output_of("--suspects 3 --seed 10", ["s", "no", "no", "s", "no", "s", "no"])
-    expect guides(output).last_items(2) == [
-      "  Likely to pay, at most: Clem 2, Elspeth 0.",
-      "  Likely to pay, at most: Clem 0, Elspeth 0.",
-    ]
-  })
+  output = output_of("--suspects 3 --seed 10", typed(["s", "no", "no", "s", "no", "s", "no"]))
+  expect guides(output).last_items(2) == [
+    "  Likely to pay, at most: Clem 2, Elspeth 0.",
+    "  Likely to pay, at most: Clem 0, Elspeth 0.",
+  ]
 }
 
 test "Clem doesn't confess with one turn left against him, and two clues to go" with scenarios {
-  with_program(() => {
-    output = output_of("--suspects 3 --seed 6816", ["s", "no", "no", "no", "s", "s"])
-    rest = text_after(output, "Crumb filed Clem's means (a nosebag full of crumbs).")
-    expect rest.contains("Crumb wheeled on Clem.") and not rest.contains("Clem CONFESSED")
-  })
+  output = output_of("--suspects 3 --seed 6816", typed(["s", "no", "no", "no", "s", "s"]))
+  rest = text_after(output, "Crumb filed Clem's means (a nosebag full of crumbs).")
+  expect rest.contains("Crumb wheeled on Clem.") and not rest.contains("Clem CONFESSED")
 }
 
 test "keeping a pact with Clem is no bluff, though he was warned and then talked" with scenarios {
-  with_program(() => {
-    output = output_of("--suspects 6 --seed 862", ["w Clem", "4", "no", "no", "p Clem", "s"])
-    rest = text_after(output, "Clem shook on a PACT with you.")
-    expect rest.contains("\n  You met his eye, and said nothing.\n\nCrumb accused you.")
-    expect rest.contains("\n  Caught bluffing: Elspeth once.\n")
-  })
+  output = output_of("--suspects 6 --seed 862", typed(["w Clem", "4", "no", "no", "p Clem", "s"]))
+  rest = text_after(output, "Clem shook on a PACT with you.")
+  expect rest.contains("\n  You met his eye, and said nothing.\n\nCrumb accused you.")
+  expect rest.contains("\n  Caught bluffing: Elspeth once.\n")
 }
 
-test "nor is it a bluff when Elspeth keeps such a pact with Dudley" with scenarios {
-  with_program(() => {
-    output = output_of("--seed 310", ["p Basil", "s"])
-    expect text_after(output, "Dudley shook on a PACT with Elspeth.")
-      .starts_with("\n  Elspeth met his eye, and said nothing.\n\n")
-  })
+test "Elspeth isn't caught bluffing for keeping a new pact with Dudley, who defied her warning"
+    with scenarios {
+  output = output_of("--seed 310", typed(["p Basil", "s"]))
+  expect text_after(output, "Dudley shook on a PACT with Elspeth.")
+    .starts_with("\n  Elspeth met his eye, and said nothing.\n\n")
 }
 
 test "an offer of a pact that's turned down excuses no warning" with scenarios {
-  with_program(() => {
-    output = output_of("--suspects 3 --seed 2577", ["no", "w Agatha", "s", "s", "p Agatha", "s"])
-    rest = text_after(output, "You whispered to Agatha")
-    expect rest.lines()[1] == "  Agatha pretended not to hear."
-    expect rest.contains("\n  You had threatened to hit back, and the table noticed the bluff.\n")
-  })
+  output =
+    output_of("--suspects 3 --seed 2577", typed(["no", "w Agatha", "s", "s", "p Agatha", "s"]))
+  rest = text_after(output, "You whispered to Agatha")
+  expect rest.lines()[1] == "  Agatha pretended not to hear."
+  expect rest.contains("\n  You had threatened to hit back, and the table noticed the bluff.\n")
 }
 
 const pause = "Press Enter to go on.\n"
 
 test "between nights, the table is the night that has ended, and Enter begins the next"
     with scenarios {
-  with_program(() => {
-    night_1 = ["s", "no", "no", "s", "no", "s", "no", "s"]
-    output = output_of("--suspects 3 --seed 10", night_1 + ["table", ""])
-    expect output.split_text(pause).get(2) == """
-                 On file      Oath   Pact     Holds  Hush  Tonight  Total
-        You      opportunity  free   -            4     0        7      7
-        Clem     nothing      free   Elspeth      3     0        5      5
-        Elspeth  nothing      sworn  Clem         4     0        7      7
+  night_1 = ["s", "no", "no", "s", "no", "s", "no", "s"]
+  output = output_of("--suspects 3 --seed 10", typed(night_1 + ["table", ""]))
+  expect output.split_text(pause).get(2) == """
+               On file      Oath   Pact     Holds  Hush  Tonight  Total
+      You      opportunity  free   -            4     0        7      7
+      Clem     nothing      free   Elspeth      3     0        5      5
+      Elspeth  nothing      sworn  Clem         4     0        7      7
 
-        Caught bluffing: Elspeth once.
-        Broke their word: nobody.
+      Caught bluffing: Elspeth once.
+      Broke their word: nobody.
 
 
-      """
-    expect text_after(output, "=== Night 2").contains("""
-      In your pocket you have:
-        Clem's means (a borrowed ladder)
-        Clem's opportunity (straw in the larder)
-        Elspeth's means (a hollow hymn book)
-        Elspeth's means (a greasy collection plate)
-      """)
-  })
+    """
+  expect text_after(output, "=== Night 2").contains("""
+    In your pocket you have:
+      Clem's means (a borrowed ladder)
+      Clem's opportunity (straw in the larder)
+      Elspeth's means (a hollow hymn book)
+      Elspeth's means (a greasy collection plate)
+    """)
 }
 
 // Returns the last two columns of the table that has this heading, row by row.
@@ -644,46 +594,36 @@ test "a table between any two nights shows how the first ended, and changes noth
   rehearsals = List.filled_by(3, _ => rehearse(edit game, narrator, edit rng))
   option = if allows_blackmail { "" } else { " --no-blackmail" }
   command = "--suspects {suspects} --seed {seed}{option}"
-  with_program(() => {
-    plain = run_command(command, input: rehearsals.map(night => night.input).join("")).stdout
-    input = rehearsals.map(night => "table\n{night.input}").join("")
-    parts = run_command(command, input: input).stdout.split_text(pause).list()
-    [opening, _, night_1, table_1, night_2, table_2, night_3] = parts else panic("not six pauses")
-    expect [opening, night_1, night_2, night_3].join(pause) == plain
+  plain = output_of(command, rehearsals.map(night => night.input).join(""))
+  input = rehearsals.map(night => "table\n{night.input}").join("")
+  parts = output_of(command, input).split_text(pause).list()
+  [opening, _, night_1, table_1, night_2, table_2, night_3] = parts else panic("not six pauses")
+  expect [opening, night_1, night_2, night_3].join(pause) == plain
 
-    for at, (night, shown) in [(night_1, table_1), (night_2, table_2)] {
-      expect tonight_and_total(shown, "On file") == tonight_and_total(night, "Leniency")
-      files = screen.case_files(narrator, rehearsals[at].showdown[player].scene)
-      expect shown == "{files.flat_map(line => screen.wrap(line)).join("\n")}\n\n"
-    }
-  })
+  for at, (night, shown) in [(night_1, table_1), (night_2, table_2)] {
+    expect tonight_and_total(shown, "On file") == tonight_and_total(night, "Leniency")
+    files = screen.case_files(narrator, rehearsals[at].showdown[player].scene)
+    expect shown == "{files.flat_map(line => screen.wrap(line)).join("\n")}\n\n"
+  }
 }
 
-// Joins each line that was too long for the screen back together.
-fn unwrapped(output: Str) -> Text { output.replace("\n    ", " ") }
-
 test "Clem and Elspeth are 99% sure, and no more, that the player could hit back" with scenarios {
-  with_program(() => {
-    output = output_of("--suspects 3 --seed 128", ["yes", "w Clem", "s", "w Elspeth", "s", "s"])
-    expect unwrapped(output).count(", and was 99% sure you could hit back.\n") == 2
-  })
+  output =
+    output_of("--suspects 3 --seed 128", typed(["yes", "w Clem", "s", "w Elspeth", "s", "s"]))
+  expect unwrapped(output).count(", and was 99% sure you could hit back.\n") == 2
 }
 
 test "the reveal lists three clues with a comma, and two without" with scenarios {
-  with_program(() => {
-    output = unwrapped(output_of("--suspects 3 --seed 141", ["no", "s", "s", "s"]))
-    expect output.contains("Agatha was holding your means and opportunity, and was ")
-    expect output.contains("Clem was holding your motive, means and opportunity, and was 96% sure ")
-  })
+  output = unwrapped(output_of("--suspects 3 --seed 141", typed(["no", "s", "s", "s"])))
+  expect output.contains("Agatha was holding your means and opportunity, and was ")
+  expect output.contains("Clem was holding your motive, means and opportunity, and was 96% sure ")
 }
 
 test "after a long reason for a refusal, the question has a line of its own" with scenarios {
-  with_program(() => {
-    expect output_of("--suspects 3 --seed 10", ["warn c", "warn e"]).ends_with("""
-      Crumb is looking at you, so there's no time for another whisper.
-      What do you do?
-      You slipped out through the scullery window.
+  expect output_of("--suspects 3 --seed 10", typed(["warn c", "warn e"])).ends_with("""
+    Crumb is looking at you, so there's no time for another whisper.
+    What do you do?
+    You slipped out through the scullery window.
 
-      """)
-  })
+    """)
 }
