@@ -627,3 +627,117 @@ test "after a long reason for a refusal, the question has a line of its own" wit
 
     """)
 }
+
+test "the night ends in round 2 once every case is closed, and the reveal has no hunches"
+    with scenarios {
+  output = output_of("--suspects 3 --seed 7", typed(["c", "no", "no", "3"]))
+  (round_1, some(round_2)) = output.cut_text("--- Round 2") else panic("no second round")
+  expect round_1.contains("Clem CONFESSED") and not round_2.contains("--- Round 3")
+  expect text_after(round_2, "Crumb CONVICTED Dudley: 20 days.\n\n").starts_with("""
+    Crumb wheeled on Dudley. "Your turn, I believe."
+      Crumb lowered the offer: 4 days off for a clue.
+      Dudley brushed away a crumb, and said nothing.
+
+    Crumb put on somebody else's hat, and went home. Over the sink, it came out:
+      Clem was holding your opportunity.
+      Dudley was holding your motive.
+
+              Cook  Sentence  Gang  Leniency  Hush  Tonight  Total
+      You        7         9     4        -4     0       16     16
+      Clem       7         9     3       -11     0        8      8
+      Dudley     7        20     4       -10     0       21     21
+    """)
+}
+
+test "once the player has confessed, they're offered no plea, and can't confess again"
+    with scenarios {
+  rest = after_first_menu(output_of("--suspects 3 --seed 0", typed(["c", "c"])))
+  expect rest.count("Crumb accused you") == 1 and rest.contains("""
+    Crumb accused you again, and was reminded that he'd closed that case.
+      Crumb raised the offer: 4 days off for a clue.
+    """)
+  expect rest.contains("\n  s  stay silent\n  1  ") and not rest.contains("\n  c  ")
+  expect after_first_menu(rest)
+    .starts_with("Your case is closed, so there's nothing left to confess. What do you do?\n")
+}
+
+test "a convict can blackmail a player whose pocket is empty, and be paid" with scenarios {
+  output = output_of("--suspects 3 --seed 121", typed(["1", "1", "1", "1", "yes"]))
+  demand = text_after(text_after(output, "Crumb CONVICTED Clem"), "Clem leaned toward you")
+  rest = text_after(demand, "\nYour pocket is empty.\n\nDo you pay Clem 3 days? (yes or no)\n")
+  expect text_after(rest, "Hush  Tonight  Total\n  ").starts_with("""
+    You    motive, opportunity  free  -          0     3        1      1
+      Basil  means                free  Clem       3     0        1      1
+      Clem   CONVICTED            free  Basil      3    -3       19     19
+
+      You bought Clem's silence for 3 days.
+    """)
+}
+
+test "a refused whisper isn't used up, and after a warning the menu has only the answers"
+    with scenarios {
+  lines = ["p c", "s", "s", "no", "b c 1", "p e", "w e"]
+  rest = text_after(output_of("--suspects 3 --seed 10", typed(lines)), "Do you pay Elspeth 2 days?")
+  expect rest.starts_with(" (yes or no)\nSay yes or no to the price first. What do you do?\n")
+  expect after_first_menu(rest) == """
+    You can't blackmail your partner. What do you do?
+    You have a pact already. What do you do?
+      You hissed at Elspeth: "Talk about me, and I'll talk about you."
+
+      s  stay silent
+      c  confess, and close your case                 +11
+      1  Clem's means (a borrowed ladder)             -5, gang +7
+      2  Clem's opportunity (straw in the larder)     -5, gang +7
+      3  Elspeth's motive (an empty bake-sale stall)  -5, gang +4
+      4  Elspeth's means (a hollow hymn book)         -5, gang +4
+    What do you do?
+    You slipped out through the scullery window.
+
+    """
+}
+
+test "the player can't blackmail Clem twice in a night" with scenarios {
+  output = output_of("--suspects 3 --seed 10", typed(["b c 1", "s", "no", "no", "b c 1"]))
+  expect output.ends_with("""
+    You've tried that on them already tonight. What do you do?
+    You slipped out through the scullery window.
+
+    """)
+}
+
+test "the player has to say yes or no to Clem's offer of a pact" with scenarios {
+  expect output_of("--suspects 3 --seed 10", typed(["b c 1", "s", "s"])).ends_with("""
+    Do you make a pact with Clem? (yes or no)
+    Say yes or no to the pact first. What do you do?
+    You slipped out through the scullery window.
+
+    """)
+}
+
+test "the player may confess at the night's last turn, though they're safe" with scenarios {
+  output = output_of("--suspects 3 --seed 10", typed(["s", "no", "no", "s", "no", "s", "no", "c"]))
+  rest = text_after(output, "\n  You CONFESSED, and got 12 days. Case closed.\n")
+  expect rest.starts_with("\nCrumb put on somebody else's hat, and went home.")
+  expect rest.contains("\n  You         7        12     0         0     0       19     19\n")
+}
+
+test "between nights, a move acts as Enter does, and quit leaves" with scenarios {
+  options = "--suspects 3 --seed 10"
+  night_1 = ["s", "no", "no", "s", "no", "s", "no", "s"]
+  output = output_of(options, typed(night_1 + ["c"]))
+  expect output == output_of(options, typed(night_1 + [""]))
+  expect output.contains("{pause}\n=== Night 2 of 3: the treacle pie ===\n")
+  expect not output.contains("You CONFESSED")
+
+  run = run_game(options, typed(night_1 + ["quit"]))
+  expect run.exit_code == 0
+  expect run.stdout.split_text(pause).get(2) == "You slipped out through the scullery window.\n"
+}
+
+test "a seed may be negative, but has to be a number" with scenarios {
+  negative = run_game("--suspects 3 --seed -5")
+  expect negative.exit_code == 0 and negative.stdout.starts_with("WHO CRACKS FIRST (game -5)\n")
+
+  refused = run_game("--suspects 3 --seed pie")
+  expect refused.exit_code == 2 and refused.stdout == "" and refused.stderr.contains("--seed")
+}
