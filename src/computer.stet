@@ -22,25 +22,25 @@ pub fn choose(view: View, character: Character, edit rng: random.Rng) -> Move us
   claim view.scene.is_over or view.scene.refusal(view.hand, result) is none
 
   // Nobody pays a blackmailer who has no clues left.
-  claim if view.scene.courted is not none
-      and view.scene.price_asked() is not none
+  claim if view.scene.whisper is :price_asked(_, _)
       and view.scene.cards_left(view.scene.question.accused) == 0 {
     result == :reply(false)
   }
 
   // Nobody gives days away while silence would see them through.
   claim if view.scene.is_safe(view.seat) {
-    result != :confess and (result != :reply(true) or view.scene.price_asked() is none)
+    result != :confess and (result != :reply(true) or view.scene.whisper is not :price_asked(_, _))
   }
 
+  match view.scene.whisper {
+    :pact_offered(_) => best_of([:reply(true)], view, character, edit rng) else :reply(false)
+    :price_asked(_, price) => :reply(pays(view, character, price, edit rng))
+    else => whisper_or_answer(view, character, edit rng)
+  }
+}
+
+fn whisper_or_answer(view: View, character: Character, edit rng: random.Rng) -> Move {
   moves = view.legal_moves()
-  if view.scene.courted is not none {
-    if view.scene.price_asked() is some(price) {
-      return :reply(pays(view, character, price, edit rng))
-    }
-
-    return best_of([:reply(true)], view, character, edit rng) else :reply(false)
-  }
 
   // A whisper doesn't use up the turn, so it comes before the answer.
   whispers = moves.filter(move => move is :propose(_) | :warn(_))
@@ -58,20 +58,19 @@ pub fn choose(view: View, character: Character, edit rng: random.Rng) -> Move us
 
 fn pays(view: View, character: Character, price: Price, edit rng: random.Rng) -> Bool {
   blackmailer = view.scene.question.accused
-  unpriced = without_price(view)
-  if is_empty_threat(unpriced.scene, blackmailer, view.seat) { return false }
-  F64(price) < worth_of_silence(unpriced, character, blackmailer) + draw_whim(edit rng)
+  if is_empty_threat(view.scene, blackmailer, view.seat) { return false }
+  F64(price) < worth_of_silence(before_demand(view), character, blackmailer) + draw_whim(edit rng)
 }
 
 fn is_empty_threat(scene: Scene, blackmailer: Seat, target: Seat) -> Bool {
   scene.cards_left(blackmailer) == 0 or scene.is_safe(target)
 }
 
-// Silence is valued as if the demand were for one day. If a higher price could make a threat seem
-// more serious, somebody might pay it who would have refused a lower one.
-fn without_price(take view: View) -> View {
+// Takes back the demand that has just been made of the viewer, and its price with it. If a higher
+// price could make a threat seem more serious, somebody might pay it who would refuse a lower one.
+fn before_demand(take view: View) -> View {
   _ = view.scene.events.pop()
-  view.scene.events.push(:demanded(view.scene.question.accused, view.seat, 1))
+  view.scene.whisper = :unused
   view
 }
 
@@ -80,8 +79,7 @@ fn without_price(take view: View) -> View {
 pub fn likely_price(view: View, target: Seat, character: Character) -> Int uses nothing {
   if is_empty_threat(view.scene, view.seat, target) { return 0 }
 
-  var imagined = estimate.imagined_view(view, target)
-  imagined.scene.events.push(:demanded(view.seat, target, 1))
+  imagined = estimate.imagined_view(view, target)
   likely_whim = whim * (1.0 - 2.0 * likely)
   limit = worth_of_silence(imagined, character, view.seat) + likely_whim
   limit.to_int_clamped(0, board.max_price)
@@ -113,8 +111,9 @@ fn is_ruled_out(view: View, move: Move) -> Bool {
 
 // The rules allow it, but it would cost days for a clue that could have been sold with no promise.
 fn breaks_new_promise(view: View, move: Move) -> Bool {
-  move is :surrender(clue)
-    and (view.scene.new_partner() == clue.about or view.scene.new_payer() == clue.about)
+  view.scene.whisper is :pact_made(other) | :price_paid(other)
+    and move is :surrender(clue)
+    and clue.about == other
 }
 
 // Returns how many days better this move is than doing nothing.
@@ -156,7 +155,7 @@ fn feelings(view: View, character: Character, victim: Seat) -> F64 {
   scene = view.scene
   var worth = character.spite * reputation.grudge(scene, view.seat, victim)
   if scene.question.betrayer == victim and scene.is_backing_down(:stay_silent) { worth += pride }
-  if scene.refuser() == victim { worth += pride }
+  if scene.whisper == :price_refused(victim) { worth += pride }
   if scene.events.has(:warned(victim, view.seat)) { worth += 0.5 * character.spite }  // an insult
   if scene.board.owes_silence(view.seat, victim) { worth -= character.loyalty }
   worth
@@ -225,8 +224,12 @@ fn reluctance_to_ask(view: View, other: Seat) -> F64 {
   if has_asked or view.scene.turns_left(other) == 0 { F64.infinity() } else { 1.0 }
 }
 
-// Silence is worth less from somebody who has bluffed before, or who might talk anyway.
-fn worth_of_silence(view: View, character: Character, blackmailer: Seat) -> F64 {
+// Returns what the blackmailer's silence would be worth to the viewer, if it were offered now. It's
+// worth less from somebody who has bluffed before, or who might talk anyway.
+fn worth_of_silence(take view: View, character: Character, blackmailer: Seat) -> F64 {
+  // The demand itself hints at what the blackmailer holds. No estimate reads its price.
+  view.scene.events.push(:demanded(blackmailer, view.seat, 1))
+
   scene = view.scene
   resolve = 0.4 + 0.6 * reputation.credibility(scene, blackmailer)
   safety = 1.5 * menace(view, blackmailer) * resolve * reputation.trust(scene, blackmailer)

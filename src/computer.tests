@@ -8,7 +8,7 @@ import ./scene { Betrayal, Event, PastNight }
 // Returns the view with another offer on the table, and nothing left to do but answer it.
 fn offered(take view: View, leniency: board.Leniency, plea: board.Plea) -> View {
   view.scene.question.offer = detective.Offer { leniency, plea }
-  view.scene.has_whispered = true
+  if view.scene.whisper is :unused { view.scene.whisper = :spent }
   view
 }
 
@@ -180,6 +180,7 @@ test "a new pact changes no answer but the one that would break it" (
     // With the handshake off the record, the pact stands but is no longer new.
     var older = copy view
     older.scene.events.retain(event => event is not :replied(_, _, _))
+    older.scene.whisper = :spent
     usual = choice(older, character, seed)
     if usual is :surrender(given) and view.scene.board.are_partners(view.seat, given.about) {
       continue

@@ -214,8 +214,13 @@ pub fn a_computer_would_pay_less(game: Game, target: Seat, price: Price, lower: 
   dear.night.play(:blackmail(target, price)) catch _ { return true }
   cheap.night.play(:blackmail(target, lower)) catch _ { return false }
 
-  // It's much quicker to prove once the two are known to differ only in the price.
-  prove identical(dear.night.scene, Scene { ..cheap.night.scene, events: dear.night.scene.events })
+  // The proof goes by way of the two differing only in the price, which makes nobody any safer.
+  high = dear.night.scene
+  low = cheap.night.scene
+  prove identical(high, Scene { ..low, events: high.events, whisper: high.whisper })
+  prove every seat: Seat { high.turns_left(seat) == low.turns_left(seat) }
+  if high.is_safe(target) != low.is_safe(target) { return false }
+
   dear.computer_move() != :reply(true) or cheap.computer_move() == :reply(true)
 }
 

@@ -3,7 +3,7 @@ import ./reputation { credibility, grudge, trust }
 import ./scene { View }
 
 fn stonewall(edit game: Game) {
-  game.play(if game.night.scene.courted is none { :stay_silent } else { :reply(false) })
+  game.play(if game.night.scene.whisper.replier() is none { :stay_silent } else { :reply(false) })
 }
 
 fn advance(edit game: Game) {
@@ -187,7 +187,7 @@ test "the fewest days wins, and a tie is shared" {
 type Habit = never_talk | always_talk | confess_at_once | pick_your_moment
 
 fn by_habit(habit: Habit, view: View) -> Move {
-  if view.scene.courted is not none { return :reply(false) }
+  if view.scene.whisper.replier() is not none { return :reply(false) }
   moves = view.legal_moves()
   talk = moves.first_where(move => move is :surrender(_)) else :stay_silent
   match habit {

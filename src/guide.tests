@@ -38,7 +38,7 @@ fn follow_guide(markup: Int) -> Tally {
         game.start_next_night()
       } else if game.night.scene.mover() != player {
         game.play_computer()
-      } else if game.night.scene.courted is not none {
+      } else if game.night.scene.whisper.replier() is not none {
         game.play(:reply(false))
       } else {
         tally.blackmail(edit game, markup)
@@ -60,7 +60,7 @@ fn Tally.blackmail(edit self, edit game: Game, markup: Int) {
   game.play(:blackmail(highest.target, price))
   game.play_computer()
   @asked += 1
-  if game.night.scene.new_payer() == highest.target { @paid += 1 }
+  if game.night.scene.whisper == :price_paid(highest.target) { @paid += 1 }
 }
 
 fn mean(figures: [Int]) -> F64 { F64(figures.sum()) / F64(figures.size) }

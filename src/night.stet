@@ -3,7 +3,7 @@ import random
 import ./board { Board, Deal, Price, owed }
 import ./clues { Clue, Headcount, Seat }
 import ./detective { Detective, Question, is_fair_plea }
-import ./scene { Betrayal, Move, PastNight, Scene, Threat, View, has_demanded, is_defied }
+import ./scene { Betrayal, Move, PastNight, Scene, Threat, View, Whisper, has_demanded, is_defied }
 
 pub type Night { pub readonly scene: Scene, hands: List<List<Clue>>, detective: Detective }
 
@@ -23,7 +23,7 @@ pub fn Night.new(
   claim offers_fair_plea(result.scene)
 
   // Nobody has whispered or been betrayed yet.
-  claim not result.scene.has_whispered and result.scene.courted is none
+  claim result.scene.whisper is :unused
   claim result.scene.events == [:asked(result.scene.question)]
     and result.scene.question.betrayer is none
 
@@ -99,13 +99,13 @@ spec fn drops_warning(scene: Scene, move: Move) -> Bool {
     and is_defied(scene.events, accused, betrayer)
     and scene.board.standings.get(betrayer)?.verdict == :unproven
     and every deal in scene.board.deals { deal.informer != accused or deal.clue.about != betrayer }
-    and scene.new_payer() != betrayer
+    and scene.whisper != :price_paid(betrayer)
     and scene.board.standings.get(accused)?.partner != betrayer
 }
 
 // The accused has just been refused, and answers with anything but a clue about the refuser.
 spec fn drops_demand(scene: Scene, move: Move) -> Bool {
-  refuser = scene.refuser() else return false
+  :price_refused(refuser) = scene.whisper else return false
   move is :stay_silent | :confess or (move is :surrender(clue) and clue.about != refuser)
 }
 
@@ -126,11 +126,24 @@ pub fn a_refuser_is_no_partner(take night: Night, target: Seat, price: Price) ->
   night.play(:blackmail(target, price)) catch _ { return true }
   night.play(:reply(false)) catch _ { return false }
   scene = night.scene
-  scene.refuser() == target and not scene.board.are_partners(scene.question.accused, target)
+  scene.whisper == :price_refused(target)
+    and not scene.board.are_partners(scene.question.accused, target)
 }
 
 spec fn hush_added(before: Board, after: Board, seat: Int) -> Int {
   (after.standings.get(seat)?.hush else 0) - (before.standings.get(seat)?.hush else 0)
+}
+
+spec fn whisper_after(whisper: Whisper, move: Move) -> Whisper {
+  match (move, whisper) {
+    (:propose(other), _) => :pact_offered(other)
+    (:blackmail(other, price), _) => :price_asked(other, price)
+    (:reply(true), :pact_offered(other)) => :pact_made(other)
+    (:reply(true), :price_asked(other, _)) => :price_paid(other)
+    (:reply(false), :price_asked(other, _)) => :price_refused(other)
+    (:reply(_) | :warn(_), _) => :spent
+    (:stay_silent | :confess | :surrender(_), _) => :unused
+  }
 }
 
 // Makes a move for the suspect whose turn it is, or fails with a Refusal.
@@ -138,7 +151,9 @@ pub fn Night.play(edit self, move: Move) {
   spec asked = old @scene.question
   spec accused = asked.accused
   spec before = old @scene.board
-  spec awaits_answer = not old @scene.is_over and old @scene.courted is none
+  spec whisper = old @scene.whisper
+  spec awaits_answer =
+    not old @scene.is_over and whisper is not :pact_offered(_) | :price_asked(_, _)
 
   claim if fails { identical(self, old self) }
   claim @scene.past == old @scene.past and @scene.allows_blackmail == old @scene.allows_blackmail
@@ -220,12 +235,12 @@ pub fn Night.play(edit self, move: Move) {
 
   // Hush money moves only when the suspect who was asked says yes, by just the price asked, and
   // when a blackmailer informs on somebody whose payment stands, by twice that payment.
-  spec price_asked = (old @scene).price_asked()
   claim every seat, standing in @scene.board.standings {
     standing.hush
       == before.standings[seat].hush + match move {
-        :reply(true) if succeeds and old @scene.courted == seat => price_asked else 0
-        :reply(true) if succeeds and seat == accused => -(price_asked else 0)
+        :reply(true) if succeeds and whisper is :price_asked(payer, price) and seat == payer =>
+          price
+        :reply(true) if succeeds and whisper is :price_asked(_, price) and seat == accused => -price
         :surrender(clue) if succeeds and seat == accused =>
           2 * (before.standings[accused].paid_by[clue.about] else 0)
         :surrender(clue) if succeeds and seat == clue.about =>
@@ -241,9 +256,9 @@ pub fn Night.play(edit self, move: Move) {
       standing.paid_by[payer] == match move {
         :reply(true)
           if succeeds
-            and price_asked is not none
+            and whisper is :price_asked(target, price)
             and seat == accused
-            and old @scene.courted == payer => price_asked
+            and payer == target => some(price)
         :surrender(clue) if succeeds and seat == accused and payer == clue.about => none
         :surrender(clue) if succeeds and seat == clue.about and payer == accused => none
         else => before.standings[seat].paid_by[payer]
@@ -251,12 +266,15 @@ pub fn Night.play(edit self, move: Move) {
     }
   }
 
-  // The price is the one that was whispered. It and the reply are forgotten after one more move.
+  // The record shows a demand with its price, and then the reply, until one more move is made.
   claim if succeeds {
-    replier = if price_asked is none { none } else { old @scene.courted }
-    @scene.price_asked() == (if move is :blackmail(_, price) { some(price) } else { none })
-      and @scene.new_payer() == (if move is :reply(true) { replier } else { none })
-      and @scene.refuser() == (if move is :reply(false) { replier } else { none })
+    last = @scene.events.last()
+    match @scene.whisper {
+      :price_asked(target, price) => last == :demanded(accused, target, price)
+      :price_paid(payer) => last is some(:paid(from, _, _)) and from == payer
+      :price_refused(refuser) => last == :refused_to_pay(refuser)
+      else => last is not some(:demanded(_, _, _) | :paid(_, _, _) | :refused_to_pay(_))
+    }
   }
 
   // The offer stands until it's answered, and then it changes.
@@ -270,7 +288,7 @@ pub fn Night.play(edit self, move: Move) {
 
   // The accused may whisper once before answering: a pact if neither side has one, a first warning
   // to a suspect whose case is open, or a first demand of one who isn't their partner either.
-  spec may_whisper = awaits_answer and not old @scene.has_whispered
+  spec may_whisper = not old @scene.is_over and whisper is :unused
   claim if move is :propose(other) {
     succeeds
       == (may_whisper
@@ -308,26 +326,16 @@ pub fn Night.play(edit self, move: Move) {
 
   // A whisper is used up until the next question, and only the suspect who was offered a pact or
   // asked to pay gets to reply.
-  claim if succeeds and not @scene.is_over {
-    @scene.has_whispered == match move {
-      :propose(_) | :warn(_) | :blackmail(_, _) => true
-      :reply(_) => old @scene.has_whispered
-      :stay_silent | :confess | :surrender(_) => false
-    }
-  }
-
-  claim if succeeds {
-    @scene.courted
-      == if move is :propose(other) | :blackmail(other, _) { some(other) } else { none }
-  }
+  claim if succeeds { @scene.whisper == whisper_after(whisper, move) }
 
   // A pact begins when it's accepted, and lasts until one side informs on the other.
   claim every seat, standing in @scene.board.standings {
     partner = before.standings[seat].partner
     standing.partner == match move {
-      :reply(_) if price_asked is not none => partner
-      :reply(true) if succeeds and seat == accused => old @scene.courted
-      :reply(true) if succeeds and old @scene.courted == seat => some(accused)
+      :reply(true) if succeeds and whisper is :pact_offered(other) and seat == accused =>
+        some(other)
+      :reply(true) if succeeds and whisper is :pact_offered(other) and seat == other =>
+        some(accused)
       :surrender(clue) if succeeds and seat == accused and partner == clue.about => none
       :surrender(clue) if succeeds and seat == clue.about and partner == accused => none
       else => partner
@@ -410,6 +418,7 @@ pub fn Night.play(edit self, move: Move) {
     @scene.events.push(:backed_down(@scene.question.accused, threat))
   }
 
+  if is_answer { @scene.whisper = :unused }
   match move {
     :stay_silent | :confess => @move_on()
     :surrender(clue) => @ask(@detective.turn_on(@scene.board, @scene.question, clue.about))
@@ -443,33 +452,38 @@ fn Night.surrender(edit self, clue: Clue) {
 
 fn Night.propose(edit self, other: Seat) {
   @scene.events.push(:proposed(@scene.question.accused, other))
-  @scene.has_whispered = true
-  @scene.courted = other
+  @scene.whisper = :pact_offered(other)
 }
 
 fn Night.reply(edit self, accepts: Bool) {
-  courted = @scene.courted.take() else panic("a reply is refused unless one is due")
   accused = @scene.question.accused
-  if @scene.price_asked() is some(price) {
-    if accepts { @scene.board.buy_silence(courted, accused, price) }
-    @scene.events.push(
-      if accepts { :paid(courted, accused, price) } else { :refused_to_pay(courted) }
-    )
-  } else {
-    if accepts { @scene.board.make_pact(accused, courted) }
-    @scene.events.push(:replied(courted, accused, accepts))
+  match @scene.whisper {
+    :pact_offered(other) => {
+      if accepts { @scene.board.make_pact(accused, other) }
+      @scene.events.push(:replied(other, accused, accepts))
+      @scene.whisper = if accepts { :pact_made(other) } else { :spent }
+    }
+    :price_asked(other, price) if accepts => {
+      @scene.board.buy_silence(other, accused, price)
+      @scene.events.push(:paid(other, accused, price))
+      @scene.whisper = :price_paid(other)
+    }
+    :price_asked(other, _) => {
+      @scene.events.push(:refused_to_pay(other))
+      @scene.whisper = :price_refused(other)
+    }
+    else => panic("a reply is refused unless one is due")
   }
 }
 
 fn Night.warn(edit self, other: Seat) {
   @scene.events.push(:warned(@scene.question.accused, other))
-  @scene.has_whispered = true
+  @scene.whisper = :spent
 }
 
 fn Night.blackmail(edit self, other: Seat, price: Price) {
   @scene.events.push(:demanded(@scene.question.accused, other, price))
-  @scene.has_whispered = true
-  @scene.courted = other
+  @scene.whisper = :price_asked(other, price)
 }
 
 fn Night.move_on(edit self) {
@@ -482,6 +496,5 @@ fn Night.move_on(edit self) {
 
 fn Night.ask(edit self, question: Question) {
   @scene.question = question
-  @scene.has_whispered = false
   @scene.events.push(:asked(question))
 }

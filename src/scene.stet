@@ -28,6 +28,16 @@ pub type Event =
 
 pub type Threat = warning | demand
 
+// Where the accused's one whisper at this question stands. Each seat is the other suspect's.
+pub type Whisper =
+  | unused
+  | pact_offered(Seat)        // and not yet replied to
+  | price_asked(Seat, Price)  // likewise
+  | pact_made(Seat)
+  | price_paid(Seat)
+  | price_refused(Seat)
+  | spent  // on a warning, or on an offer of a pact that was turned down
+
 pub data Betrayal {
   deal: Deal,
   forfeit: Int,
@@ -44,8 +54,7 @@ pub data Scene {
   board: Board,
   question: Question,  // once the night is over, the last one that was asked
   events: List<Event>,
-  has_whispered: Bool = false,  // the accused gets one whisper for each question
-  courted: Seat? = none,        // who has to reply to a whisper before the question is answered
+  whisper: Whisper = :unused,
   is_over: Bool = false,
   past: List<PastNight>,
   allows_blackmail: Bool,
@@ -93,8 +102,13 @@ pub fn Event.is_broken_word(self, suspect: Seat) -> Bool {
     and (betrayal.broke_pact or betrayal.repaid > 0)
 }
 
+// Returns who has to say yes or no before the question can be answered.
+pub fn Whisper.replier(self) -> Seat? {
+  if self is :pact_offered(seat) | :price_asked(seat, _) { seat } else { none }
+}
+
 // Returns the seat whose move it is.
-pub fn Scene.mover(self) -> Seat { @courted else @question.accused }
+pub fn Scene.mover(self) -> Seat { @whisper.replier() else @question.accused }
 
 // A suspect's days over all the nights so far, including this one.
 pub spec fn owed_in_all(scene: Scene, seat: Int) -> Int {
@@ -137,32 +151,11 @@ fn Scene.chances_to_talk(self, seat: Seat) -> Int {
   min(turns, @cards_left(seat))
 }
 
-// Returns who has just accepted a pact from the accused, who has yet to answer.
-pub fn Scene.new_partner(self) -> Seat? {
-  if @events.last() is some(:replied(partner, _, true)) { partner } else { none }
-}
-
-// Returns the price that has just been asked of the mover, who has yet to reply.
-pub fn Scene.price_asked(self) -> Price? {
-  if @events.last() is some(:demanded(_, _, price)) { price } else { none }
-}
-
-// Returns who has just paid the accused, who has yet to answer.
-pub fn Scene.new_payer(self) -> Seat? {
-  if @events.last() is some(:paid(payer, _, _)) { payer } else { none }
-}
-
-// Returns who has just refused to pay the accused, who has yet to answer.
-pub fn Scene.refuser(self) -> Seat? {
-  if @events.last() is some(:refused_to_pay(seat)) { seat } else { none }
-}
-
 // Says why the mover, who holds this hand, can't make this move.
 pub fn Scene.refusal(self, hand: [Clue], move: Move) -> Refusal? {
   if @is_over { return :night_is_over }
-  if @courted is not none and move is not :reply(_) {
-    return if @price_asked() is none { :reply_first } else { :pay_or_refuse_first }
-  }
+  if @whisper is :pact_offered(_) and move is not :reply(_) { return :reply_first }
+  if @whisper is :price_asked(_, _) and move is not :reply(_) { return :pay_or_refuse_first }
 
   match move {
     :stay_silent => none
@@ -173,13 +166,13 @@ pub fn Scene.refusal(self, hand: [Clue], move: Move) -> Refusal? {
     :propose(other) => @whisper_refusal(other) else @pact_refusal(other)
     :warn(other) => @whisper_refusal(other) else @warning_refusal(other)
     :blackmail(other, _) => @whisper_refusal(other) else @blackmail_refusal(other)
-    :reply(_) => if @courted is none { :nothing_proposed } else { none }
+    :reply(_) => if @whisper.replier() is none { :nothing_proposed } else { none }
   }
 }
 
 fn Scene.whisper_refusal(self, other: Seat) -> Refusal? {
   if other == @mover() or other >= @board.standings.size { return :no_such_suspect }
-  if @has_whispered { :already_whispered } else { none }
+  if @whisper is :unused { none } else { :already_whispered }
 }
 
 fn Scene.pact_refusal(self, other: Seat) -> Refusal? {
@@ -238,7 +231,7 @@ pub fn Scene.is_backing_down(self, answer: Move) -> Bool {
   @is_warning_defied(accused, betrayer)
     and @board.is_open(betrayer)
     and not hits_back
-    and @new_payer() != betrayer
+    and @whisper != :price_paid(betrayer)
     and not @board.are_partners(accused, betrayer)
     and not @board.deals.any(deal => deal.informer == accused and deal.clue.about == betrayer)
 }
@@ -246,7 +239,7 @@ pub fn Scene.is_backing_down(self, answer: Move) -> Bool {
 // Returns the threat that this answer shows to be a bluff. If it shows two, that's the warning.
 pub fn Scene.bluff_shown_by(self, answer: Move) -> Threat? {
   if @is_backing_down(answer) { return :warning }
-  refuser = try @refuser()
+  :price_refused(refuser) = @whisper else return none
   if answer is :surrender(clue) and clue.about == refuser { none } else { :demand }
 }
 

@@ -159,12 +159,14 @@ fn indented(table_text: Str) -> List<Text> { table_text.lines().map(line => "  {
 // Lists the player's moves, each with all that it would add to their days or take off.
 pub fn menu(narrator: Narrator, view: View) -> List<Text> {
   asker = narrator.object(view.scene.question.accused)
-  if view.scene.price_asked() is some(price) {
-    return ["Do you pay {asker} {days(price)}? (yes or no)"]
+  match view.scene.whisper {
+    :pact_offered(_) => ["Do you make a pact with {asker}? (yes or no)"]
+    :price_asked(_, price) => ["Do you pay {asker} {days(price)}? (yes or no)"]
+    else => answers(narrator, view) + whispers(narrator, view) + demands(narrator, view) + [prompt]
   }
+}
 
-  if view.scene.courted is not none { return ["Do you make a pact with {asker}? (yes or no)"] }
-
+fn answers(narrator: Narrator, view: View) -> List<Text> {
   var rows: List<List<Text>> = [["s", "stay silent"]]
   if view.scene.question.offer.plea is some(plea) {
     rows.push(["c", "confess, and close your case", "+{plea}"])
@@ -174,8 +176,7 @@ pub fn menu(narrator: Narrator, view: View) -> List<Text> {
     rows.push(["{at + 1}", narrator.clue(clue), terms(view, clue)])
   }
 
-  answers = indented(unicode.format_table(rows, [])).flat_map(row => fit_terms(row))
-  answers + whispers(narrator, view) + demands(narrator, view) + [prompt]
+  indented(unicode.format_table(rows, [])).flat_map(row => fit_terms(row))
 }
 
 // If a row of the menu is too long, its last term goes below the others.

@@ -68,11 +68,21 @@ fn Session.take_turn(edit self) {
 
   view = @game.player_view()
   menu = [""] + screen.menu(@narrator, view)
-  if not view.scene.has_whispered or view.scene.price_asked() is not none {
-    say([""] + screen.case_files(@narrator, view.scene))
+  match view.scene.whisper {
+    :unused => say([""] + screen.case_files(@narrator, view.scene))
+
+    // A yes-or-no question doesn't list the player's clues, as the menu of answers does. What a
+    // silence is worth depends on the case files too.
+    :pact_offered(_) => say([""] + screen.pocket(@narrator, view))
+    :price_asked(_, _) => {
+      say([""] + screen.case_files(@narrator, view.scene))
+      say([""] + screen.pocket(@narrator, view))
+    }
+
+    // The player has just whispered, and saw the case files before that.
+    :pact_made(_) | :price_paid(_) | :price_refused(_) | :spent => {}
   }
 
-  if view.scene.courted is not none { say([""] + screen.pocket(@narrator, view)) }
   say(menu)
   loop {
     match @read_command() {
