@@ -79,8 +79,9 @@ fn before_demand(take view: View) -> View {
 pub fn likely_price(view: View, target: Seat, character: Character) -> Int uses nothing {
   if is_empty_threat(view.scene, view.seat, target) { return 0 }
 
-  imagined = estimate.imagined_view(view, target)
+  // A whim is drawn evenly from -whim to whim, so it's above this one with a chance of `likely`.
   likely_whim = whim * (1.0 - 2.0 * likely)
+  imagined = estimate.imagined_view(view, target)
   limit = worth_of_silence(imagined, character, view.seat) + likely_whim
   limit.to_int_clamped(0, board.max_price)
 }
@@ -154,8 +155,11 @@ fn gain_from_informing(view: View, character: Character, clue: Clue) -> F64 {
 fn feelings(view: View, character: Character, victim: Seat) -> F64 {
   scene = view.scene
   var worth = character.spite * reputation.grudge(scene, view.seat, victim)
-  if scene.question.betrayer == victim and scene.is_backing_down(:stay_silent) { worth += pride }
+
+  // Informing makes good on each of these threats, which any other answer would show to be a bluff.
+  if scene.is_warning_at_stake(victim) { worth += pride }
   if scene.whisper == :price_refused(victim) { worth += pride }
+
   if scene.events.has(:warned(victim, view.seat)) { worth += 0.5 * character.spite }  // an insult
   if scene.board.owes_silence(view.seat, victim) { worth -= character.loyalty }
   worth
@@ -262,8 +266,8 @@ fn gain_from_blackmail(view: View, character: Character, target: Seat, price: Pr
 // A warning is for whoever seems most dangerous. A bluff puts one's credibility at stake.
 fn gain_from_warning(view: View, character: Character, other: Seat) -> F64 {
   scene = view.scene
-  is_safe = not scene.board.is_open(view.seat) or scene.board.owes_silence(other, view.seat)
-  if is_safe or scene.turns_left(other) == 0 { return -F64.infinity() }
+  is_needless = not scene.board.is_open(view.seat) or scene.board.owes_silence(other, view.seat)
+  if is_needless or scene.turns_left(other) == 0 { return -F64.infinity() }
 
   is_bluff = not view.hand.any(clue => clue.about == other and scene.board.wants(clue))
   deterrence = 0.35 * menace(view, other) * reputation.credibility(scene, view.seat)

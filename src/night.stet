@@ -393,8 +393,7 @@ pub fn Night.play(edit self, move: Move) {
   if @scene.refusal(@hands[@scene.mover()], move) is some(refusal) { fail refusal }
 
   // This is judged before the answer changes the board, though it's recorded afterward.
-  is_answer = move is :stay_silent | :confess | :surrender(_)
-  bluff = if is_answer { @scene.bluff_shown_by(move) } else { none }
+  bluff = @scene.bluff_shown_by(move)
 
   // It's much quicker to prove this here, before the move adds events of its own.
   prove bluff == called_bluff(old @scene, move)
@@ -418,7 +417,7 @@ pub fn Night.play(edit self, move: Move) {
     @scene.events.push(:backed_down(@scene.question.accused, threat))
   }
 
-  if is_answer { @scene.whisper = :unused }
+  if move.is_answer() { @scene.whisper = :unused }
   match move {
     :stay_silent | :confess => @move_on()
     :surrender(clue) => @ask(@detective.turn_on(@scene.board, @scene.question, clue.about))

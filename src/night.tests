@@ -136,7 +136,7 @@ test "no warning costs its maker any credibility before somebody else has had a 
   var night = dealt_night(headcount, seed), rng = random.stream(seed, 2)
   while not night.scene.is_over {
     moves = night.view(night.scene.mover()).legal_moves()
-    for answer in moves.filter(move => move is :stay_silent | :confess | :surrender(_)) {
+    for answer in moves.filter(move => move.is_answer()) {
       unwarned = credibility_after(night, [answer])
       for warning in moves.filter(move => move is :warn(_)) {
         expect credibility_after(night, [warning, answer]) == unwarned

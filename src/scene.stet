@@ -81,6 +81,11 @@ pub type Refusal =
   | other_is_partner
   | already_blackmailed
 
+// An answer ends the question. A whisper, or a reply to one, leaves it standing.
+pub fn Move.is_answer(self) -> Bool { self is :stay_silent | :confess | :surrender(_) }
+
+fn Move.informs_on(self, victim: Seat) -> Bool { self is :surrender(clue) and clue.about == victim }
+
 pub fn Event.is_betrayal(self, informer: Seat, victim: Seat) -> Bool {
   self is :betrayed(betrayal)
     and betrayal.deal.informer == informer
@@ -221,26 +226,30 @@ fn Scene.is_warning_defied(self, suspect: Seat, target: Seat) -> Bool {
   @events[warned_at..].any(event => event.is_betrayal(target, suspect))
 }
 
-// Says whether this answer lets a betrayer off, though the accused had warned them beforehand and
-// has yet to make good on it. A payment or a pact at this question excuses that. Any pact between
-// the two is that new, since the betrayal would have ended an older one.
-pub fn Scene.is_backing_down(self, answer: Move) -> Bool {
+// Says whether the accused has to hit back at this suspect now, or be caught bluffing: they've just
+// been betrayed by them despite a warning, and have yet to make good on it. A payment or a pact at
+// this question excuses that. Any pact between the two is that new, since the betrayal would have
+// ended an older one.
+pub fn Scene.is_warning_at_stake(self, target: Seat) -> Bool {
   accused = @question.accused
-  betrayer = @question.betrayer else return false
-  hits_back = answer is :surrender(clue) and clue.about == betrayer
-  @is_warning_defied(accused, betrayer)
-    and @board.is_open(betrayer)
-    and not hits_back
-    and @whisper != :price_paid(betrayer)
-    and not @board.are_partners(accused, betrayer)
-    and not @board.deals.any(deal => deal.informer == accused and deal.clue.about == betrayer)
+  @question.betrayer == target
+    and @is_warning_defied(accused, target)
+    and @board.is_open(target)
+    and @whisper != :price_paid(target)
+    and not @board.are_partners(accused, target)
+    and not @board.deals.any(deal => deal.informer == accused and deal.clue.about == target)
 }
 
-// Returns the threat that this answer shows to be a bluff. If it shows two, that's the warning.
-pub fn Scene.bluff_shown_by(self, answer: Move) -> Threat? {
-  if @is_backing_down(answer) { return :warning }
-  :price_refused(refuser) = @whisper else return none
-  if answer is :surrender(clue) and clue.about == refuser { none } else { :demand }
+// Returns the threat that this move shows to be a bluff. If it shows two, that's the warning.
+pub fn Scene.bluff_shown_by(self, move: Move) -> Threat? {
+  if not move.is_answer() { return none }
+  if @question.betrayer is some(betrayer)
+      and @is_warning_at_stake(betrayer)
+      and not move.informs_on(betrayer) {
+    return :warning
+  }
+
+  if @whisper is :price_refused(refuser) and not move.informs_on(refuser) { :demand } else { none }
 }
 
 pub fn View.legal_moves(self) -> List<Move> {
