@@ -123,10 +123,6 @@ pub fn Board.days(self, seat: Seat) -> Int {
 
 // Returns what the gang would make this suspect pay for informing on that one now.
 pub fn Board.forfeit(self, informer: Seat, victim: Seat) -> Int {
-  // The gang takes nothing from somebody who's free of both oath and pact.
-  claim (result == 0)
-    == (not @standings[informer].is_sworn and @standings[informer].partner != victim)
-  claim 0 <= result <= oath_forfeit + pact_forfeit
   claim result == match (@standings[informer].is_sworn, @standings[informer].partner == victim) {
     (false, false) => 0
     (false, true) => 3

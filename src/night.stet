@@ -2,15 +2,11 @@
 import random
 import ./board { Board, Deal, Price, owed }
 import ./clues { Clue, Headcount, Seat }
-import ./detective { Detective, Question, is_fair_plea }
-import ./scene { Betrayal, Move, PastNight, Scene, Threat, View, Whisper, has_demanded, is_defied }
+import ./detective { Detective, Question }
+import ./rulebook { awaits_answer, bluffs, called_bluff, hush_due, offers_fair_plea }
+import ./scene { Betrayal, Move, PastNight, Scene, Threat, View, has_demanded, is_defied }
 
 pub type Night { pub readonly scene: Scene, hands: List<List<Clue>>, detective: Detective }
-
-// An accused suspect whose case is open can always confess.
-spec fn offers_fair_plea(scene: Scene) -> Bool {
-  scene.is_over or is_fair_plea(scene.question.offer.plea, scene.board, scene.question.accused)
-}
 
 // The detective has a generator of his own, so that what he says gives nothing away about the deal.
 pub fn Night.new(
@@ -85,106 +81,61 @@ pub fn a_move_gives_nothing_away(
   proof_only(differ_only_in_hands(a, b))
 }
 
-spec fn bluffs(scene: Scene, seat: Seat, threat: Threat) -> Int {
-  scene.events.count(event => event == :backed_down(seat, threat))
-}
-
-// The accused has been betrayed by somebody they had already warned, whose case is open and who
-// hasn't just paid them or made a pact with them, and even after this answer will have given no
-// clue about them tonight.
-spec fn drops_warning(scene: Scene, move: Move) -> Bool {
-  accused = scene.question.accused
-  betrayer = scene.question.betrayer else return false
-  (move is :stay_silent | :confess or (move is :surrender(clue) and clue.about != betrayer))
-    and is_defied(scene.events, accused, betrayer)
-    and scene.board.standings.get(betrayer)?.verdict == :unproven
-    and every deal in scene.board.deals { deal.informer != accused or deal.clue.about != betrayer }
-    and scene.whisper != :price_paid(betrayer)
-    and scene.board.standings.get(accused)?.partner != betrayer
-}
-
-// The accused has just been refused, and answers with anything but a clue about the refuser.
-spec fn drops_demand(scene: Scene, move: Move) -> Bool {
-  :price_refused(refuser) = scene.whisper else return false
-  move is :stay_silent | :confess or (move is :surrender(clue) and clue.about != refuser)
-}
-
-spec fn called_bluff(scene: Scene, move: Move) -> Threat? {
-  if drops_warning(scene, move) {
-    :warning
-  } else if drops_demand(scene, move) {
-    :demand
-  } else {
-    none
-  }
-}
-
-// Only a clue about the refuser makes good on a demand, and that's never a clue about a partner.
-pub fn a_refuser_is_no_partner(take night: Night, target: Seat, price: Price) -> Bool {
-  claim result
-
-  night.play(:blackmail(target, price)) catch _ { return true }
-  night.play(:reply(false)) catch _ { return false }
-  scene = night.scene
-  scene.whisper == :price_refused(target)
-    and not scene.board.are_partners(scene.question.accused, target)
-}
-
-spec fn hush_added(before: Board, after: Board, seat: Int) -> Int {
-  (after.standings.get(seat)?.hush else 0) - (before.standings.get(seat)?.hush else 0)
-}
-
-spec fn whisper_after(whisper: Whisper, move: Move) -> Whisper {
-  match (move, whisper) {
-    (:propose(other), _) => :pact_offered(other)
-    (:blackmail(other, price), _) => :price_asked(other, price)
-    (:reply(true), :pact_offered(other)) => :pact_made(other)
-    (:reply(true), :price_asked(other, _)) => :price_paid(other)
-    (:reply(false), :price_asked(other, _)) => :price_refused(other)
-    (:reply(_) | :warn(_), _) => :spent
-    (:stay_silent | :confess | :surrender(_), _) => :unused
-  }
-}
-
 // Makes a move for the suspect whose turn it is, or fails with a Refusal.
 pub fn Night.play(edit self, move: Move) {
-  spec asked = old @scene.question
-  spec accused = asked.accused
-  spec before = old @scene.board
-  spec whisper = old @scene.whisper
-  spec awaits_answer =
-    not old @scene.is_over and whisper is not :pact_offered(_) | :price_asked(_, _)
+  spec before = old @scene
+  spec accused = before.question.accused
+  spec offer = before.question.offer
 
+  // --- Every move ---
   claim if fails { identical(self, old self) }
-  claim @scene.past == old @scene.past and @scene.allows_blackmail == old @scene.allows_blackmail
-  claim if succeeds { @scene.events.size > (old @scene.events).size }
-  claim if offers_fair_plea(old @scene) { offers_fair_plea(@scene) }
+  claim @scene.past == before.past and @scene.allows_blackmail == before.allows_blackmail
+  claim if succeeds { @scene.events.size > before.events.size }
 
   // Nobody is ever forced to talk, to confess, to accept a pact or to pay.
-  claim if move is :stay_silent { succeeds == awaits_answer }
-  claim if move is :reply(_) { succeeds == (not old @scene.is_over and not awaits_answer) }
+  claim if move is :stay_silent { succeeds == awaits_answer(before) }
+  claim if move is :reply(_) {
+    succeeds == (not before.is_over and not awaits_answer(before))
+  }
 
+  // The question stands until it's answered. The next has another offer, and names a betrayer
+  // exactly when it follows a betrayal.
+  claim if succeeds and not @scene.is_over {
+    if rulebook.is_answer(move) {
+      @scene.question.offer.leniency != offer.leniency
+        and @scene.question.betrayer == if move is :surrender(_) { some(accused) } else { none }
+    } else {
+      @scene.question == before.question
+    }
+  }
+
+  // A whisper is used up until the next question, and waits for the reply of the suspect it names.
+  claim if succeeds {
+    @scene.whisper == rulebook.whisper_after(before.whisper, move)
+  }
+
+  // --- Clues ---
   // A clue that the detective wants is always accepted from the suspect who holds it, at the price
   // that he named. Its victim is then free to talk, and is asked next.
-  claim if move is :surrender(clue) and awaits_answer {
-    succeeds == ((old @hands)[accused].has(clue) and before.wants(clue))
+  claim if move is :surrender(clue) and awaits_answer(before) {
+    succeeds == ((old @hands)[accused].has(clue) and before.board.wants(clue))
   }
 
   claim if succeeds and move is :surrender(clue) {
     @scene.board.deals
-        == before.deals + [Deal { informer: accused, clue, leniency: asked.offer.leniency }]
+        == before.board.deals + [Deal { informer: accused, clue, leniency: offer.leniency }]
       and owed(@scene.board, accused)
-        == owed(before, accused)
-          - asked.offer.leniency
-          + before.forfeit(accused, clue.about)
-          + hush_added(before, @scene.board, accused)
+        == owed(before.board, accused)
+          - offer.leniency
+          + before.board.forfeit(accused, clue.about)
+          + hush_due(before, move, accused)
       and not @scene.board.standings[clue.about].is_sworn
       and @scene.board.standings[clue.about].partner != accused
       and @scene.mover() == clue.about
       and not @scene.is_over
   }
 
-  claim move is :surrender(_) or @scene.board.deals == before.deals
+  claim move is :surrender(_) or @scene.board.deals == before.board.deals
 
   // A clue leaves a hand only by being surrendered, and none ever joins one.
   claim @hands.size == (old @hands).size
@@ -199,188 +150,98 @@ pub fn Night.play(edit self, move: Move) {
   // Only informing, or being informed on, ends an oath.
   claim every seat, standing in @scene.board.standings {
     standing.is_sworn
-      == (before.standings[seat].is_sworn
+      == (before.board.standings[seat].is_sworn
         and not (succeeds and move is :surrender(clue) and (seat == accused or seat == clue.about)))
   }
 
+  // --- Verdicts and days ---
   // A confession costs the plea that was offered, and nobody is put down as confessing otherwise.
-  claim if move is :confess and awaits_answer and asked.offer.plea is some(plea) {
+  claim if offers_fair_plea(before) { offers_fair_plea(@scene) }
+  claim if move is :confess and awaits_answer(before) and offer.plea is some(plea) {
     succeeds
       and @scene.board.standings[accused].verdict == :confessed(plea)
-      and owed(@scene.board, accused) == owed(before, accused) + plea
+      and owed(@scene.board, accused) == owed(before.board, accused) + plea
   }
 
   claim every seat, standing in @scene.board.standings {
-    standing.verdict == before.standings[seat].verdict
-      or (before.standings[seat].verdict is :unproven
+    was = before.board.standings[seat].verdict
+    standing.verdict == was
+      or (was is :unproven
         and (standing.verdict is :convicted or (move is :confess and seat == accused)))
   }
 
-  // Nobody else's days change, unless this move convicts them, apart from hush money.
-  claim every seat, standing in @scene.board.standings {
-    seat == accused
-      or owed(@scene.board, seat)
-        == owed(before, seat)
-          + hush_added(before, @scene.board, seat)
-          + if standing.verdict == before.standings[seat].verdict {
-            0
-          } else {
-            board.conviction_days
-          }
+  // No other days change, apart from hush money, unless this move convicts somebody.
+  claim if succeeds and move is not :confess | :surrender(_) {
+    owed(@scene.board, accused) == owed(before.board, accused) + hush_due(before, move, accused)
   }
 
-  claim move is :confess | :surrender(_)
-    or owed(@scene.board, accused)
-      == owed(before, accused) + hush_added(before, @scene.board, accused)
-
-  // Hush money moves only when the suspect who was asked says yes, by just the price asked, and
-  // when a blackmailer informs on somebody whose payment stands, by twice that payment.
   claim every seat, standing in @scene.board.standings {
-    standing.hush
-      == before.standings[seat].hush + match move {
-        :reply(true) if succeeds and whisper is :price_asked(payer, price) and seat == payer =>
-          price
-        :reply(true) if succeeds and whisper is :price_asked(_, price) and seat == accused => -price
-        :surrender(clue) if succeeds and seat == accused =>
-          2 * (before.standings[accused].paid_by[clue.about] else 0)
-        :surrender(clue) if succeeds and seat == clue.about =>
-          -2 * (before.standings[accused].paid_by[seat] else 0)
-        else => 0
-      }
-  }
-
-  // A payment stands from that yes until either side informs on the other, so it's repaid once at
-  // most.
-  claim every seat, standing in @scene.board.standings {
-    every payer: Seat {
-      standing.paid_by[payer] == match move {
-        :reply(true)
-          if succeeds
-            and whisper is :price_asked(target, price)
-            and seat == accused
-            and payer == target => some(price)
-        :surrender(clue) if succeeds and seat == accused and payer == clue.about => none
-        :surrender(clue) if succeeds and seat == clue.about and payer == accused => none
-        else => before.standings[seat].paid_by[payer]
-      }
+    if succeeds and seat != accused {
+      is_convicted = standing.verdict != before.board.standings[seat].verdict
+      sentence = if is_convicted { board.conviction_days } else { 0 }
+      owed(@scene.board, seat) == owed(before.board, seat) + hush_due(before, move, seat) + sentence
     }
   }
 
-  // The record shows a demand with its price, and then the reply, until one more move is made.
+  // --- Pacts ---
+  // A pact is offered, made and ended on just the rulebook's terms.
+  claim if move is :propose(other) { succeeds == rulebook.may_propose(before, other) }
+  claim every seat, standing in @scene.board.standings {
+    partner = before.board.standings[seat].partner
+    if succeeds {
+      standing.partner == rulebook.partner_after(before, move, seat, partner)
+    }
+  }
+
+  // --- Hush money ---
+  // It's demanded, paid and repaid on just the rulebook's terms.
+  claim if move is :blackmail(other, _) { succeeds == rulebook.may_demand(before, other) }
+  claim every seat, standing in @scene.board.standings {
+    if succeeds {
+      standing.hush == before.board.standings[seat].hush + hush_due(before, move, seat)
+        and every payer: Seat {
+          standing.paid_by[payer] == rulebook.payment_after(before, move, payer, seat)
+        }
+    }
+  }
+
+  // The record has just the demands that were made, each with its price and then its reply.
   claim if succeeds {
-    last = @scene.events.last()
-    match @scene.whisper {
-      :price_asked(target, price) => last == :demanded(accused, target, price)
-      :price_paid(payer) => last is some(:paid(from, _, _)) and from == payer
-      :price_refused(refuser) => last == :refused_to_pay(refuser)
-      else => last is not some(:demanded(_, _, _) | :paid(_, _, _) | :refused_to_pay(_))
-    }
-  }
-
-  // The offer stands until it's answered, and then it changes.
-  claim if succeeds and not @scene.is_over {
-    if move is :stay_silent | :confess | :surrender(_) {
-      @scene.question.offer.leniency != asked.offer.leniency
-    } else {
-      @scene.question == asked
-    }
-  }
-
-  // The accused may whisper once before answering: a pact if neither side has one, a first warning
-  // to a suspect whose case is open, or a first demand of one who isn't their partner either.
-  spec may_whisper = not old @scene.is_over and whisper is :unused
-  claim if move is :propose(other) {
-    succeeds
-      == (may_whisper
-        and other != accused
-        and other < before.standings.size
-        and before.standings[accused].partner is none
-        and before.standings[other].partner is none)
-  }
-
-  claim if move is :warn(other) {
-    succeeds
-      == (may_whisper
-        and other != accused
-        and other < before.standings.size
-        and before.standings[other].verdict is :unproven
-        and not (old @scene.events).has(:warned(accused, other)))
-  }
-
-  claim if move is :blackmail(other, _) {
-    succeeds
-      == (may_whisper
-        and old @scene.allows_blackmail
-        and other != accused
-        and other < before.standings.size
-        and before.standings[other].verdict is :unproven
-        and before.standings[accused].partner != other
-        and not has_demanded(old @scene.events, accused, other))
+    rulebook.is_on_record(@scene.whisper, accused, @scene.events.last())
   }
 
   claim every suspect: Seat, target: Seat {
     has_demanded(@scene.events, suspect, target)
-      == (has_demanded(old @scene.events, suspect, target)
+      == (has_demanded(before.events, suspect, target)
         or (succeeds and suspect == accused and move is :blackmail(other, _) and other == target))
   }
 
-  // A whisper is used up until the next question, and only the suspect who was offered a pact or
-  // asked to pay gets to reply.
-  claim if succeeds { @scene.whisper == whisper_after(whisper, move) }
-
-  // A pact begins when it's accepted, and lasts until one side informs on the other.
-  claim every seat, standing in @scene.board.standings {
-    partner = before.standings[seat].partner
-    standing.partner == match move {
-      :reply(true) if succeeds and whisper is :pact_offered(other) and seat == accused =>
-        some(other)
-      :reply(true) if succeeds and whisper is :pact_offered(other) and seat == other =>
-        some(accused)
-      :surrender(clue) if succeeds and seat == accused and partner == clue.about => none
-      :surrender(clue) if succeeds and seat == clue.about and partner == accused => none
-      else => partner
-    }
-  }
-
+  // --- Warnings ---
   // The record has just the warnings that were given, and shows which of them have been defied.
+  claim if move is :warn(other) { succeeds == rulebook.may_warn(before, other) }
   claim every suspect: Seat, target: Seat {
     @scene.events.has(:warned(suspect, target))
-      == ((old @scene.events).has(:warned(suspect, target))
+      == (before.events.has(:warned(suspect, target))
         or (succeeds and suspect == accused and move == :warn(target)))
   }
 
   claim every suspect: Seat, target: Seat {
     is_defied(@scene.events, suspect, target)
-      == (is_defied(old @scene.events, suspect, target)
+      == (is_defied(before.events, suspect, target)
         or (succeeds
-          and target == accused
-          and (move is :surrender(clue) and clue.about == suspect)
-          and (old @scene.events).has(:warned(suspect, target))))
+          and rulebook.informs(before, move, target, suspect)
+          and before.events.has(:warned(suspect, target))))
   }
 
-  // The next question names a betrayer exactly when it follows a betrayal.
-  claim if succeeds and not @scene.is_over and move is :stay_silent | :confess | :surrender(_) {
-    @scene.question.betrayer == if move is :surrender(_) { some(accused) } else { none }
-  }
-
+  // --- Bluffs ---
   // A bluff is put on record when it's called, and nobody is taken for a bluffer otherwise.
   claim every seat: Seat, threat: Threat {
-    bluffs(@scene, seat, threat)
-      == bluffs(old @scene, seat, threat)
-        + if succeeds and seat == accused and called_bluff(old @scene, move) == threat {
-          1
-        } else {
-          0
-        }
-  }
-
-  // Sparing a partner is never taken for backing down from a warning.
-  claim if asked.betrayer is not none and before.standings.get(accused)?.partner == asked.betrayer {
-    bluffs(@scene, accused, :warning) == bluffs(old @scene, accused, :warning)
+    is_called = succeeds and seat == accused and called_bluff(before, move) == threat
+    bluffs(@scene, seat, threat) == bluffs(before, seat, threat) + if is_called { 1 } else { 0 }
   }
 
   // It goes after all of the answer that shows it. Only the next question, if any, comes later.
-  claim if succeeds and called_bluff(old @scene, move) is some(threat) {
+  claim if succeeds and called_bluff(before, move) is some(threat) {
     size = @scene.events.size
     if @scene.is_over {
       @scene.events[size - 1] == :backed_down(accused, threat)
@@ -390,13 +251,19 @@ pub fn Night.play(edit self, move: Move) {
     }
   }
 
+  // Sparing a partner is never taken for backing down from a warning.
+  spec betrayer = before.question.betrayer
+  claim if betrayer is not none and before.board.standings.get(accused)?.partner == betrayer {
+    bluffs(@scene, accused, :warning) == bluffs(before, accused, :warning)
+  }
+
   if @scene.refusal(@hands[@scene.mover()], move) is some(refusal) { fail refusal }
 
   // This is judged before the answer changes the board, though it's recorded afterward.
   bluff = @scene.bluff_shown_by(move)
 
   // It's much quicker to prove this here, before the move adds events of its own.
-  prove bluff == called_bluff(old @scene, move)
+  prove bluff == called_bluff(before, move)
 
   match move {
     :stay_silent => @scene.events.push(:kept_silent(@scene.question))
@@ -410,7 +277,7 @@ pub fn Night.play(edit self, move: Move) {
 
   // Likewise, it's quicker to show that the move added no bluff before the real one is added.
   prove every seat: Seat, threat: Threat {
-    bluffs(@scene, seat, threat) == bluffs(old @scene, seat, threat)
+    bluffs(@scene, seat, threat) == bluffs(before, seat, threat)
   }
 
   if bluff is some(threat) {
@@ -496,4 +363,15 @@ fn Night.move_on(edit self) {
 fn Night.ask(edit self, question: Question) {
   @scene.question = question
   @scene.events.push(:asked(question))
+}
+
+// Only a clue about the refuser makes good on a demand, and that's never a clue about a partner.
+pub fn a_refuser_is_no_partner(take night: Night, target: Seat, price: Price) -> Bool {
+  claim result
+
+  night.play(:blackmail(target, price)) catch _ { return true }
+  night.play(:reply(false)) catch _ { return false }
+  scene = night.scene
+  scene.whisper == :price_refused(target)
+    and not scene.board.are_partners(scene.question.accused, target)
 }
