@@ -1,7 +1,4 @@
 // Whether the guide to prices is worth acting on, for a player who reads it off the menu.
-import ./board { Price }
-import ./clues { Seat }
-import ./game { Game, player }
 import ./screen
 import ./story { Narrator }
 

@@ -1,18 +1,15 @@
 // The tables and menus that the player is shown.
 import unicode
 import unicode/wrapping
-import ./board { Price }
-import ./cast
+import ./board
 import ./clues { Clue, Kind, Seat }
-import ./computer
-import ./estimate
-import ./game { Game, nights, player }
+import ./game { player }
+import ./guide { price_guide }
 import ./scene { Event, Refusal, Scene, View }
 import ./story { Narrator, days }
 
 const width = 79
 const prompt = "What do you do?"
-const pies: [Str; nights] = ["gooseberry pie", "treacle pie", "prize-winning pork pie"]
 
 // Breaks a line that's too long, and indents the rest of it a little further.
 pub fn wrap(line: Str) -> List<Text> {
@@ -20,56 +17,6 @@ pub fn wrap(line: Str) -> List<Text> {
   indent = " ".repeat(line.size - line.trim_start().size)
   rows = wrapping.at_spaces(line.trim_start(), F64(width - indent.size - 2), word => F64(word.size))
   List.filled_by(rows.size, at => indent + (if at == 0 { "" } else { "  " }) + rows[at])
-}
-
-pub fn rules(allows_blackmail: Bool) -> List<Text> {
-  basics = """
-    All of you stole the pie, and Inspector Crumb accuses you one after another.
-    After {nights} pies, whoever has the fewest days of washing dishes wins.
-
-    You hold {clues.hand_size} clues about the others, and they hold some about you. If a
-    motive, a means and an opportunity are all surrendered against you, you're
-    convicted: {board.conviction_days} days. Some clues were never dealt, so you may be quite safe.
-
-    When you're accused, you can stay silent, confess for a shorter sentence, or
-    surrender a clue for days off. Crumb's offer rises while nobody talks.
-
-    You've all sworn to keep quiet, and the gang charges {board.oath_forfeit} days for cracking.
-    But whoever is betrayed is freed from the oath, and gets to answer at once.
-
-    Before you answer, you can whisper once. "pact NAME" offers to keep quiet
-    about each other tonight. Breaking a pact costs {board.pact_forfeit} days, and is remembered.
-    "warn NAME" threatens to hit back. You may bluff, but that's remembered too.
-    """
-  blackmail = """
-    "blackmail NAME DAYS" is a whisper too: they wash 1 to {board.max_price} days of your dishes,
-    or you talk. You can try it on each suspect once a night, but not on a partner,
-    and you needn't hold anything. If they refuse, answer with a clue about them,
-    or it's a bluff. If they pay, those days are theirs, in the Hush column. Inform
-    on them after that, and you pay back double, unless they informed on you first.
-
-    "Likely to pay", in the menu, is the most that each suspect will probably pay
-    if you ask now, or 0 if even 1 day is unlikely. It's a guide, not a promise,
-    and you can still ask any price.
-    """
-  commands = "At any time you can type: table, help or quit."
-  text = if allows_blackmail { "{basics}\n\n{blackmail}" } else { basics }
-  "{text}\n\n{commands}".lines().map(line => copy line)
-}
-
-pub fn introductions(narrator: Narrator) -> List<Text> {
-  ["You are the lodger. With you at the kitchen table are:"]
-    + narrator.rivals.map(rival => "  {rival.title}, {cast.sketch(rival)}.")
-}
-
-pub fn night_opening(narrator: Narrator, view: View) -> List<Text> {
-  night = view.scene.past.size
-  [
-    "",
-    "=== Night {night + 1} of {nights}: the {pies[night]} ===",
-    "The cook gives everybody {days(board.chore_days)} of dishes, and sends for the police.",
-    "You all swear to say nothing.",
-  ] + pocket(narrator, view)
 }
 
 pub fn pocket(narrator: Narrator, view: View) -> List<Text> {
@@ -96,6 +43,21 @@ pub fn case_files(narrator: Narrator, scene: Scene) -> List<Text> {
   cheats = offenders(narrator, scene, (event, seat) => event.is_broken_word(seat))
   record: List<Text> = ["  Caught bluffing: {bluffers}.", "  Broke their word: {cheats}."]
   files + [""] + bought_silences(narrator, scene) + record
+}
+
+pub fn accounts(narrator: Narrator, scene: Scene) -> List<Text> {
+  var rows: List<List<Text>> = [["", "Cook", "Sentence", "Gang", "Leniency"]]
+  for seat, standing in scene.board.standings {
+    amounts = [
+      board.chore_days,
+      scene.board.sentence(seat),
+      standing.forfeits,
+      -scene.board.leniency(seat),
+    ]
+    rows.push([narrator.subject(seat)] + amounts.map(amount => "{amount}"))
+  }
+
+  with_days(rows, scene, left_columns: 1)
 }
 
 // Lays out a heading and a row for each seat, and ends them all with the columns of days owed.
@@ -199,7 +161,7 @@ fn whispers(narrator: Narrator, view: View) -> List<Text> {
 }
 
 fn demands(narrator: Narrator, view: View) -> List<Text> {
-  guide = price_guide(narrator, view)
+  guide = price_guide(narrator.rivals, view)
   if guide.is_empty() { return [] }
   names = guide.map(entry => narrator.object(entry.target)).join("/")
   figures = guide.map(entry => "{narrator.object(entry.target)} {entry.price}").join(", ")
@@ -207,43 +169,6 @@ fn demands(narrator: Narrator, view: View) -> List<Text> {
     "  Or whisper a price: blackmail {names} DAYS (1 to {board.max_price})",
     "  Likely to pay, at most: {figures}.",
   ]
-}
-
-data Forecast { target: Seat, price: Int }
-
-// Lists the suspects whom the player can blackmail now, each with the most they're likely to pay.
-fn price_guide(narrator: Narrator, view: View) -> List<Forecast> uses nothing {
-  claim every entry in result { 0 <= entry.price <= 6 }
-  claim every entry in result { entry.price == 0 or view.scene.cards_left(view.seat) != 0 }
-  claim every entry in result { entry.price == 0 or not view.scene.is_safe(entry.target) }
-
-  view.scene.board.seats()
-    .filter(seat => view.scene.refusal(view.hand, :blackmail(seat, 1)) is none)
-    .map(target => Forecast {
-      target,
-      price: computer.likely_price(view, target, narrator.rivals[target - 1]),
-    })
-}
-
-// The guide names a suspect exactly when the player's demand of them would be allowed, at any
-// price.
-pub fn the_guide_names_just_the_targets(take game: Game, target: Seat, price: Price) -> Bool {
-  require game.night.scene.mover() == player
-  claim result
-
-  guide = price_guide(Narrator { rivals: game.rivals }, game.player_view())
-  is_named = guide.any(entry => entry.target == target)
-  game.play(:blackmail(target, price)) catch _ { return not is_named }
-  is_named
-}
-
-// Whatever the others hold, and whatever the seed, the guide is the same.
-pub fn the_guide_gives_nothing_away(a: Game, b: Game, narrator: Narrator) -> Bool {
-  proved require identical(a.night.scene, b.night.scene)
-  claim result
-
-  if a.player_view().hand != b.player_view().hand { return true }
-  price_guide(narrator, a.player_view()) == price_guide(narrator, b.player_view())
 }
 
 fn terms(view: View, clue: Clue) -> Text {
@@ -281,73 +206,4 @@ table explain(refusal: Refusal) -> Str {
   :no_blackmail        => "There's no blackmail in this game."
   :other_is_partner    => "You can't blackmail your partner."
   :already_blackmailed => "You've tried that on them already tonight."
-}
-
-// Takes every seat's view, since the player may see the others' secrets once they no longer matter.
-pub fn night_closing(narrator: Narrator, views: [View]) -> List<Text> {
-  require views[player].scene.is_over
-
-  var lines: List<Text> = [
-    "",
-    "Crumb put on somebody else's hat, and went home. Over the sink, it came out:",
-  ]
-  for view in views[1..] {
-    name = narrator.subject(view.seat)
-    kinds =
-      Kind.all.filter(kind => view.hand.any(clue => clue.about == player and clue.kind == kind))
-    held = if kinds.is_empty() {
-      "nothing on you"
-    } else {
-      "your {listed(kinds.map(kind => copy kind.name))}"
-    }
-
-    lines.push("  {name} was holding {held}{hunch(view)}.")
-  }
-
-  lines + [""] + accounts(narrator, views[player].scene)
-}
-
-// Joins one or more words, as in "a, b and c".
-fn listed(words: [Text]) -> Text {
-  last = words[words.size - 1]
-  if words.size == 1 { last } else { "{words[..words.size - 1].join(", ")} and {last}" }
-}
-
-fn hunch(view: View) -> Text {
-  if not view.scene.board.is_open(view.seat) { return "" }
-
-  // It's only a guess, so it's never told as a certainty.
-  percent = min(100.0 * estimate.has_something_on(view, player, view.seat), 99.0)
-  ", and was {percent.to_fixed(0)}% sure you could hit back"
-}
-
-fn accounts(narrator: Narrator, scene: Scene) -> List<Text> {
-  var rows: List<List<Text>> = [["", "Cook", "Sentence", "Gang", "Leniency"]]
-  for seat, standing in scene.board.standings {
-    amounts = [
-      board.chore_days,
-      scene.board.sentence(seat),
-      standing.forfeits,
-      -scene.board.leniency(seat),
-    ]
-    rows.push([narrator.subject(seat)] + amounts.map(amount => "{amount}"))
-  }
-
-  with_days(rows, scene, left_columns: 1)
-}
-
-pub fn ending(narrator: Narrator, totals: [Int]) -> List<Text> {
-  winners = clues.seats(totals.size).filter(seat => game.is_winner(totals, seat))
-  who = listed(winners.map(seat => narrator.subject(seat)))
-  fewest = totals[winners[0]]
-  outcome = if fewest < 0 { "{days(-fewest)} off" } else { "{days(fewest)} of dishes" }
-  parting = if game.is_winner(totals, player) {
-    "There's a pie cooling on the windowsill. Nobody would ever know."
-  } else if totals[player] <= 0 {
-    "You have no dishes to wash, and it still wasn't enough."
-  } else {
-    "You have {days(totals[player])} to think about it. The sink is that way."
-  }
-
-  ["", "=== {who} won, with {outcome} ===", parting]
 }

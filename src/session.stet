@@ -1,8 +1,10 @@
 // Runs a game at the terminal: tells the story, and asks the player for their moves.
 import io
+import ./closing
 import ./clues { Headcount }
 import ./command { Command, Quit }
 import ./game { Game, player }
+import ./opening
 import ./screen
 import ./story { Narrator }
 
@@ -26,11 +28,11 @@ fn Session.play(edit self) {
   claim if succeeds {
     @game.night.scene.is_over
       and @game.night.scene.past.size == 2
-      and screen.ending.calls.size == 1
-      and every screen.ending(_, totals) returned _ { totals == @game.totals() }
+      and closing.ending.calls.size == 1
+      and every closing.ending(_, totals) returned _ { totals == @game.totals() }
   }
 
-  say(screen.rules(@game.night.scene.allows_blackmail) + [""] + screen.introductions(@narrator))
+  say(opening.rules(@game.night.scene.allows_blackmail) + [""] + opening.introductions(@narrator))
   @pause()
   loop {
     @play_night()
@@ -39,7 +41,7 @@ fn Session.play(edit self) {
     @game.start_next_night()
   }
 
-  say(screen.ending(@narrator, @game.totals()))
+  say(closing.ending(@narrator, @game.totals()))
 }
 
 // Waits, so that what's on the screen can be read before the night scrolls it away.
@@ -49,7 +51,7 @@ fn Session.pause(edit self) {
 }
 
 fn Session.play_night(edit self) {
-  say(screen.night_opening(@narrator, @game.player_view()))
+  say(opening.night_opening(@narrator, @game.player_view()))
   var told = 0
   loop {
     for at in told..@game.night.scene.events.size { say(@narrator.tell(@game.night.scene, at)) }
@@ -58,7 +60,7 @@ fn Session.play_night(edit self) {
     if @game.night.scene.mover() == player { @take_turn() } else { @game.play_computer() }
   }
 
-  say(screen.night_closing(@narrator, @game.showdown()))
+  say(closing.night_closing(@narrator, @game.showdown()))
 }
 
 // Asks until the player makes a legal move.
@@ -105,7 +107,7 @@ fn Session.read_command(edit self) -> Command {
   line = @input.read_line() else fail Quit {}
   typed = command.parse(line, @game.player_view(), @game.rivals)
   match typed {
-    :help => say(screen.rules(@game.night.scene.allows_blackmail))
+    :help => say(opening.rules(@game.night.scene.allows_blackmail))
     :show_table => say(screen.case_files(@narrator, @game.night.scene))
     :move(_) | :blank | :unknown => {}
   }
