@@ -14,12 +14,12 @@ pub fn price_guide(rivals: [Character], view: View) -> List<Forecast> uses nothi
   claim every entry in result { entry.price == 0 or view.scene.cards_left(view.seat) != 0 }
   claim every entry in result { entry.price == 0 or not view.scene.is_safe(entry.target) }
 
-  view.scene.board.seats()
-    .filter(seat => view.scene.refusal(view.hand, :blackmail(seat, 1)) is none)
-    .map(target => Forecast {
-      target,
-      price: computer.likely_price(view, target, rivals[target - 1]),
-    })
+  // Whether a demand is allowed doesn't depend on its price.
+  targets = view.targets(seat => :blackmail(seat, board.max_price))
+  targets.map(target => Forecast {
+    target,
+    price: computer.likely_price(view, target, rivals[target - 1]),
+  })
 }
 
 // The guide names a suspect exactly when the player's demand of them would be allowed, at any

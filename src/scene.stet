@@ -264,3 +264,8 @@ pub fn View.legal_moves(self) -> List<Move> {
 
   moves.filter(move => @scene.refusal(@hand, move) is none)
 }
+
+// Returns the suspects to whom the mover may whisper in this way.
+pub fn View.targets(self, whisper_to: fn(Seat) -> Move) -> List<Seat> {
+  @scene.board.seats().filter(seat => @scene.refusal(@hand, whisper_to(seat)) is none)
+}

@@ -124,7 +124,7 @@ pub fn menu(narrator: Narrator, view: View) -> List<Text> {
   match view.scene.whisper {
     :pact_offered(_) => ["Do you make a pact with {asker}? (yes or no)"]
     :price_asked(_, price) => ["Do you pay {asker} {days(price)}? (yes or no)"]
-    else => answers(narrator, view) + whispers(narrator, view) + demands(narrator, view) + [prompt]
+    else => answers(narrator, view) + whispers(narrator, view) + [prompt]
   }
 }
 
@@ -149,26 +149,27 @@ fn fit_terms(row: Str) -> List<Text> {
 }
 
 fn whispers(narrator: Narrator, view: View) -> List<Text> {
-  var partners = List<Text>(), targets = List<Text>(), choices = List<Text>()
-  for move in view.legal_moves() {
-    if move is :propose(seat) { partners.push(narrator.object(seat)) }
-    if move is :warn(seat) { targets.push(narrator.object(seat)) }
+  to_court = view.targets(seat => :propose(seat))
+  to_warn = view.targets(seat => :warn(seat))
+  forecasts = price_guide(narrator.rivals, view)
+
+  var choices = List<Text>(), lines = List<Text>()
+  if not to_court.is_empty() { choices.push("pact {names(narrator, to_court)}") }
+  if not to_warn.is_empty() { choices.push("warn {names(narrator, to_warn)}") }
+  if not choices.is_empty() { lines.push("  Or whisper first: {choices.join(", or ")}") }
+
+  if not forecasts.is_empty() {
+    targets = names(narrator, forecasts.map(entry => entry.target))
+    figures = forecasts.map(entry => "{narrator.object(entry.target)} {entry.price}").join(", ")
+    lines.push("  Or whisper a price: blackmail {targets} DAYS (1 to {board.max_price})")
+    lines.push("  Likely to pay, at most: {figures}.")
   }
 
-  if not partners.is_empty() { choices.push("pact {partners.join("/")}") }
-  if not targets.is_empty() { choices.push("warn {targets.join("/")}") }
-  if choices.is_empty() { [] } else { ["  Or whisper first: {choices.join(", or ")}"] }
+  lines
 }
 
-fn demands(narrator: Narrator, view: View) -> List<Text> {
-  guide = price_guide(narrator.rivals, view)
-  if guide.is_empty() { return [] }
-  names = guide.map(entry => narrator.object(entry.target)).join("/")
-  figures = guide.map(entry => "{narrator.object(entry.target)} {entry.price}").join(", ")
-  [
-    "  Or whisper a price: blackmail {names} DAYS (1 to {board.max_price})",
-    "  Likely to pay, at most: {figures}.",
-  ]
+fn names(narrator: Narrator, seats: [Seat]) -> Text {
+  seats.map(seat => narrator.object(seat)).join("/")
 }
 
 fn terms(view: View, clue: Clue) -> Text {
