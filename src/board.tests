@@ -1,5 +1,7 @@
+import ./helpers { clue }
+
 fn betrayal(informer: Seat, victim: Seat, kind: Kind, leniency: Leniency = 4) -> Deal {
-  Deal { informer, clue: Clue { about: victim, kind, version: :first }, leniency }
+  Deal { informer, clue: clue(victim, kind), leniency }
 }
 
 fn all_days(board: Board) -> List<Int> { board.seats().map(seat => board.days(seat)) }
@@ -20,14 +22,14 @@ test "a confession costs its plea, and closes the case" {
   var board = Board.new(3)
   board.confess(1, 5)
   expect all_days(board) == [7, 12, 7]
-  expect not board.wants(Clue { about: 1, kind: each(Kind.all), version: :first })
+  expect not board.wants(clue(1, each(Kind.all)))
 }
 
 test "a point that's on file can't be sold again, by either of its clues" {
   var board = Board.new(3)
   board.surrender(betrayal(0, 2, :means))
-  expect not board.wants(Clue { about: 2, kind: :means, version: each(clues.Version.all) })
-  expect board.wants(Clue { about: 1, kind: :means, version: :first })
+  expect not board.wants(clue(2, :means, each(clues.Version.all)))
+  expect board.wants(clue(1, :means))
 }
 
 test "the oath is forfeited once, and never by somebody who was betrayed first" {

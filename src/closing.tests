@@ -1,6 +1,5 @@
-import random
-import ./clues { Clue, Headcount }
-import ./helpers { clue, dealt_night, random_move }
+import ./clues { Headcount }
+import ./helpers { clue, random_night }
 import ./screen { narrator, view_after }
 
 test "the night closes with what was held against you, and the accounts" {
@@ -38,7 +37,7 @@ test "whatever was held against you is listed as it would be spoken" {
   )
   var scene = view_after([]).scene, hand = kinds.reversed().map(kind => clue(player, kind))
   if each(true, false) and hand.first() is some(held) {
-    hand.push(Clue { ..held, version: :second })
+    hand.push(clue(player, held.kind, :second))
   }
 
   scene.is_over = true
@@ -50,8 +49,8 @@ test "all night, a hunch is the suspect's estimate to the nearest percent, but n
   headcount: Headcount,
   seed: Int,
 ) {
-  var night = dealt_night(headcount, seed), rng = random.stream(seed, 2)
-  while not night.scene.is_over {
+  for step in random_night(headcount, seed) {
+    night = step.before
     for seat in night.scene.board.seats()[1..].filter(each => night.scene.board.is_open(each)) {
       view = night.view(seat)
       told = hunch(view).words().filter_map(word => word.strip_suffix("%")?.to_int())
@@ -59,8 +58,6 @@ test "all night, a hunch is the suspect's estimate to the nearest percent, but n
       expect told.size == 1
       expect if percent > 99.0 { told[0] == 99 } else { (F64(told[0]) - percent).abs() <= 0.5 }
     }
-
-    night.play(random_move(night.view(night.scene.mover()), edit rng))
   }
 }
 

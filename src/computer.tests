@@ -1,7 +1,8 @@
 import ./board
 import ./detective
 import ./clues { Headcount, Kind }
-import ./helpers { circle_night, clue, dealt_night, keep_silent_until, random_move }
+import ./helpers { circle_night, clue, dealt_night, keep_silent_until, movers_view }
+import ./helpers { Step, play_night, random_move, random_night }
 import ./night { Night }
 import ./scene { Betrayal, Event, PastNight }
 
@@ -17,20 +18,22 @@ fn choice(view: View, character: Character, seed: Int) -> Move {
   choose(view, character, edit rng)
 }
 
+// Plays a night at a table where everybody has this character.
+fn computer_night(headcount: Headcount, who: Character, seed: Int) -> List<Step> {
+  play_night(headcount, seed, (night, edit rng) => choose(movers_view(night), who, edit rng))
+}
+
 test "computer suspects make only legal moves, to the end of the night" (
   headcount: Headcount,
   character: Character,
   seed: Int,
 ) {
-  var night = dealt_night(headcount, seed), rng = random.stream(seed, 2)
-  while not night.scene.is_over {
-    night.play(choose(night.view(night.scene.mover()), character, edit rng))
-  }
+  expect computer_night(headcount, character, seed) succeeds
 }
 
 test "nobody breaks the oath for a day, or confesses to an empty file" (who: Character, seed: Int) {
   night = dealt_night(4, seed)
-  expect choice(offered(night.view(night.scene.mover()), 1, 9), who, seed) == :stay_silent
+  expect choice(offered(movers_view(night), 1, 9), who, seed) == :stay_silent
 }
 
 test "a betrayed suspect takes a good offer" (who: Character, seed: Int) {
@@ -68,15 +71,12 @@ test "nobody confesses at the night's last question, when silence would end it" 
 // Returns every position of a random night. Nobody whispers or confesses, so that cases stay open
 // and hands run out.
 fn positions(headcount: Headcount, seed: Int) -> List<Night> {
-  var night = dealt_night(headcount, seed), rng = random.stream(seed, 2), all = List<Night>()
-  while not night.scene.is_over {
-    all.push(night)
-    moves = night.view(night.scene.mover()).legal_moves()
-    answers = moves.filter(move => move is :stay_silent | :surrender(_))
-    night.play(rng.choice(answers) else panic("silence is always allowed"))
-  }
+  steps = play_night(headcount, seed, (night, edit rng) => {
+    answers = movers_view(night).legal_moves().filter(move => move is :stay_silent | :surrender(_))
+    rng.choice(answers) else panic("silence is always allowed")
+  })
 
-  all
+  steps.map(step => step.before)
 }
 
 // Plays on in silence, supposing that each of the others spends a clue on this seat at every turn.
@@ -102,7 +102,7 @@ test "whoever can't be convicted is safe, and turns down the cheapest plea and t
   seed: Int,
 ) {
   for night in positions(headcount, seed) {
-    view = night.view(night.scene.mover())
+    view = movers_view(night)
     for seat in view.scene.board.seats().filter(each => view.scene.board.is_open(each)) {
       is_safe = not could_be_convicted(night, seat)
       expect view.scene.is_safe(seat) == is_safe
@@ -121,7 +121,7 @@ test "whatever the others do, a safe suspect who keeps silent stays safe, and is
   seed: Int,
 ) {
   for night in positions(headcount, seed) {
-    view = night.view(night.scene.mover())
+    view = movers_view(night)
     for seat in view.scene.board.seats().filter(each => view.scene.is_safe(each)) {
       for move in view.legal_moves().filter(each => seat != view.seat or each is :stay_silent) {
         var next = copy night
@@ -142,16 +142,13 @@ test "Agatha never breaks a pact" (seed: Int) {
 
 // Returns the accused's view just after each pact that they could make, all through a random night.
 fn views_after_a_new_pact(headcount: Headcount, seed: Int) -> List<View> {
-  var night = dealt_night(headcount, seed), rng = random.stream(seed, 2), views = List<View>()
-  while not night.scene.is_over {
-    moves = night.view(night.scene.mover()).legal_moves()
-    for offer in moves.filter(move => move is :propose(_)) {
-      var accepted = copy night
+  var views = List<View>()
+  for step in random_night(headcount, seed) {
+    for offer in movers_view(step.before).legal_moves().filter(move => move is :propose(_)) {
+      var accepted = copy step.before
       for move in [offer, :reply(true)] { accepted.play(move) }
-      views.push(accepted.view(night.scene.mover()))
+      views.push(movers_view(accepted))
     }
-
-    night.play(random_move(night.view(night.scene.mover()), edit rng))
   }
 
   views
@@ -262,9 +259,7 @@ test "computer suspects offer pacts and give warnings of their own accord" {
   var moves = List<Move>()
   for seed in 0..20 {
     night = dealt_night(4, seed)
-    for who in Character.all {
-      moves.push(choice(night.view(night.scene.mover()), who, seed))
-    }
+    for who in Character.all { moves.push(choice(movers_view(night), who, seed)) }
   }
 
   expect moves.any(move => move is :propose(_)) and moves.any(move => move is :warn(_))
@@ -281,15 +276,11 @@ test "whoever would pay a price would pay any lower one" (
   character: Character,
   seed: Int,
 ) {
-  var night = dealt_night(headcount, seed), rng = random.stream(seed, 2)
-  while not night.scene.is_over {
-    move = random_move(night.view(night.scene.mover()), edit rng)
-    if move is :blackmail(target, _) {
-      replies = List.filled_by(6, at => would_pay(night, target, 6 - at, character, seed))
+  for step in random_night(headcount, seed) {
+    if step.move is :blackmail(target, _) {
+      replies = List.filled_by(6, at => would_pay(step.before, target, 6 - at, character, seed))
       expect replies.is_sorted()
     }
-
-    night.play(move)
   }
 }
 
@@ -344,18 +335,14 @@ test "even for the best offer, nobody informs on a payer at the question where t
   character: Character,
   seed: Int,
 ) {
-  var night = dealt_night(headcount, seed), rng = random.stream(seed, 2)
-  while not night.scene.is_over {
-    move = random_move(night.view(night.scene.mover()), edit rng)
-    if move is :blackmail(target, _) {
-      var paid = copy night
+  for step in random_night(headcount, seed) {
+    if step.move is :blackmail(target, _) {
+      var paid = copy step.before
       for each in [Move.blackmail(target, 1), :reply(true)] { paid.play(each) }
-      var view = paid.view(paid.scene.mover())
+      var view = movers_view(paid)
       view.scene.question.offer.leniency = 6
       expect not (choice(view, character, seed) is :surrender(given) and given.about == target)
     }
-
-    night.play(move)
   }
 }
 
@@ -392,11 +379,8 @@ test "a blackmailer who is refused is likelier to talk" {
 fn prices_asked(who: Character) -> List<Int> {
   var prices = List<Int>()
   for seed in 0..10 {
-    var night = dealt_night(4, seed), rng = random.stream(seed, 2)
-    while not night.scene.is_over {
-      move = choose(night.view(night.scene.mover()), who, edit rng)
-      if move is :blackmail(_, price) { prices.push(price) }
-      night.play(move)
+    for step in computer_night(4, who, seed) {
+      if step.move is :blackmail(_, price) { prices.push(price) }
     }
   }
 
@@ -441,9 +425,8 @@ test "whoever is asked, at any table, the likely price is mostly paid, and a day
   who = each(Character.all)
   var paid = List<Bool>(), paid_more = List<Bool>()
   for seed in 0..30 {
-    var night = dealt_night(headcount, seed), rng = random.stream(seed, 2)
-    while not night.scene.is_over {
-      view = night.view(night.scene.mover())
+    _ = play_night(headcount, seed, (night, edit rng) => {
+      view = movers_view(night)
       move = random_move(view, edit rng)
       if move is :blackmail(target, _) {
         price = likely_price(view, target, who)
@@ -454,8 +437,8 @@ test "whoever is asked, at any table, the likely price is mostly paid, and a day
         }
       }
 
-      night.play(move)
-    }
+      move
+    })
   }
 
   expect paid.size >= 30 and 3 * paid.count(is_paid => is_paid) >= 2 * paid.size

@@ -1,5 +1,5 @@
 import ./board { Deal }
-import ./clues { Clue }
+import ./helpers { clue }
 
 fn questions_to_a_silent_table(headcount: Headcount, seed: Int) -> List<Question> {
   board = Board.new(headcount)
@@ -53,8 +53,8 @@ test "a betrayal lowers the offer, unless he's muddled, and raises the victim's 
   expect first.offer.plea is some(7..=11)
 
   victim: Seat = (first.accused + 1) % 3
-  clue = Clue { about: victim, kind: :means, version: :first }
-  board.surrender(Deal { informer: first.accused, clue, leniency: first.offer.leniency })
+  given = clue(victim, :means)
+  board.surrender(Deal { informer: first.accused, clue: given, leniency: first.offer.leniency })
   next = detective.turn_on(board, first, victim)
   expect next.mood is :muddled or next.offer.leniency < first.offer.leniency
   expect next.offer.plea is some(8..=12)

@@ -1,6 +1,6 @@
-import random
 import ./clues { Headcount }
-import ./helpers { circle_night, clue, dealt_night, keep_silent_until, random_move }
+import ./helpers { circle_night, clue, dealt_night, keep_silent_until, movers_view }
+import ./helpers { play_night, random_move, random_night }
 
 test "the first estimate is close to how often it's true" {
   headcount: Headcount = each(3, 4, 6)
@@ -58,9 +58,8 @@ test "a sentence is never expected to cost more than confessing would" {
 }
 
 fn check_estimates_all_night(headcount: Headcount, seed: Int, allows_blackmail: Bool) {
-  var night = dealt_night(headcount, seed, allows_blackmail), rng = random.stream(seed, 2)
-  while not night.scene.is_over {
-    view = night.view(night.scene.mover())
+  _ = play_night(headcount, seed, allows_blackmail, (night, edit rng) => {
+    view = movers_view(night)
     holder = rng.choice(clues.seats(headcount)) else panic("no seats")
     target = rng.choice(clues.seats(headcount)) else panic("no seats")
     for kind in view.scene.board.missing(target) {
@@ -70,8 +69,8 @@ fn check_estimates_all_night(headcount: Headcount, seed: Int, allows_blackmail: 
       expect if is_true { chance > 0.0 } else { chance < 1.0 }
     }
 
-    night.play(random_move(view, edit rng))
-  }
+    random_move(view, edit rng)
+  })
 }
 
 test "all night, every estimate is a chance, and never rules out the truth" (
@@ -89,8 +88,8 @@ test "an imagined hand is one that its holder could have, for all that the viewe
   headcount: Headcount,
   seed: Int,
 ) {
-  var night = dealt_night(headcount, seed), rng = random.stream(seed, 2)
-  while not night.scene.is_over {
+  for step in random_night(headcount, seed) {
+    night = step.before
     view = night.view(0)
     for other in view.scene.board.seats()[1..] {
       hand = imagined_view(view, other).hand
@@ -98,7 +97,5 @@ test "an imagined hand is one that its holder could have, for all that the viewe
       expect not hand.any(held => held.about == other or view.hand.has(held))
       expect not view.scene.board.deals.any(deal => hand.has(deal.clue))
     }
-
-    night.play(random_move(night.view(night.scene.mover()), edit rng))
   }
 }

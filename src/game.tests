@@ -1,4 +1,4 @@
-import ./helpers { circle_night, clue, keep_silent_until }
+import ./helpers { circle_night, clue, keep_silent_to_the_end, keep_silent_until }
 import ./reputation { credibility, grudge, trust }
 import ./scene { View }
 
@@ -44,7 +44,7 @@ test "a betrayal, a broken pact and a bluff are remembered on both later nights"
   for move in [Move.propose(1), :reply(true), :surrender(clue(1, :means))] { game.night.play(move) }
 
   for _ in 0..2 {
-    while not game.night.scene.is_over { game.night.play(:stay_silent) }
+    keep_silent_to_the_end(edit game.night)
     game.start_next_night()
     scene = game.night.view(1).scene
     expect grudge(scene, 1, 0) > grudge(scene, 1, 2)
@@ -56,7 +56,7 @@ test "a betrayal, a broken pact and a bluff are remembered on both later nights"
 test "each night starts with no hush money, and the same suspect can be blackmailed again" {
   var game = Game.new(3, 10)
   for move in [Move.blackmail(1, 3), :reply(each(true, false))] { game.night.play(move) }
-  while not game.night.scene.is_over { game.night.play(:stay_silent) }
+  keep_silent_to_the_end(edit game.night)
   game.start_next_night()
   board = game.night.scene.board
   expect board.standings.all(standing => standing.hush == 0) and not board.has_bought_silence(1, 0)

@@ -1,10 +1,12 @@
 // Ways to set up a night, which several modules' tests share.
 import random
-import ./clues { Clue, Headcount, Kind, Seat }
+import ./clues { Clue, Headcount, Kind, Seat, Version }
 import ./night { Night }
 import ./scene { Move, View }
 
-pub fn clue(about: Seat, kind: Kind) -> Clue { Clue { about, kind, version: :first } }
+pub fn clue(about: Seat, kind: Kind, version: Version = :first) -> Clue {
+  Clue { about, kind, version }
+}
 
 pub fn dealt_night(headcount: Headcount, seed: Int, allows_blackmail: Bool = true) -> Night {
   var rng = random.stream(seed, 0)
@@ -15,7 +17,7 @@ pub fn dealt_night(headcount: Headcount, seed: Int, allows_blackmail: Bool = tru
 pub fn circle_night(seed: Int = 1) -> Night {
   hands = clues.seats(3).map(
     seat => Kind.all.map(kind => clue((seat + 1) % 3, kind))
-      + [Clue { about: (seat + 2) % 3, kind: :motive, version: :second }]
+      + [clue((seat + 2) % 3, :motive, :second)]
   )
   Night.new(hands, random.new(seed))
 }
@@ -24,9 +26,40 @@ pub fn keep_silent_until(edit night: Night, seat: Seat) {
   while night.scene.mover() != seat { night.play(:stay_silent) }
 }
 
+pub fn keep_silent_to_the_end(edit night: Night) {
+  while not night.scene.is_over { night.play(:stay_silent) }
+}
+
+pub fn movers_view(night: Night) -> View { night.view(night.scene.mover()) }
+
 // Picks any legal move. A demand's six prices count as one, or they'd crowd out the other moves.
 pub fn random_move(view: View, edit rng: random.Rng) -> Move {
   moves = view.legal_moves().filter(move => move is not :blackmail(_, 2..=6))
   move = rng.choice(moves) else panic("no legal move")
   if move is :blackmail(target, _) { :blackmail(target, 1 + rng.below(6)) } else { move }
+}
+
+pub data Step { before: Night, move: Move, after: Night }
+
+// Deals a night and plays it to its end, with `pick` choosing everybody's moves.
+pub fn play_night(
+  headcount: Headcount,
+  seed: Int,
+  allows_blackmail: Bool = true,
+  pick: fn(Night, edit random.Rng) -> Move,
+) -> List<Step> {
+  var night = dealt_night(headcount, seed, allows_blackmail), rng = random.stream(seed, 2)
+  var steps = List<Step>()
+  while not night.scene.is_over {
+    before = night
+    move = pick(before, edit rng)
+    night.play(move)
+    steps.push(Step { before, move, after: night })
+  }
+
+  steps
+}
+
+pub fn random_night(headcount: Headcount, seed: Int) -> List<Step> {
+  play_night(headcount, seed, (night, edit rng) => random_move(movers_view(night), edit rng))
 }

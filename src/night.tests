@@ -1,5 +1,6 @@
 import ./clues { Kind }
-import ./helpers { circle_night, clue, dealt_night, keep_silent_until, random_move }
+import ./helpers { circle_night, clue, dealt_night, keep_silent_to_the_end, keep_silent_until }
+import ./helpers { Step, movers_view, random_night }
 import ./reputation { credibility }
 import ./scene { Betrayal, Event, Refusal }
 
@@ -31,7 +32,7 @@ test "a clue that's spent, stale, useless or somebody else's is refused" {
   expect night.play(:surrender(clue(2, :means))) fails Refusal.not_in_hand
   night.play(:surrender(clue(1, :motive)))
   keep_silent_until(edit night, 2)
-  twin = Clue { about: 1, kind: :motive, version: :second }
+  twin = clue(1, :motive, :second)
   expect night.play(:surrender(twin)) fails Refusal.already_on_file
 
   night.play(:surrender(clue(0, :means)))
@@ -99,7 +100,7 @@ test "a warning that isn't made good is marked as a bluff" {
   night.play(:warn(2))
   keep_silent_until(edit night, 2)
   night.play(:surrender(clue(0, :means)))
-  hit_back = Move.surrender(Clue { about: 2, kind: :motive, version: :second })
+  hit_back = Move.surrender(clue(2, :motive, :second))
   answer = each(hit_back, :stay_silent, :confess, :surrender(clue(1, :means)))
   night.play(answer)
   expect night.scene.events.has(:backed_down(0, :warning)) == (answer != hit_back)
@@ -133,17 +134,14 @@ test "no warning costs its maker any credibility before somebody else has had a 
   headcount: Headcount,
   seed: Int,
 ) {
-  var night = dealt_night(headcount, seed), rng = random.stream(seed, 2)
-  while not night.scene.is_over {
-    moves = night.view(night.scene.mover()).legal_moves()
+  for step in random_night(headcount, seed) {
+    moves = movers_view(step.before).legal_moves()
     for answer in moves.filter(move => move.is_answer()) {
-      unwarned = credibility_after(night, [answer])
+      unwarned = credibility_after(step.before, [answer])
       for warning in moves.filter(move => move is :warn(_)) {
-        expect credibility_after(night, [warning, answer]) == unwarned
+        expect credibility_after(step.before, [warning, answer]) == unwarned
       }
     }
-
-    night.play(random_move(night.view(night.scene.mover()), edit rng))
   }
 }
 
@@ -155,7 +153,7 @@ fn close_case_of_seat_1(edit night: Night, by_confession: Bool) {
   } else {
     keep_silent_until(edit night, 0)
     night.play(:surrender(clue(1, :motive)))
-    night.play(:surrender(Clue { about: 0, kind: :motive, version: :second }))
+    night.play(:surrender(clue(0, :motive, :second)))
     night.play(:surrender(clue(1, :means)))
     keep_silent_until(edit night, 0)
     night.play(:surrender(clue(1, :opportunity)))
@@ -186,7 +184,7 @@ test "a warning is no bluff if it was made good earlier in the night" (seed: Int
   keep_silent_until(edit night, 0)
   night.play(:warn(1))
   night.play(:surrender(clue(1, :means)))
-  night.play(:surrender(Clue { about: 0, kind: :motive, version: :second }))
+  night.play(:surrender(clue(0, :motive, :second)))
   night.play(:stay_silent)
   expect not night.scene.events.has(:backed_down(0, :warning))
 }
@@ -253,10 +251,10 @@ test "a refused demand is a bluff, unless the answer is a clue about the refuser
   var night = circle_night()
   keep_silent_until(edit night, 0)
   pays = each(true, false)
-  follow_through = Move.surrender(Clue { about: 2, kind: :motive, version: :second })
+  follow_through = Move.surrender(clue(2, :motive, :second))
   answer = each(follow_through, :stay_silent, :confess, :surrender(clue(1, :means)))
   for move in [Move.blackmail(2, 3), :reply(pays), answer] { night.play(move) }
-  while not night.scene.is_over { night.play(:stay_silent) }
+  keep_silent_to_the_end(edit night)
   if pays or answer == follow_through {
     expect all_bluffs(night).is_empty()
   } else {
@@ -284,7 +282,7 @@ fn night_with_a_defied_warning() -> Night {
 }
 
 test "an answer is one bluff at most, and a warned betrayer who pays may be let off" {
-  hit_back = Move.surrender(Clue { about: 2, kind: :motive, version: :second })
+  hit_back = Move.surrender(clue(2, :motive, :second))
   (target, pays, answer, threat): (Seat, Bool, Move, Threat?) = each(
     (2, true, :stay_silent, none),
     (2, true, :surrender(clue(1, :means)), none),
@@ -332,17 +330,14 @@ test "a pact doesn't excuse the warning when the partner informs again" {
 
 // The totals are kept here from the rules' own words, with none of the board's arithmetic.
 test "any night ends, and its totals match a tally kept by hand" (headcount: Headcount, seed: Int) {
-  var night = dealt_night(headcount, seed), rng = random.stream(seed, 2)
   var days = List.filled(headcount, 7), freed = Set<Int>(), told = List<Clue>()
   var pacts = Set<(Int, Int)>(), payments = Map<(Int, Int), Int>(), demand: Int? = none
-  while not night.scene.is_over {
-    seat = night.scene.mover()
-    offer = night.scene.question.offer
-    accused = night.scene.question.accused
-    view = night.view(seat)
-    expect view.hand.size == night.scene.cards_left(seat)
-    move = random_move(view, edit rng)
-    night.play(move)
+  for step in random_night(headcount, seed) {
+    Step { before, move, after } = step
+    seat = before.scene.mover()
+    offer = before.scene.question.offer
+    accused = before.scene.question.accused
+    expect before.view(seat).hand.size == before.scene.cards_left(seat)
 
     if move is :reply(true) and demand is some(price) {
       payments[(seat, accused)] = price
@@ -371,7 +366,7 @@ test "any night ends, and its totals match a tally kept by hand" (headcount: Hea
       if kinds.size == 3 { days[given.about] += 20 }
     }
 
-    expect clues.seats(headcount).map(each => night.scene.board.days(each)) == days
+    expect clues.seats(headcount).map(each => after.scene.board.days(each)) == days
   }
 }
 
@@ -379,16 +374,14 @@ test "whatever is played, everybody gets their three turns, unless no case is le
   headcount: Headcount,
   seed: Int,
 ) {
-  var night = dealt_night(headcount, seed), rng = random.stream(seed, 2)
   var turns = List<(Int, Int)>(), betrayer: Seat? = none
-  while not night.scene.is_over {
-    asked = night.scene.question
+  for step in random_night(headcount, seed) {
+    Step { before, move, after } = step
+    asked = before.scene.question
     expect asked.betrayer == betrayer
-    expect night.scene.events.last_where(event => event is :asked(_)) == :asked(asked)
-    move = random_move(night.view(night.scene.mover()), edit rng)
-    night.play(move)
+    expect before.scene.events.last_where(event => event is :asked(_)) == :asked(asked)
     if move is :propose(_) | :reply(_) | :warn(_) | :blackmail(_, _) {
-      expect not night.scene.is_over
+      expect not after.scene.is_over
       continue
     }
 
@@ -396,8 +389,8 @@ test "whatever is played, everybody gets their three turns, unless no case is le
     expect Set.of(turns).size == turns.size and asked.round == turns.size.ceil_div(headcount)
 
     betrayer = if move is :surrender(_) { asked.accused } else { none }
-    is_solved = night.scene.board.standings.all(standing => standing.verdict is not :unproven)
-    expect night.scene.is_over == (betrayer is none and (is_solved or turns.size == 3 * headcount))
+    is_solved = after.scene.board.standings.all(standing => standing.verdict is not :unproven)
+    expect after.scene.is_over == (betrayer is none and (is_solved or turns.size == 3 * headcount))
   }
 }
 
@@ -436,15 +429,12 @@ fn expected_events(before: Scene, move: Move) -> List<Event> {
 
 // The story and the suspects' memories are both read from the events.
 test "every move is put on record as it happened" (headcount: Headcount, seed: Int) {
-  var night = dealt_night(headcount, seed), rng = random.stream(seed, 2)
-  while not night.scene.is_over {
-    before = night.scene
-    move = random_move(night.view(before.mover()), edit rng)
-    night.play(move)
-    expect night.scene.events[..before.events.size] == before.events
-    added = night.scene.events[before.events.size..]
+  for step in random_night(headcount, seed) {
+    before = step.before.scene
+    expect step.after.scene.events[..before.events.size] == before.events
+    added = step.after.scene.events[before.events.size..]
     expect added.filter(event => event is not :asked(_) | :backed_down(_, _))
-      == expected_events(before, move)
+      == expected_events(before, step.move)
   }
 }
 

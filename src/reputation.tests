@@ -1,4 +1,3 @@
-import ./clues { Clue }
 import ./helpers { circle_night, clue, keep_silent_until }
 import ./scene { Move, PastNight }
 
@@ -35,7 +34,7 @@ test "informing on a payer is remembered like a broken pact" {
 }
 
 test "an empty demand is remembered like an empty warning" {
-  betrayal = Move.surrender(Clue { about: 0, kind: :motive, version: :second })
+  betrayal = Move.surrender(clue(0, :motive, :second))
   var night = circle_night()
   keep_silent_until(edit night, 0)
   night.play(:warn(1))

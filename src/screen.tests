@@ -153,7 +153,7 @@ test "the menu says who is asking for how much" {
 
 test "the longest clue, with every term at its longest, fits the screen" {
   var view = view_after([])
-  view.hand = [Clue { about: 1, kind: :opportunity, version: :second }]
+  view.hand = [clue(1, :opportunity, :second)]
   for kind in [Kind.motive, :means] {
     view.scene.board.surrender(Deal { informer: 2, clue: clue(1, kind), leniency: 1 })
   }

@@ -1,5 +1,5 @@
 import ./clues { Kind }
-import ./helpers { circle_night, clue, dealt_night, keep_silent_until }
+import ./helpers { circle_night, clue, dealt_night, keep_silent_to_the_end, keep_silent_until }
 
 const narrator = Narrator { rivals: [:agatha, :basil] }
 
@@ -23,7 +23,7 @@ test "a betrayal is told with its price, and only the first is a crack" {
   first = days(night.scene.question.offer.leniency)
   night.play(:surrender(clue(1, :means)))
   second = days(night.scene.question.offer.leniency)
-  night.play(:surrender(Clue { about: 0, kind: :motive, version: :second }))
+  night.play(:surrender(clue(0, :motive, :second)))
 
   story = whole_story(night.scene).join("\n")
   expect story.contains("""
@@ -115,7 +115,7 @@ test "each round is headed once, and a conviction is announced" {
 
 test "Crumb doesn't repeat an accusation in a night" {
   var night = dealt_night(6, 1)
-  while not night.scene.is_over { night.play(:stay_silent) }
+  keep_silent_to_the_end(edit night)
   everybody = Narrator { rivals: copy Character.all }
   story = List
     .filled_by(night.scene.events.size, at => everybody.tell(night.scene, at).join("\n"))
