@@ -1,18 +1,7 @@
 import ./helpers { circle_night, clue, keep_silent_to_the_end, keep_silent_until }
+import ./helpers { advance, finish_game, finish_night, stonewall }
 import ./reputation { credibility, grudge, trust }
 import ./scene { View }
-
-fn stonewall(edit game: Game) {
-  game.play(if game.night.scene.whisper.replier() is none { :stay_silent } else { :reply(false) })
-}
-
-fn advance(edit game: Game) {
-  if game.night.scene.mover() == player { stonewall(edit game) } else { game.play_computer() }
-}
-
-fn finish_night_in_silence(edit game: Game) {
-  while not game.night.scene.is_over { advance(edit game) }
-}
 
 test "a game is three nights, whose days add up" (headcount: Headcount, seed: Int) {
   var game = Game.new(headcount, seed), expected = List.filled(headcount, 0)
@@ -20,7 +9,7 @@ test "a game is three nights, whose days add up" (headcount: Headcount, seed: In
   for night in 1..=3 {
     if night > 1 { game.start_next_night() }
     expect game.night.scene.board.deals.is_empty() and game.night.view(player).hand.size == 4
-    finish_night_in_silence(edit game)
+    finish_night(edit game, stonewall)
     for seat in clues.seats(headcount) { expected[seat] += game.night.scene.board.days(seat) }
     expect game.totals() == expected
     expect game.is_over() == (night == 3)
@@ -30,7 +19,7 @@ test "a game is three nights, whose days add up" (headcount: Headcount, seed: In
 test "each night has a new deal" {
   var game = Game.new(4, 1)
   first_hand = game.night.view(player).hand
-  finish_night_in_silence(edit game)
+  finish_night(edit game, stonewall)
   game.start_next_night()
   expect game.night.view(player).hand != first_hand
 }
@@ -80,8 +69,8 @@ test "blackmail doesn't change who sits down, or what they're dealt" (
       expect game.night.view(seat).hand == older.night.view(seat).hand
     }
 
-    finish_night_in_silence(edit game)
-    finish_night_in_silence(edit older)
+    finish_night(edit game, stonewall)
+    finish_night(edit older, stonewall)
   }
 }
 
@@ -107,7 +96,7 @@ test "each night, the hands and the offers come from their own streams" (seed: I
     expected = Night.new(clues.deal(3, edit dealing), stream(seed, :detective, number))
     expect game.night.view(player).hand == expected.view(player).hand
     expect game.night.scene.question == expected.scene.question
-    finish_night_in_silence(edit game)
+    finish_night(edit game, stonewall)
   }
 }
 
@@ -117,7 +106,7 @@ test "whatever their seat, Agatha keeps her pacts, and Elspeth doesn't" {
   for seed in 0..30 {
     var game = Game.new(3, seed)
     game.rivals = rivals
-    finish_night_in_silence(edit game)
+    finish_night(edit game, stonewall)
     for event in game.night.scene.events {
       if event is :betrayed(betrayal) and betrayal.broke_pact {
         traitors.add(game.rivals[betrayal.deal.informer - 1])
@@ -158,8 +147,8 @@ fn compare_with_another_deal(headcount: Headcount, seed: Int, seat: Seat) -> Int
   var compared = 0
   while not game.night.scene.is_over and twin.night.scene == game.night.scene {
     mover = game.night.scene.mover()
-    advance(edit game)
-    advance(edit twin)
+    advance(edit game, stonewall)
+    advance(edit twin, stonewall)
     if mover == seat {
       expect twin.night.scene.events == game.night.scene.events
       compared += 1
@@ -209,16 +198,7 @@ fn mean_days(habit: Habit) -> Int {
   var days = 0
   for seed in 0..games {
     var game = Game.new(4, seed)
-    while not game.is_over() {
-      if game.night.scene.is_over {
-        game.start_next_night()
-      } else if game.night.scene.mover() == player {
-        game.play(by_habit(habit, game.night.view(player)))
-      } else {
-        game.play_computer()
-      }
-    }
-
+    finish_game(edit game, (edit now) => now.play(by_habit(habit, now.night.view(player))))
     days += game.totals()[player]
   }
 

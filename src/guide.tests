@@ -1,4 +1,5 @@
 // Whether the guide to prices is worth acting on, for a player who reads it off the menu.
+import ./helpers { finish_game, stonewall }
 import ./screen
 import ./story { Narrator }
 
@@ -30,18 +31,10 @@ fn follow_guide(markup: Int) -> Tally {
   for seed in 0..1000 {
     var game = Game.new(4, seed)
     asked_before = tally.asked
-    while not game.is_over() {
-      if game.night.scene.is_over {
-        game.start_next_night()
-      } else if game.night.scene.mover() != player {
-        game.play_computer()
-      } else if game.night.scene.whisper.replier() is not none {
-        game.play(:reply(false))
-      } else {
-        tally.blackmail(edit game, markup)
-        game.play(:stay_silent)
-      }
-    }
+    finish_game(edit game, (edit now) => {
+      if now.night.scene.whisper is :unused { tally.blackmail(edit now, markup) }
+      stonewall(edit now)
+    })
 
     if tally.asked > asked_before { tally.games_with_demand += 1 }
   }

@@ -1,8 +1,9 @@
-// Ways to set up a night, which several modules' tests share.
+// Ways to set up and play a night or a game, which several modules' tests share.
 import random
 import ./clues { Clue, Headcount, Kind, Seat, Version }
+import ./game { Game, player }
 import ./night { Night }
-import ./scene { Move, View }
+import ./scene { Move, Refusal, View }
 
 pub fn clue(about: Seat, kind: Kind, version: Version = :first) -> Clue {
   Clue { about, kind, version }
@@ -62,4 +63,26 @@ pub fn play_night(
 
 pub fn random_night(headcount: Headcount, seed: Int) -> List<Step> {
   play_night(headcount, seed, (night, edit rng) => random_move(movers_view(night), edit rng))
+}
+
+// Makes one move in a game, by `take_turn` if it's the player's.
+pub fn advance(edit game: Game, take_turn: fn(edit Game) fails Refusal) {
+  if game.night.scene.mover() == player { take_turn(edit game) } else { game.play_computer() }
+}
+
+pub fn finish_night(edit game: Game, take_turn: fn(edit Game) fails Refusal) {
+  while not game.night.scene.is_over { advance(edit game, take_turn) }
+}
+
+pub fn finish_game(edit game: Game, take_turn: fn(edit Game) fails Refusal) {
+  finish_night(edit game, take_turn)
+  while not game.is_over() {
+    game.start_next_night()
+    finish_night(edit game, take_turn)
+  }
+}
+
+// The player stays silent, or says no.
+pub fn stonewall(edit game: Game) {
+  game.play(if game.night.scene.whisper.replier() is none { :stay_silent } else { :reply(false) })
 }

@@ -3,7 +3,7 @@ import random
 import server/scenarios { becomes_true, CommandResult, run_command, start_command }
 import ./clues { Clue, Kind }
 import ./game { Game, player }
-import ./helpers { random_move }
+import ./helpers { finish_night, random_move }
 import ./scene { Move, View }
 import ./screen
 import ./story { Narrator }
@@ -258,23 +258,24 @@ fn spelled(move: Move, view: View, narrator: Narrator) -> Text {
 // A night that was played with no terminal, and what to type to play it again.
 data Rehearsal { input: Text, pocket: List<Clue>, showdown: List<View> }
 
-fn rehearse(edit game: Game, narrator: Narrator, edit rng: random.Rng) -> Rehearsal {
-  if game.night.scene.is_over { game.start_next_night() }
-  pocket = game.night.view(player).hand
-  var input = "\n"
-  while not game.night.scene.is_over {
-    if game.night.scene.mover() == player {
-      view = game.night.view(player)
+// Plays a whole game at random.
+fn rehearse(take game: Game, seed: Int) -> List<Rehearsal> {
+  narrator = Narrator { rivals: game.rivals }
+  var rng = random.new(seed)
+  List.filled_by(3, number => {
+    if number > 0 { game.start_next_night() }
+    pocket = game.night.view(player).hand
+    var input = "\n"
+    finish_night(edit game, (edit now) => {
+      view = now.night.view(player)
       move = random_move(view, edit rng)
       input.add("table\n{spelled(move, view, narrator)}\n")
-      game.play(move)
-    } else {
-      game.play_computer()
-    }
-  }
+      now.play(move)
+    })
 
-  showdown = game.night.scene.board.seats().map(seat => game.night.view(seat))
-  Rehearsal { input, pocket, showdown }
+    showdown = game.night.scene.board.seats().map(seat => game.night.view(seat))
+    Rehearsal { input, pocket, showdown }
+  })
 }
 
 fn check_clues_shown(output: Str, night: Rehearsal, narrator: Narrator) {
@@ -304,9 +305,9 @@ test "the player is shown their own clues, and no others until they're filed or 
   suspects: Headcount,
   seed: Int,
 ) with scenarios {
-  var game = Game.new(suspects, seed), rng = random.new(seed)
+  game = Game.new(suspects, seed)
   narrator = Narrator { rivals: game.rivals }
-  rehearsals = List.filled_by(3, _ => rehearse(edit game, narrator, edit rng))
+  rehearsals = rehearse(game, seed)
   input = rehearsals.map(night => night.input).join("")
   output = output_of("--suspects {suspects} --seed {seed}", input)
   nights = output.split_text("=== Night").list()
@@ -589,9 +590,9 @@ test "a table between any two nights shows how the first ended, and changes noth
   seed: Int,
 ) with scenarios {
   allows_blackmail = each(true, false)
-  var game = Game.new(suspects, seed, allows_blackmail), rng = random.new(seed)
+  game = Game.new(suspects, seed, allows_blackmail)
   narrator = Narrator { rivals: game.rivals }
-  rehearsals = List.filled_by(3, _ => rehearse(edit game, narrator, edit rng))
+  rehearsals = rehearse(game, seed)
   option = if allows_blackmail { "" } else { " --no-blackmail" }
   command = "--suspects {suspects} --seed {seed}{option}"
   plain = output_of(command, rehearsals.map(night => night.input).join(""))
