@@ -3,7 +3,7 @@
 import ./clues { Seat }
 import ./game { Game, player }
 import ./helpers { keep_silent_until }
-import ./night { Night, fix_offer }
+import ./night { Night, with_offer }
 import ./scene { Move }
 import ./screen
 import ./story { Narrator }
@@ -64,7 +64,7 @@ test "Clem pays, and the days stay his when he confesses" {
   expect told(edit night, [:stay_silent]) == ["  You said nothing."]
 
   keep_silent_until(edit night, clem)
-  fix_offer(edit night, 3, 9)
+  night = with_offer(night, 3, 9)
   night.play(:confess)
   expect hush_and_tonight(night) == ["-3 4", "3 19", "0 7"]
   expect record(night).starts_with("  Clem bought your silence for 3 days.\n")
@@ -83,7 +83,7 @@ test "informing on Clem after he has paid costs double, once" {
   expect hush_and_tonight(night) == ["3 12", "-3 4", "0 7"] and night.scene.mover() == clem
 
   keep_silent_until(edit night, player)
-  fix_offer(edit night, 1, 9)
+  night = with_offer(night, 1, 9)
   expect told(edit night, [inform_on(night, clem)]).size == 2
   expect hush_and_tonight(night) == ["3 11", "-3 4", "0 7"]
   expect record(night) == "  Caught bluffing: nobody.\n  Broke their word: you once."
@@ -94,7 +94,7 @@ test "a clue that breaks both a pact and a bought silence costs both, and is one
   night.play(:stay_silent)
   keep_silent_until(edit night, player)
   for move in [Move.propose(clem), :reply(true)] { night.play(move) }
-  fix_offer(edit night, 2, 9)
+  night = with_offer(night, 2, 9)
   expect terms_for_clems_means(night) == "-2, gang +7, repay +6"
 
   night.play(inform_on(night, clem))
@@ -106,7 +106,7 @@ test "if Clem pays and then informs first, the player keeps the days and may tal
   var night = after_clem_pays()
   keep_silent_until(edit night, clem)
   night.play(inform_on(night, player))
-  fix_offer(edit night, 4, 9)
+  night = with_offer(night, 4, 9)
   expect night.scene.mover() == player and terms_for_clems_means(night) == "-4"
 
   night.play(inform_on(night, clem))

@@ -1,17 +1,9 @@
 import ./board
-import ./detective
 import ./clues { Headcount, Kind }
 import ./helpers { circle_night, clue, dealt_night, keep_silent_until, movers_view }
-import ./helpers { Step, play_night, random_move, random_night }
-import ./night { Night }
-import ./scene { Betrayal, Event, PastNight }
-
-// Returns the view with another offer on the table, and nothing left to do but answer it.
-fn offered(take view: View, leniency: board.Leniency, plea: board.Plea) -> View {
-  view.scene.question.offer = detective.Offer { leniency, plea }
-  if view.scene.whisper is :unused { view.scene.whisper = :spent }
-  view
-}
+import ./helpers { Step, cheating, play_night, random_move, random_night }
+import ./night { Night, night_with_history, with_offer }
+import ./scene { Event, PastNight }
 
 fn choice(view: View, character: Character, seed: Int) -> Move {
   var rng = random.new(seed)
@@ -33,14 +25,14 @@ test "computer suspects make only legal moves, to the end of the night" (
 
 test "nobody breaks the oath for a day, or confesses to an empty file" (who: Character, seed: Int) {
   night = dealt_night(4, seed)
-  expect choice(offered(movers_view(night), 1, 9), who, seed) == :stay_silent
+  expect choice(movers_view(with_offer(night, 1, 9)), who, seed) == :stay_silent
 }
 
 test "a betrayed suspect takes a good offer" (who: Character, seed: Int) {
   var night = circle_night()
   keep_silent_until(edit night, 0)
   night.play(:surrender(clue(1, :means)))
-  expect choice(offered(night.view(1), 6, 10), who, seed) is :surrender(_)
+  expect choice(with_offer(night, 6, 10).view(1), who, seed) is :surrender(_)
 }
 
 test "one clue from conviction, a cheap plea is taken" (who: Character, seed: Int) {
@@ -50,7 +42,7 @@ test "one clue from conviction, a cheap plea is taken" (who: Character, seed: In
     night.play(:surrender(clue(1, kind)))
   }
 
-  expect choice(offered(night.view(1), 1, 1), who, seed) == :confess
+  expect choice(with_offer(night, 1, 1).view(1), who, seed) == :confess
 }
 
 test "nobody confesses at the night's last question, when silence would end it" {
@@ -65,7 +57,7 @@ test "nobody confesses at the night's last question, when silence would end it" 
 
   while clues.seats(3).any(seat => night.scene.turns_left(seat) > 0) { night.play(:stay_silent) }
   expect night.scene.mover() == 1
-  expect choice(offered(night.view(1), 1, 9), each(Character.all), each(0..10)) != :confess
+  expect choice(with_offer(night, 1, 9).view(1), each(Character.all), each(0..10)) != :confess
 }
 
 // Returns every position of a random night. Nobody whispers or confesses, so that cases stay open
@@ -107,7 +99,7 @@ test "whoever can't be convicted is safe, and turns down the cheapest plea and t
       is_safe = not could_be_convicted(night, seat)
       expect view.scene.is_safe(seat) == is_safe
       if is_safe and seat == view.seat {
-        expect choice(offered(view, 1, 1), character, seed) != :confess
+        expect choice(with_offer(night, 1, 1).view(seat), character, seed) != :confess
       } else if is_safe {
         expect not would_pay(night, seat, 1, character, seed)
         expect likely_price(view, seat, character) == 0
@@ -136,7 +128,7 @@ test "Agatha never breaks a pact" (seed: Int) {
   var night = circle_night(seed)
   keep_silent_until(edit night, 0)
   for move in [Move.propose(1), Move.reply(true)] { night.play(move) }
-  move = choice(offered(night.view(0), 6, 11), :agatha, seed)
+  move = choice(with_offer(night, 6, 11).view(0), :agatha, seed)
   expect not (move is :surrender(given) and given.about == 1)
 }
 
@@ -221,7 +213,7 @@ fn betrayals(is_warned: Bool) -> Int {
     keep_silent_until(edit night, 0)
     if is_warned { night.play(:warn(1)) }
     keep_silent_until(edit night, 1)
-    move = choice(offered(night.view(1), 6, 11), :clem, seed)
+    move = choice(with_offer(night, 6, 11).view(1), :clem, seed)
     if move is :surrender(given) and given.about == 0 { count += 1 }
   }
 
@@ -236,7 +228,7 @@ fn reprisals(character: Character, past: [PastNight]) -> Int {
   for seed in 0..100 {
     var night = dealt_night(3, seed)
     keep_silent_until(edit night, 1)
-    var view = offered(night.view(1), 6, 11)
+    var view = with_offer(night, 6, 11).view(1)
     view.scene.past = copy past
     if choice(view, character, seed) is :surrender(given) and given.about == 0 { count += 1 }
   }
@@ -296,22 +288,13 @@ test "nobody pays a suspect who has no clues left" (character: Character, seed: 
   expect choice(view, character, seed) == :reply(false)
 }
 
-// Adds up the highest prices that seat 1 would pay seat 0, who did these things last night. Seat 2
-// has put these clues about seat 1 on file.
+// Adds up the highest prices that seat 1 would pay seat 0, over some nights with this history.
 fn takings(who: Character, last_night: [Event] = [], on_file: [Kind] = []) -> Int {
   var days = 0
   for seed in 0..20 {
+    night = night_with_history(seed, last_night, on_file)
     for price in 1..=6 {
-      var night = dealt_night(4, seed)
-      keep_silent_until(edit night, 0)
-      night.play(:blackmail(1, price))
-      var view = night.view(1)
-      view.scene.past = [PastNight { board: board.Board.new(4), events: copy last_night }]
-      for kind in on_file {
-        view.scene.board.surrender(board.Deal { informer: 2, clue: clue(1, kind), leniency: 1 })
-      }
-
-      if choice(view, who, seed) == :reply(true) { days += 1 }
+      if would_pay(night, 1, price, who, seed) { days += 1 }
     }
   }
 
@@ -324,10 +307,7 @@ test "the nervous and the cornered pay more, and a bluffer or a cheat gets less"
   expect takings(:clem) > usual > takings(:dudley)
   expect takings(:basil, on_file: [:motive, :means]) > usual
   expect takings(:basil, [:backed_down(0, :demand)]) < usual - 10
-
-  deal = board.Deal { informer: 0, clue: clue(2, :means), leniency: 1 }
-  cheat = Betrayal { deal, forfeit: 0, was_victim_sworn: false, broke_pact: false, repaid: 2 }
-  expect takings(:basil, [:betrayed(cheat)]) < usual - 10
+  expect takings(:basil, [cheating()]) < usual - 10
 }
 
 test "even for the best offer, nobody informs on a payer at the question where they were paid" (
@@ -357,7 +337,7 @@ fn sales(who: Character, leniency: board.Leniency, earlier: [Move], now: [Move] 
     keep_silent_until(edit night, 1)
     night.play(:surrender(clue(2, :means)))
     for move in now { night.play(move) }
-    var view = offered(night.view(2), leniency, 11)
+    var view = with_offer(night, leniency, 11).view(2)
     view.hand.retain(held => held.about == 0)
     if choice(view, who, seed) is :surrender(_) { count += 1 }
   }
@@ -395,18 +375,9 @@ test "Dudley asks for more than Clem does" {
   expect prices_asked(:dudley).min() == 3 and prices_asked(:clem).max() == 3
 }
 
-// Returns what seat 0, who did these things last night, can expect from seat 1. Seat 2 has put
-// these clues about seat 1 on file.
+// Returns what seat 0 can expect from seat 1, on a night with this history.
 fn forecast(who: Character, last_night: [Event] = [], on_file: [Kind] = []) -> Int {
-  var night = dealt_night(4, 1)
-  keep_silent_until(edit night, 0)
-  var view = night.view(0)
-  view.scene.past = [PastNight { board: board.Board.new(4), events: copy last_night }]
-  for kind in on_file {
-    view.scene.board.surrender(board.Deal { informer: 2, clue: clue(1, kind), leniency: 1 })
-  }
-
-  likely_price(view, 1, who)
+  likely_price(night_with_history(1, last_night, on_file).view(0), 1, who)
 }
 
 test "the likely price follows the target's nerve and danger, and the blackmailer's record" {
@@ -414,10 +385,7 @@ test "the likely price follows the target's nerve and danger, and the blackmaile
   expect usual > forecast(:dudley)
   expect forecast(:clem, on_file: [:motive, :means]) > usual
   expect forecast(:clem, [:backed_down(0, :demand)]) < usual
-
-  deal = board.Deal { informer: 0, clue: clue(2, :means), leniency: 1 }
-  cheat = Betrayal { deal, forfeit: 0, was_victim_sworn: false, broke_pact: false, repaid: 2 }
-  expect forecast(:clem, [:betrayed(cheat)]) < usual
+  expect forecast(:clem, [cheating()]) < usual
 }
 
 test "whoever is asked, at any table, the likely price is mostly paid, and a day more isn't" {

@@ -1,12 +1,19 @@
 // Ways to set up and play a night or a game, which several modules' tests share.
 import random
+import ./board { Deal }
 import ./clues { Clue, Headcount, Kind, Seat, Version }
 import ./game { Game, player }
 import ./night { Night }
-import ./scene { Move, Refusal, View }
+import ./scene { Betrayal, Event, Move, Refusal, View }
 
 pub fn clue(about: Seat, kind: Kind, version: Version = :first) -> Clue {
   Clue { about, kind, version }
+}
+
+// Seat 0 informs on somebody who had paid for their silence.
+pub fn cheating() -> Event {
+  deal = Deal { informer: 0, clue: clue(2, :means), leniency: 1 }
+  :betrayed(Betrayal { deal, forfeit: 0, was_victim_sworn: false, broke_pact: false, repaid: 2 })
 }
 
 pub fn dealt_night(headcount: Headcount, seed: Int, allows_blackmail: Bool = true) -> Night {

@@ -4,6 +4,34 @@ import ./helpers { Step, movers_view, random_night }
 import ./reputation { credibility }
 import ./scene { Betrayal, Event, Refusal }
 
+// --- Nights that other modules' tests set up, which only this module can reach into ---
+
+// Returns the night with every hand but this seat's replaced.
+pub fn with_other_hands(night: Night, seat: Seat, take hands: List<List<Clue>>) -> Night {
+  hands[seat] = night.hands[seat]
+  Night { ..night, hands }
+}
+
+// Returns the night with another offer on the table, and nothing left to do but answer it.
+pub fn with_offer(take night: Night, leniency: board.Leniency, plea: board.Plea) -> Night {
+  night.scene.question.offer = detective.Offer { leniency, plea }
+  if night.scene.whisper is :unused { night.scene.whisper = :spent }
+  night
+}
+
+// Seat 0, who did these things last night, is accused. Seat 2 has put these clues about seat 1 on
+// file.
+pub fn night_with_history(seed: Int, last_night: [Event], on_file: [Kind]) -> Night {
+  var night = dealt_night(4, seed)
+  keep_silent_until(edit night, 0)
+  night.scene.past = [PastNight { board: Board.new(4), events: copy last_night }]
+  for kind in on_file {
+    night.scene.board.surrender(Deal { informer: 2, clue: clue(1, kind), leniency: 1 })
+  }
+
+  night
+}
+
 test "if nobody cracks, everybody gets only the cook's week" (headcount: Headcount, seed: Int) {
   var night = dealt_night(headcount, seed)
   for _ in 0..3 * headcount { night.play(:stay_silent) }
@@ -436,15 +464,4 @@ test "every move is put on record as it happened" (headcount: Headcount, seed: I
     expect added.filter(event => event is not :asked(_) | :backed_down(_, _))
       == expected_events(before, step.move)
   }
-}
-
-// Returns the night with every hand but this seat's replaced.
-pub fn with_other_hands(night: Night, seat: Seat, take hands: List<List<Clue>>) -> Night {
-  hands[seat] = night.hands[seat]
-  Night { ..night, hands }
-}
-
-// Changes what Crumb is offering at this question.
-pub fn fix_offer(edit night: Night, leniency: board.Leniency, plea: board.Plea) {
-  night.scene.question.offer = detective.Offer { leniency, plea }
 }
