@@ -1,11 +1,10 @@
-import ./board
 import ./clues { Headcount, Kind }
-import ./helpers { circle_night, clue, dealt_night, keep_silent_until, movers_view }
-import ./helpers { Step, cheating, play_night, random_move, random_night }
+import ./helpers { Step, cheating, circle_night, clue, dealt_night, keep_silent_until, movers_view }
+import ./helpers { play_night, random_move, random_night }
 import ./night { Night, night_with_history, with_offer }
 import ./scene { Event, PastNight }
 
-fn choice(view: View, character: Character, seed: Int) -> Move {
+pub fn choice(view: View, character: Character, seed: Int) -> Move {
   var rng = random.new(seed)
   choose(view, character, edit rng)
 }
@@ -122,87 +121,6 @@ test "whatever the others do, a safe suspect who keeps silent stays safe, and is
       }
     }
   }
-}
-
-test "Agatha never breaks a pact" (seed: Int) {
-  var night = circle_night(seed)
-  keep_silent_until(edit night, 0)
-  for move in [Move.propose(1), Move.reply(true)] { night.play(move) }
-  move = choice(with_offer(night, 6, 11).view(0), :agatha, seed)
-  expect not (move is :surrender(given) and given.about == 1)
-}
-
-// Returns the accused's view just after each pact that they could make, all through a random night.
-fn views_after_a_new_pact(headcount: Headcount, seed: Int) -> List<View> {
-  var views = List<View>()
-  for step in random_night(headcount, seed) {
-    for offer in movers_view(step.before).legal_moves().filter(move => move is :propose(_)) {
-      var accepted = copy step.before
-      for move in [offer, :reply(true)] { accepted.play(move) }
-      views.push(movers_view(accepted))
-    }
-  }
-
-  views
-}
-
-test "even for the best offer, nobody informs on a partner at the question that made the pact" (
-  headcount: Headcount,
-  character: Character,
-  seed: Int,
-) {
-  var views = views_after_a_new_pact(headcount, seed)
-  for edit view in views {
-    view.scene.question.offer.leniency = 6
-    if choice(view, character, seed) is :surrender(given) {
-      expect not view.scene.board.are_partners(view.seat, given.about)
-    }
-  }
-}
-
-test "a new pact changes no answer but the one that would break it" (
-  headcount: Headcount,
-  character: Character,
-  seed: Int,
-) {
-  for view in views_after_a_new_pact(headcount, seed) {
-    // With the handshake off the record, the pact stands but is no longer new.
-    var older = copy view
-    older.scene.events.retain(event => event is not :replied(_, _, _))
-    older.scene.whisper = :spent
-    usual = choice(older, character, seed)
-    if usual is :surrender(given) and view.scene.board.are_partners(view.seat, given.about) {
-      continue
-    }
-
-    expect choice(view, character, seed) == usual
-  }
-}
-
-// Counts how often seat 2, as the butler, accepts a pact from seat 0.
-fn acceptances(past: [PastNight]) -> Int {
-  var accepted = 0
-  for seed in 0..100 {
-    var night = dealt_night(3, seed)
-    keep_silent_until(edit night, 0)
-    night.play(:propose(2))
-    var view = night.view(2)
-    view.scene.past = copy past
-    if choice(view, :basil, seed) == :reply(true) { accepted += 1 }
-  }
-
-  accepted
-}
-
-test "somebody who broke a pact last night finds it harder to get one" {
-  var night = circle_night()
-  keep_silent_until(edit night, 0)
-  for move in [Move.propose(1), Move.reply(true), Move.surrender(clue(1, :means))] {
-    night.play(move)
-  }
-
-  last_night = PastNight { board: night.scene.board, events: night.scene.events }
-  expect acceptances([last_night]) < acceptances([]) - 20
 }
 
 // Counts how often seat 1, as the stable boy, informs on seat 0.

@@ -1,6 +1,6 @@
 // These tests run the real main on a simulated machine.
 import random
-import server/scenarios { becomes_true, CommandResult, run_command, start_command }
+import server/scenarios { CommandResult, becomes_true, run_command, start_command }
 import ./clues { Clue, Kind }
 import ./game { Game, player }
 import ./helpers { finish_night, random_move }
@@ -16,14 +16,14 @@ fn run_game(options: Str, input: Str = "") -> CommandResult {
   result else panic("the program never ran")
 }
 
-fn output_of(options: Str, input: Str) -> Text { run_game(options, input).stdout }
+pub fn output_of(options: Str, input: Str) -> Text { run_game(options, input).stdout }
 
 // Presses Enter to begin the game, and types these lines.
-fn typed(lines: [Str]) -> Text { "\n{lines.join("\n")}\n" }
+pub fn typed(lines: [Str]) -> Text { "\n{lines.join("\n")}\n" }
 
 // The player stays silent, and says no to everybody. Whichever of the two is out of place is
 // refused, which costs nothing.
-const quiet: Text = "s\nno\n".repeat(100)
+pub const quiet: Text = "s\nno\n".repeat(100)
 
 // What a player might type, in or out of place.
 table Line | text: Str {
@@ -48,7 +48,7 @@ fn blustering(answer: Line) -> Text {
   "no\nwarn a\nwarn b\nwarn c\nwarn d\nwarn e\n{answer.text}\ns\n".repeat(100)
 }
 
-fn text_after(output: Str, marker: Str) -> Str {
+pub fn text_after(output: Str, marker: Str) -> Str {
   output.cut_text(marker).1 else panic("never printed: {marker}")
 }
 
@@ -110,15 +110,6 @@ test "the case files come before an answer, the pocket before a pact, and both b
   expect output.count("In your pocket you have:") == 3 + pacts + demands
   expect output.count("  On file  ") == output.count("  s  stay silent") + demands
   for night in 1..=3 { expect output.count("=== Night {night} of 3") == 1 }
-}
-
-test "the player is in a pact only if they said yes" with scenarios {
-  reply = each("yes", "no")
-  output = output_of("--suspects 6 --seed 1", "s\n{reply}\n".repeat(100))
-  offers = output.count("Do you make a pact")
-  expect offers > 0
-  expect output.count("You shook on a PACT") == if reply == "yes" { offers } else { 0 }
-  expect output.count("You pretended not to hear") == if reply == "no" { offers } else { 0 }
 }
 
 test "the player pays only if they said yes, and is asked about every demand" with scenarios {
@@ -313,53 +304,6 @@ test "the player is shown their own clues, and no others until they're filed or 
   nights = output.split_text("=== Night").list()
   expect nights.size == 4 and output.contains(" won, with ")
   for at, night in rehearsals { check_clues_shown(nights[at + 1], night, narrator) }
-}
-
-test "Elspeth doesn't answer with a clue about Clem just after making a pact with him"
-    with scenarios {
-  output = output_of("--no-blackmail --suspects 3 --seed 10", quiet)
-  rest = text_after(output, """
-    --- Round 2 of 3 ---
-
-    Crumb accused Clem. "My nose is never wrong twice in one evening."
-      Crumb raised the offer: 6 days off for a clue, or 10 days for confessing.
-      Clem CRACKED FIRST, and got 6 days off.
-      Crumb filed Elspeth's motive (a very long Lent).
-      The gang's price for that: 4 days.
-      That freed Elspeth to talk.
-
-    Crumb wheeled on Elspeth. "Well? Are you going to take that?"
-      Crumb lowered the offer: 5 days off for a clue, or 10 days for confessing.
-      Elspeth whispered to Clem: "I won't tell if you won't."
-      Clem shook on a PACT with Elspeth.
-    """)
-  (answer, _) = rest.cut_text("\n\n")
-  expect answer.starts_with("\n  Elspeth ")
-  expect not answer.contains("Crumb filed Clem's") and not answer.contains("The gang's price")
-}
-
-test "Clem still breaks a pact at his next question" with scenarios {
-  output = output_of("--no-blackmail --suspects 3 --seed 764", quiet)
-  round_2 = text_after(text_after(output, "=== Night 3"), "--- Round 2")
-  round_3 = text_after(text_after(round_2, "Dudley shook on a PACT with Clem."), "--- Round 3")
-  expect round_3.contains("""
-    Clem TALKED, and got 6 days off.
-      Crumb filed Dudley's means (a jammy cavalry saber).
-      So much for the pact.
-    """)
-  expect round_3.contains("\n=== Clem won, with 1 day of dishes ===\n")
-}
-
-test "the player may break a new pact at once, at the price shown" with scenarios {
-  output = output_of("--suspects 3 --seed 10", typed(["pact Clem", "1"]))
-  rest = text_after(output, "Clem shook on a PACT with you.")
-  expect rest.contains("  1  Clem's means (a borrowed ladder)             -2, gang +7\n")
-  expect text_after(rest, "What do you do?\n  ").starts_with("""
-    You CRACKED FIRST, and got 2 days off.
-      Crumb filed Clem's means (a borrowed ladder).
-      So much for the pact.
-      The gang's price for that: 7 days.
-    """)
 }
 
 test "a winning total below zero is announced as days off" with scenarios {
@@ -701,15 +645,6 @@ test "the player can't blackmail Clem twice in a night" with scenarios {
   output = output_of("--suspects 3 --seed 10", typed(["b c 1", "s", "no", "no", "b c 1"]))
   expect output.ends_with("""
     You've tried that on them already tonight. What do you do?
-    You slipped out through the scullery window.
-
-    """)
-}
-
-test "the player has to say yes or no to Clem's offer of a pact" with scenarios {
-  expect output_of("--suspects 3 --seed 10", typed(["b c 1", "s", "s"])).ends_with("""
-    Do you make a pact with Clem? (yes or no)
-    Say yes or no to the pact first. What do you do?
     You slipped out through the scullery window.
 
     """)

@@ -1,8 +1,8 @@
 import ./clues { Kind }
-import ./helpers { circle_night, clue, dealt_night, keep_silent_to_the_end, keep_silent_until }
-import ./helpers { Step, movers_view, random_night }
+import ./helpers { Step, circle_night, clue, dealt_night, keep_silent_to_the_end }
+import ./helpers { keep_silent_until, movers_view, random_night }
 import ./reputation { credibility }
-import ./scene { Betrayal, Event, Refusal }
+import ./scene { Event, Refusal }
 
 // --- Nights that other modules' tests set up, which only this module can reach into ---
 
@@ -81,35 +81,6 @@ test "a convict can't confess, but can still talk" {
   expect night.scene.events.has(:convicted(1))
   expect night.play(:confess) fails Refusal.nothing_to_confess
   night.play(:surrender(clue(2, :means)))
-}
-
-test "a proposal has to be replied to, and then the same question stands" {
-  var night = circle_night()
-  keep_silent_until(edit night, 0)
-  question = night.scene.question
-  expect night.play(:reply(true)) fails Refusal.nothing_proposed
-  expect night.play(:propose(each(0, 3))) fails Refusal.no_such_suspect
-  night.play(:propose(1))
-  expect night.scene.mover() == 1
-  expect night.play(
-    each(:stay_silent, :confess, :surrender(clue(2, :means)))
-  ) fails Refusal.reply_first
-
-  accepts = each(true, false)
-  night.play(:reply(accepts))
-  expect night.scene.board.are_partners(0, 1) == accepts
-  expect night.scene.mover() == 0 and night.scene.question == question
-  expect night.play(:propose(2)) fails Refusal.already_whispered
-}
-
-test "nobody has two pacts" {
-  var night = circle_night()
-  keep_silent_until(edit night, 0)
-  for move in [Move.propose(1), Move.reply(true), Move.stay_silent] { night.play(move) }
-  keep_silent_until(edit night, 2)
-  expect night.play(:propose(1)) fails Refusal.other_is_in_pact
-  keep_silent_until(edit night, 1)
-  expect night.play(:propose(2)) fails Refusal.already_in_pact
 }
 
 test "a warning uses up the whisper, and is only given once" {
