@@ -9,17 +9,17 @@ import ./screen
 import ./story { Narrator }
 
 const narrator = Narrator { rivals: [:clem, :elspeth] }
-const clem: Seat = 1
-const elspeth: Seat = 2
+pub const clem: Seat = 1
+pub const elspeth: Seat = 2
 
-fn first_question() -> Night {
+pub fn first_question() -> Night {
   game = Game.new(3, 10)
   expect game.rivals == narrator.rivals and game.night.scene.mover() == player
   game.night
 }
 
 // Makes the moves, and returns what's told of them, up to Crumb's next question.
-fn told(edit night: Night, moves: [Move]) -> List<Text> {
+pub fn told(edit night: Night, moves: [Move]) -> List<Text> {
   var lines = List<Text>()
   from = night.scene.events.size
   for move in moves { night.play(move) }
@@ -31,18 +31,18 @@ fn told(edit night: Night, moves: [Move]) -> List<Text> {
 }
 
 // Surrenders the mover's first clue about this suspect that Crumb still wants.
-fn inform_on(night: Night, victim: Seat) -> Move {
+pub fn inform_on(night: Night, victim: Seat) -> Move {
   moves = night.view(night.scene.mover()).legal_moves()
   moves.first_where(move => move is :surrender(clue) and clue.about == victim) else panic("no clue")
 }
 
 // Reads each suspect's Hush and Tonight from the case files.
-fn hush_and_tonight(night: Night) -> List<Text> {
+pub fn hush_and_tonight(night: Night) -> List<Text> {
   rows = screen.case_files(narrator, night.scene)[1..4]
   rows.map(row => row.words().list().last_items(3)[..2].join(" "))
 }
 
-fn record(night: Night) -> Text { screen.case_files(narrator, night.scene)[5..].join("\n") }
+pub fn record(night: Night) -> Text { screen.case_files(narrator, night.scene)[5..].join("\n") }
 
 fn terms_for_clems_means(night: Night) -> Text {
   menu = screen.menu(narrator, night.view(player)).join("\n")
@@ -112,38 +112,4 @@ test "if Clem pays and then informs first, the player keeps the days and may tal
   night.play(inform_on(night, clem))
   expect hush_and_tonight(night)[player] == "-3 0"
   expect record(night) == "  Caught bluffing: nobody.\n  Broke their word: nobody."
-}
-
-test "if Clem refuses, anything but a clue about him is a bluff" {
-  var night = first_question()
-  expect told(edit night, [:blackmail(clem, 3), :reply(false)])[1] == "  Clem refused to pay."
-
-  var follows_through = copy night
-  lines = told(edit follows_through, [inform_on(night, clem)])
-  expect not lines.any(line => line.contains("bluff"))
-  expect hush_and_tonight(follows_through)[player] == "0 9"
-
-  answer = each(Move.stay_silent, :confess, inform_on(night, elspeth))
-  expect told(edit night, [answer]).last()
-    == "  You had threatened to talk, and the table noticed the bluff."
-  expect record(night).starts_with("  Caught bluffing: you once.\n")
-
-  keep_silent_until(edit night, player)
-  expect night.play(:blackmail(clem, 1)) fails scene.Refusal.already_blackmailed
-}
-
-test "letting a warned Clem off is no bluff if he pays, and one bluff if he refuses" {
-  var night = first_question()
-  night.play(:warn(clem))
-  keep_silent_until(edit night, clem)
-  night.play(inform_on(night, player))
-
-  pays = each(true, false)
-  lines = told(edit night, [:blackmail(clem, 2), :reply(pays), :stay_silent])
-  if pays {
-    expect lines.size == 3 and record(night).contains("Caught bluffing: nobody.")
-  } else {
-    expect lines[3..] == ["  You had threatened to hit back, and the table noticed the bluff."]
-    expect record(night).contains("Caught bluffing: you once.")
-  }
 }

@@ -123,23 +123,6 @@ test "whatever the others do, a safe suspect who keeps silent stays safe, and is
   }
 }
 
-// Counts how often seat 1, as the stable boy, informs on seat 0.
-fn betrayals(is_warned: Bool) -> Int {
-  var count = 0
-  for seed in 0..200 {
-    var night = dealt_night(4, seed)
-    keep_silent_until(edit night, 0)
-    if is_warned { night.play(:warn(1)) }
-    keep_silent_until(edit night, 1)
-    move = choice(with_offer(night, 6, 11).view(1), :clem, seed)
-    if move is :surrender(given) and given.about == 0 { count += 1 }
-  }
-
-  count
-}
-
-test "a warning puts off a nervous suspect" { expect 2 * betrayals(true) < betrayals(false) }
-
 // Counts how often seat 1 informs on seat 0.
 fn reprisals(character: Character, past: [PastNight]) -> Int {
   var count = 0

@@ -38,6 +38,21 @@ pub fn keep_silent_to_the_end(edit night: Night) {
   while not night.scene.is_over { night.play(:stay_silent) }
 }
 
+// Has seat 1 confess, or has seat 0 hand over the whole case against them.
+pub fn close_case_of_seat_1(edit night: Night, by_confession: Bool) {
+  if by_confession {
+    keep_silent_until(edit night, 1)
+    night.play(:confess)
+  } else {
+    keep_silent_until(edit night, 0)
+    night.play(:surrender(clue(1, :motive)))
+    night.play(:surrender(clue(0, :motive, :second)))
+    night.play(:surrender(clue(1, :means)))
+    keep_silent_until(edit night, 0)
+    night.play(:surrender(clue(1, :opportunity)))
+  }
+}
+
 pub fn movers_view(night: Night) -> View { night.view(night.scene.mover()) }
 
 // Picks any legal move. A demand's six prices count as one, or they'd crowd out the other moves.

@@ -26,33 +26,28 @@ pub fn typed(lines: [Str]) -> Text { "\n{lines.join("\n")}\n" }
 pub const quiet: Text = "s\nno\n".repeat(100)
 
 // What a player might type, in or out of place.
-table Line | text: Str {
-  enter    | ""
-  silent   | "s"
-  confess  | "c"
-  first    | "1"
-  last     | "4"
-  pact     | "pact b"
-  warn     | "warn d"
-  demand   | "b c 2"
-  agree    | "yes"
-  look     | "table"
-  help     | "help"
-  nonsense | "\u{1b}[2J pie"
+pub table Line | text: Str {
+  enter        | ""
+  silent       | "s"
+  confess      | "c"
+  first        | "1"
+  last         | "4"
+  pact         | "pact b"
+  warn         | "warn d"
+  demand       | "b c 2"
+  agree        | "yes"
+  look         | "table"
+  help         | "help"
+  nonsense     | "\u{1b}[2J pie"
 }
 
 fn anything(lines: [Line]) -> Text { lines.map(line => "{line.text}\n").join("") }
-
-// The player warns whoever can be warned, and then gives this answer if it's allowed.
-fn blustering(answer: Line) -> Text {
-  "no\nwarn a\nwarn b\nwarn c\nwarn d\nwarn e\n{answer.text}\ns\n".repeat(100)
-}
 
 pub fn text_after(output: Str, marker: Str) -> Str {
   output.cut_text(marker).1 else panic("never printed: {marker}")
 }
 
-fn after_first_menu(output: Str) -> Text { text_after(output, "\nWhat do you do?\n") }
+pub fn after_first_menu(output: Str) -> Text { text_after(output, "\nWhat do you do?\n") }
 
 // Joins each line that was too long for the screen back together.
 fn unwrapped(output: Str) -> Text { output.replace("\n    ", " ") }
@@ -207,33 +202,6 @@ test "every printed deal is the printed offer, the totals add up, and the fewest
   }
 }
 
-// A blank line comes before each question, and before the end of the night.
-fn check_bluffs_follow_answers(output: Str) {
-  for passage in output.split_text("\n\n").filter(each => each.contains("noticed the bluff")) {
-    lines = passage.lines()
-    bluff = lines[lines.size - 1]
-    expect passage.count("noticed the bluff") == 1 and bluff.ends_with("noticed the bluff.")
-
-    (bluffer, _) = bluff.cut_text("had threatened")
-    answers = [" said nothing.", " CONFESSED, ", " TALKED, ", " CRACKED FIRST, "]
-    expect lines.any(line => line.starts_with(bluffer) and answers.any(each => line.contains(each)))
-  }
-}
-
-test "whoever bluffs, it's told once, as the last line of their answer" (
-  suspects: Headcount,
-  seed: Int,
-  answer: Line,
-) with scenarios {
-  check_bluffs_follow_answers(output_of("--suspects {suspects} --seed {seed}", blustering(answer)))
-}
-
-test "the player's own bluff is told after their answer" with scenarios {
-  output = output_of("--suspects 3 --seed 1", blustering(:silent))
-  expect output.contains("said nothing.\n  You had threatened to hit back")
-  check_bluffs_follow_answers(output)
-}
-
 fn spelled(move: Move, view: View, narrator: Narrator) -> Text {
   match move {
     :stay_silent => "s"
@@ -323,35 +291,6 @@ test "the last table keeps its minus signs" with scenarios {
   expect output.contains(
     "\n  Dudley     7         0     4       -15       -4     -4\n\n=== Dudley won, "
   )
-}
-
-// Returns the rest of the first night, from its third round.
-fn first_round_3(output: Str) -> Str { text_after(output.cut_text("=== Night 2").0, "--- Round 3") }
-
-test "a bluff is told after the silence that shows it" with scenarios {
-  output = output_of("--no-blackmail --suspects 3 --seed 887", quiet)
-  expect first_round_3(output).contains("""
-    Crumb wheeled on Basil. "I knew that already. Who else was there?"
-      Crumb lowered the offer: 4 days off for a clue, or 12 days for confessing.
-      Basil studied the ceiling, and said nothing.
-      Basil had threatened to hit back, and the table noticed the bluff.
-
-    Crumb accused you.
-    """)
-}
-
-test "a bluff is told after the conviction that its answer brings about" with scenarios {
-  output = output_of("--no-blackmail --suspects 3 --seed 916", quiet)
-  expect first_round_3(output).contains("""
-    Crumb wheeled on Basil. "I knew that already. Who else was there?"
-      Crumb lowered the offer: 4 days off for a clue, or 10 days for confessing.
-      Basil TALKED, and got 4 days off.
-      Crumb filed your means (a sticky library card).
-      Motive, means and opportunity! Crumb CONVICTED you: 20 days.
-      Basil had threatened to hit back, and the table noticed the bluff.
-
-    Crumb wheeled on you.
-    """)
 }
 
 test "with --no-blackmail, there's no sign of it, and it can't be typed" with scenarios {
@@ -475,28 +414,6 @@ test "Clem doesn't confess with one turn left against him, and two clues to go" 
   expect rest.contains("Crumb wheeled on Clem.") and not rest.contains("Clem CONFESSED")
 }
 
-test "keeping a pact with Clem is no bluff, though he was warned and then talked" with scenarios {
-  output = output_of("--suspects 6 --seed 862", typed(["w Clem", "4", "no", "no", "p Clem", "s"]))
-  rest = text_after(output, "Clem shook on a PACT with you.")
-  expect rest.contains("\n  You met his eye, and said nothing.\n\nCrumb accused you.")
-  expect rest.contains("\n  Caught bluffing: Elspeth once.\n")
-}
-
-test "Elspeth isn't caught bluffing for keeping a new pact with Dudley, who defied her warning"
-    with scenarios {
-  output = output_of("--seed 310", typed(["p Basil", "s"]))
-  expect text_after(output, "Dudley shook on a PACT with Elspeth.")
-    .starts_with("\n  Elspeth met his eye, and said nothing.\n\n")
-}
-
-test "an offer of a pact that's turned down excuses no warning" with scenarios {
-  output =
-    output_of("--suspects 3 --seed 2577", typed(["no", "w Agatha", "s", "s", "p Agatha", "s"]))
-  rest = text_after(output, "You whispered to Agatha")
-  expect rest.lines()[1] == "  Agatha pretended not to hear."
-  expect rest.contains("\n  You had threatened to hit back, and the table noticed the bluff.\n")
-}
-
 const pause = "Press Enter to go on.\n"
 
 test "between nights, the table is the night that has ended, and Enter begins the next"
@@ -617,28 +534,6 @@ test "a convict can blackmail a player whose pocket is empty, and be paid" with 
 
       You bought Clem's silence for 3 days.
     """)
-}
-
-test "a refused whisper isn't used up, and after a warning the menu has only the answers"
-    with scenarios {
-  lines = ["p c", "s", "s", "no", "b c 1", "p e", "w e"]
-  rest = text_after(output_of("--suspects 3 --seed 10", typed(lines)), "Do you pay Elspeth 2 days?")
-  expect rest.starts_with(" (yes or no)\nSay yes or no to the price first. What do you do?\n")
-  expect after_first_menu(rest) == """
-    You can't blackmail your partner. What do you do?
-    You have a pact already. What do you do?
-      You hissed at Elspeth: "Talk about me, and I'll talk about you."
-
-      s  stay silent
-      c  confess, and close your case                 +11
-      1  Clem's means (a borrowed ladder)             -5, gang +7
-      2  Clem's opportunity (straw in the larder)     -5, gang +7
-      3  Elspeth's motive (an empty bake-sale stall)  -5, gang +4
-      4  Elspeth's means (a hollow hymn book)         -5, gang +4
-    What do you do?
-    You slipped out through the scullery window.
-
-    """
 }
 
 test "the player can't blackmail Clem twice in a night" with scenarios {

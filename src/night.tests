@@ -1,7 +1,6 @@
 import ./clues { Kind }
-import ./helpers { Step, circle_night, clue, dealt_night, keep_silent_to_the_end }
-import ./helpers { keep_silent_until, movers_view, random_night }
-import ./reputation { credibility }
+import ./helpers { Step, circle_night, close_case_of_seat_1, clue, dealt_night, keep_silent_until }
+import ./helpers { random_night }
 import ./scene { Event, Refusal }
 
 // --- Nights that other modules' tests set up, which only this module can reach into ---
@@ -83,111 +82,6 @@ test "a convict can't confess, but can still talk" {
   night.play(:surrender(clue(2, :means)))
 }
 
-test "a warning uses up the whisper, and is only given once" {
-  var night = circle_night()
-  keep_silent_until(edit night, 0)
-  night.play(:warn(1))
-  expect night.play(each(:warn(2), :propose(2))) fails Refusal.already_whispered
-  night.play(:stay_silent)
-  keep_silent_until(edit night, 0)
-  expect night.play(:warn(1)) fails Refusal.already_warned
-}
-
-test "a warning that isn't made good is marked as a bluff" {
-  var night = circle_night()
-  keep_silent_until(edit night, 0)
-  night.play(:warn(2))
-  keep_silent_until(edit night, 2)
-  night.play(:surrender(clue(0, :means)))
-  hit_back = Move.surrender(clue(2, :motive, :second))
-  answer = each(hit_back, :stay_silent, :confess, :surrender(clue(1, :means)))
-  night.play(answer)
-  expect night.scene.events.has(:backed_down(0, :warning)) == (answer != hit_back)
-}
-
-test "a warning is no bluff until its target betrays you after it" {
-  var night = circle_night()
-  keep_silent_until(edit night, 2)
-  night.play(:surrender(clue(0, :means)))
-  night.play(:warn(2))
-  night.play(each(:stay_silent, :confess, :surrender(clue(1, :means))))
-  expect not night.scene.events.has(:backed_down(0, :warning))
-}
-
-test "a warning that answers one betrayal is called by the next" {
-  var night = circle_night()
-  keep_silent_until(edit night, 2)
-  for move in [Move.surrender(clue(0, :means)), :warn(2), :stay_silent] { night.play(move) }
-  keep_silent_until(edit night, 2)
-  for move in [Move.surrender(clue(0, :motive)), :stay_silent] { night.play(move) }
-  expect night.scene.events.count(event => event == :backed_down(0, :warning)) == 1
-}
-
-fn credibility_after(take night: Night, moves: [Move]) -> F64 {
-  seat = night.scene.mover()
-  for move in moves { night.play(move) }
-  credibility(night.scene, seat)
-}
-
-test "no warning costs its maker any credibility before somebody else has had a turn" (
-  headcount: Headcount,
-  seed: Int,
-) {
-  for step in random_night(headcount, seed) {
-    moves = movers_view(step.before).legal_moves()
-    for answer in moves.filter(move => move.is_answer()) {
-      unwarned = credibility_after(step.before, [answer])
-      for warning in moves.filter(move => move is :warn(_)) {
-        expect credibility_after(step.before, [warning, answer]) == unwarned
-      }
-    }
-  }
-}
-
-// Has seat 1 confess, or has seat 0 hand over the whole case against them.
-fn close_case_of_seat_1(edit night: Night, by_confession: Bool) {
-  if by_confession {
-    keep_silent_until(edit night, 1)
-    night.play(:confess)
-  } else {
-    keep_silent_until(edit night, 0)
-    night.play(:surrender(clue(1, :motive)))
-    night.play(:surrender(clue(0, :motive, :second)))
-    night.play(:surrender(clue(1, :means)))
-    keep_silent_until(edit night, 0)
-    night.play(:surrender(clue(1, :opportunity)))
-  }
-}
-
-test "a suspect whose case is closed can't be warned" (seed: Int) {
-  var night = circle_night(seed)
-  close_case_of_seat_1(edit night, each(true, false))
-  keep_silent_until(edit night, 2)
-  expect night.play(:warn(1)) fails Refusal.case_is_closed
-  expect night.play(:warn(0)) succeeds
-}
-
-test "a warning is no bluff once its target's case is closed" (seed: Int) {
-  var night = circle_night(seed)
-  keep_silent_until(edit night, 2)
-  night.play(:warn(1))
-  close_case_of_seat_1(edit night, each(true, false))
-  keep_silent_until(edit night, 1)
-  night.play(:surrender(clue(2, :means)))
-  night.play(:stay_silent)
-  expect not night.scene.events.has(:backed_down(2, :warning))
-}
-
-test "a warning is no bluff if it was made good earlier in the night" (seed: Int) {
-  var night = circle_night(seed)
-  keep_silent_until(edit night, 0)
-  night.play(:warn(1))
-  night.play(:surrender(clue(1, :means)))
-  night.play(:surrender(clue(0, :motive, :second)))
-  night.play(:stay_silent)
-  expect not night.scene.events.has(:backed_down(0, :warning))
-}
-
 test "a demand has to be replied to, and uses up the whisper" {
   var night = circle_night()
   keep_silent_until(edit night, 0)
@@ -240,91 +134,6 @@ test "a night without blackmail refuses it" {
   var night = dealt_night(3, 1, allows_blackmail: false)
   keep_silent_until(edit night, 0)
   expect night.play(:blackmail(1, 3)) fails Refusal.no_blackmail
-}
-
-fn all_bluffs(night: Night) -> List<Event> {
-  night.scene.events.filter(event => event is :backed_down(_, _))
-}
-
-test "a refused demand is a bluff, unless the answer is a clue about the refuser" {
-  var night = circle_night()
-  keep_silent_until(edit night, 0)
-  pays = each(true, false)
-  follow_through = Move.surrender(clue(2, :motive, :second))
-  answer = each(follow_through, :stay_silent, :confess, :surrender(clue(1, :means)))
-  for move in [Move.blackmail(2, 3), :reply(pays), answer] { night.play(move) }
-  keep_silent_to_the_end(edit night)
-  if pays or answer == follow_through {
-    expect all_bluffs(night).is_empty()
-  } else {
-    expect all_bluffs(night) == [Event.backed_down(0, :demand)]
-  }
-}
-
-test "an earlier clue about the refuser doesn't make good on a demand" {
-  var night = circle_night()
-  keep_silent_until(edit night, 0)
-  night.play(:surrender(clue(1, :means)))
-  keep_silent_until(edit night, 0)
-  for move in [Move.blackmail(1, 3), :reply(false), :stay_silent] { night.play(move) }
-  expect all_bluffs(night) == [Event.backed_down(0, :demand)]
-}
-
-// Seat 0 has warned seat 2, who has just informed on them.
-fn night_with_a_defied_warning() -> Night {
-  var night = circle_night()
-  keep_silent_until(edit night, 0)
-  night.play(:warn(2))
-  keep_silent_until(edit night, 2)
-  night.play(:surrender(clue(0, :means)))
-  night
-}
-
-test "an answer is one bluff at most, and a warned betrayer who pays may be let off" {
-  hit_back = Move.surrender(clue(2, :motive, :second))
-  (target, pays, answer, threat): (Seat, Bool, Move, Threat?) = each(
-    (2, true, :stay_silent, none),
-    (2, true, :surrender(clue(1, :means)), none),
-    (2, false, :stay_silent, :warning),
-    (2, false, hit_back, none),
-    (1, true, :stay_silent, :warning),
-    (1, false, :stay_silent, :warning),
-    (1, false, :surrender(clue(1, :means)), :warning),
-    (1, false, hit_back, :demand),
-  )
-  var night = night_with_a_defied_warning()
-  for move in [Move.blackmail(target, 2), :reply(pays), answer] { night.play(move) }
-  expect all_bluffs(night) == [threat].filter_map(each => each.map(it => Event.backed_down(0, it)))
-}
-
-test "a payment doesn't excuse the warning when the payer informs again" {
-  var night = night_with_a_defied_warning()
-  for move in [Move.blackmail(2, 2), :reply(true), :stay_silent] { night.play(move) }
-  keep_silent_until(edit night, 2)
-  for move in [Move.surrender(clue(0, :motive)), :stay_silent] { night.play(move) }
-  expect all_bluffs(night) == [Event.backed_down(0, :warning)]
-}
-
-test "a warned betrayer who makes a pact may be let off, but no other offer or pact excuses that" {
-  var night = night_with_a_defied_warning()
-  other: Seat = each(1, 2)
-  accepts = each(true, false)
-  answer = each(Move.stay_silent, :confess, :surrender(clue(1, :means)))
-  for move in [Move.propose(other), :reply(accepts), answer] { night.play(move) }
-  if other == 2 and accepts {
-    expect all_bluffs(night).is_empty()
-  } else {
-    expect all_bluffs(night) == [Event.backed_down(0, :warning)]
-  }
-}
-
-test "a pact doesn't excuse the warning when the partner informs again" {
-  var night = night_with_a_defied_warning()
-  for move in [Move.propose(2), :reply(true), :stay_silent] { night.play(move) }
-  keep_silent_until(edit night, 2)
-  expect all_bluffs(night).is_empty()
-  for move in [Move.surrender(clue(0, :motive)), :stay_silent] { night.play(move) }
-  expect all_bluffs(night) == [Event.backed_down(0, :warning)]
 }
 
 // The totals are kept here from the rules' own words, with none of the board's arithmetic.
