@@ -1,10 +1,12 @@
-// What the player sees of blackmail, from the first question of a game with Clem and Elspeth. The
-// others' moves are fixed here, whatever they would have chosen.
+// The rules of blackmail, and what the player sees of them. The computer suspects' judgment is
+// tested in paying.tests, and a demand that isn't made good in bluffs.tests.
+import server/scenarios
 import ./clues { Seat }
 import ./game { Game, player }
-import ./helpers { keep_silent_until }
+import ./helpers { circle_night, close_case_of_seat_1, clue, dealt_night, keep_silent_until }
+import ./main { after_first_menu, output_of, quiet, text_after, typed }
 import ./night { Night, with_offer }
-import ./scene { Move }
+import ./scene { Move, Refusal }
 import ./screen
 import ./story { Narrator }
 
@@ -12,6 +14,8 @@ const narrator = Narrator { rivals: [:clem, :elspeth] }
 pub const clem: Seat = 1
 pub const elspeth: Seat = 2
 
+// The first question of a game with Clem and Elspeth. The tests fix their moves from here on,
+// whatever they would have chosen.
 pub fn first_question() -> Night {
   game = Game.new(3, 10)
   expect game.rivals == narrator.rivals and game.night.scene.mover() == player
@@ -55,6 +59,104 @@ fn after_clem_pays() -> Night {
   expect told(edit night, [:blackmail(clem, 3), :reply(true)])[1]
     == "  Clem PAID you 3 days to keep quiet."
   night
+}
+
+// --- Making a demand ---
+
+test "a demand has to be replied to, and uses up the whisper" {
+  var night = circle_night()
+  keep_silent_until(edit night, 0)
+  question = night.scene.question
+  expect night.play(:blackmail(each(0, 3), 1)) fails Refusal.no_such_suspect
+  night.play(:blackmail(1, 5))
+  expect night.scene.mover() == 1 and night.scene.board.days(1) == 7
+  expect night.play(each(:stay_silent, :blackmail(2, 1))) fails Refusal.pay_or_refuse_first
+
+  pays = each(true, false)
+  night.play(:reply(pays))
+  expect night.scene.board.days(1) == if pays { 12 } else { 7 }
+  expect night.scene.mover() == 0 and night.scene.question == question
+  expect not night.scene.board.has_pact(0)
+  expect night.play(each(:warn(2), :propose(2), :blackmail(2, 1))) fails Refusal.already_whispered
+}
+
+test "a demand that isn't understood changes nothing, and one that is uses up the whisper"
+    with scenarios {
+  options = "--suspects 3 --seed 10"
+  plain = after_first_menu(output_of(options, typed(["b c 1", "warn Elspeth"])))
+  expect plain.starts_with(`  You leaned toward Clem: "Wash 1 day of my dishes, or I talk."`)
+  reply = plain.lines()[1]
+  expect reply == "  Clem PAID you 1 day to keep quiet." or reply == "  Clem refused to pay."
+  expect plain.contains("\nCrumb is looking at you, so there's no time for another whisper.")
+
+  fumble = each("Clem 0", "Clem 7", "Clem", "Clem two", "Basil 3")
+  fumbled = output_of(options, typed(["blackmail {fumble}", "b c 1", "warn Elspeth"]))
+  expect after_first_menu(fumbled)
+    == "That's not one of your choices. Press Enter to see them, or type help.\n{plain}"
+}
+
+test "each suspect can be blackmailed once a night by each other, and still make a pact" {
+  var night = circle_night()
+  keep_silent_until(edit night, 0)
+  for move in [Move.blackmail(1, 2), :reply(each(true, false)), :stay_silent] { night.play(move) }
+  keep_silent_until(edit night, 2)
+  for move in [Move.blackmail(1, 2), :reply(true), :stay_silent] { night.play(move) }
+  keep_silent_until(edit night, 0)
+  expect night.play(:blackmail(1, 1)) fails Refusal.already_blackmailed
+  expect night.play(each(:blackmail(2, 1), :propose(1))) succeeds
+}
+
+test "the player can't blackmail Clem twice in a night" with scenarios {
+  output = output_of("--suspects 3 --seed 10", typed(["b c 1", "s", "no", "no", "b c 1"]))
+  expect output.ends_with("""
+    You've tried that on them already tonight. What do you do?
+    You slipped out through the scullery window.
+
+    """)
+}
+
+test "a partner can't be blackmailed for as long as the pact lasts" {
+  var night = circle_night()
+  keep_silent_until(edit night, 0)
+  for move in [Move.propose(1), :reply(true), :stay_silent] { night.play(move) }
+  keep_silent_until(edit night, 0)
+  expect night.play(:blackmail(1, 3)) fails Refusal.other_is_partner
+  night.play(:surrender(clue(1, :means)))
+  expect night.play(:blackmail(0, 3)) succeeds
+}
+
+test "a suspect whose case is closed can't be blackmailed, but can blackmail" (seed: Int) {
+  var night = circle_night(seed)
+  close_case_of_seat_1(edit night, each(true, false))
+  var other = copy night
+  keep_silent_until(edit night, 2)
+  expect night.play(:blackmail(1, 3)) fails Refusal.case_is_closed
+  keep_silent_until(edit other, 1)
+  expect other.play(:blackmail(2, 3)) succeeds
+}
+
+test "a convict can blackmail a player whose pocket is empty, and be paid" with scenarios {
+  output = output_of("--suspects 3 --seed 121", typed(["1", "1", "1", "1", "yes"]))
+  demand = text_after(text_after(output, "Crumb CONVICTED Clem"), "Clem leaned toward you")
+  rest = text_after(demand, "\nYour pocket is empty.\n\nDo you pay Clem 3 days? (yes or no)\n")
+  expect text_after(rest, "Hush  Tonight  Total\n  ").starts_with("""
+    You    motive, opportunity  free  -          0     3        1      1
+      Basil  means                free  Clem       3     0        1      1
+      Clem   CONVICTED            free  Basil      3    -3       19     19
+
+      You bought Clem's silence for 3 days.
+    """)
+}
+
+// --- Paying and repaying ---
+
+test "the player pays only if they said yes, and is asked about every demand" with scenarios {
+  reply = each("yes", "no")
+  output = output_of("--suspects 6 --seed 1", "s\n{reply}\n".repeat(100))
+  demands = output.count("leaned toward you")
+  expect demands > 0 and output.count("Do you pay") == demands
+  expect output.count("You PAID") == if reply == "yes" { demands } else { 0 }
+  expect output.count("You refused to pay") == if reply == "no" { demands } else { 0 }
 }
 
 test "Clem pays, and the days stay his when he confesses" {
@@ -112,4 +214,32 @@ test "if Clem pays and then informs first, the player keeps the days and may tal
   night.play(inform_on(night, clem))
   expect hush_and_tonight(night)[player] == "-3 0"
   expect record(night) == "  Caught bluffing: nobody.\n  Broke their word: nobody."
+}
+
+// --- A game without blackmail ---
+
+test "a night without blackmail refuses it" {
+  var night = dealt_night(3, 1, allows_blackmail: false)
+  keep_silent_until(edit night, 0)
+  expect night.play(:blackmail(1, 3)) fails Refusal.no_blackmail
+}
+
+test "with --no-blackmail, there's no sign of it, and it can't be typed" with scenarios {
+  output = output_of("--no-blackmail --suspects 3 --seed 18", quiet)
+  expect not output.contains("Hush") and not output.contains("blackmail")
+  expect not output.contains("Likely to pay")
+  expect output.ends_with("""
+    === Dudley won, with 4 days off ===
+    You have 61 days to think about it. The sink is that way.
+
+    """)
+
+  demand = each("blackmail Agatha 3", "b d 3")
+  fumbled = output_of("--no-blackmail --suspects 3 --seed 18", typed(["no", demand]))
+  expect fumbled.ends_with("""
+    What do you do?
+    That's not one of your choices. Press Enter to see them, or type help.
+    You slipped out through the scullery window.
+
+    """)
 }

@@ -107,15 +107,6 @@ test "the case files come before an answer, the pocket before a pact, and both b
   for night in 1..=3 { expect output.count("=== Night {night} of 3") == 1 }
 }
 
-test "the player pays only if they said yes, and is asked about every demand" with scenarios {
-  reply = each("yes", "no")
-  output = output_of("--suspects 6 --seed 1", "s\n{reply}\n".repeat(100))
-  demands = output.count("leaned toward you")
-  expect demands > 0 and output.count("Do you pay") == demands
-  expect output.count("You PAID") == if reply == "yes" { demands } else { 0 }
-  expect output.count("You refused to pay") == if reply == "no" { demands } else { 0 }
-}
-
 test "the table seats three to six" with scenarios {
   expect run_game("--suspects {each(3, 6)}").exit_code == 0
   expect run_game("--suspects {each(2, 7)}").exit_code == 2
@@ -291,41 +282,6 @@ test "the last table keeps its minus signs" with scenarios {
   expect output.contains(
     "\n  Dudley     7         0     4       -15       -4     -4\n\n=== Dudley won, "
   )
-}
-
-test "with --no-blackmail, there's no sign of it, and it can't be typed" with scenarios {
-  output = output_of("--no-blackmail --suspects 3 --seed 18", quiet)
-  expect not output.contains("Hush") and not output.contains("blackmail")
-  expect not output.contains("Likely to pay")
-  expect output.ends_with("""
-    === Dudley won, with 4 days off ===
-    You have 61 days to think about it. The sink is that way.
-
-    """)
-
-  demand = each("blackmail Agatha 3", "b d 3")
-  fumbled = output_of("--no-blackmail --suspects 3 --seed 18", typed(["no", demand]))
-  expect fumbled.ends_with("""
-    What do you do?
-    That's not one of your choices. Press Enter to see them, or type help.
-    You slipped out through the scullery window.
-
-    """)
-}
-
-test "a demand that isn't understood changes nothing, and one that is uses up the whisper"
-    with scenarios {
-  options = "--suspects 3 --seed 10"
-  plain = after_first_menu(output_of(options, typed(["b c 1", "warn Elspeth"])))
-  expect plain.starts_with(`  You leaned toward Clem: "Wash 1 day of my dishes, or I talk."`)
-  reply = plain.lines()[1]
-  expect reply == "  Clem PAID you 1 day to keep quiet." or reply == "  Clem refused to pay."
-  expect plain.contains("\nCrumb is looking at you, so there's no time for another whisper.")
-
-  fumble = each("Clem 0", "Clem 7", "Clem", "Clem two", "Basil 3")
-  fumbled = output_of(options, typed(["blackmail {fumble}", "b c 1", "warn Elspeth"]))
-  expect after_first_menu(fumbled)
-    == "That's not one of your choices. Press Enter to see them, or type help.\n{plain}"
 }
 
 const guide_opening = "  Likely to pay, at most: "
@@ -521,28 +477,6 @@ test "once the player has confessed, they're offered no plea, and can't confess 
   expect rest.contains("\n  s  stay silent\n  1  ") and not rest.contains("\n  c  ")
   expect after_first_menu(rest)
     .starts_with("Your case is closed, so there's nothing left to confess. What do you do?\n")
-}
-
-test "a convict can blackmail a player whose pocket is empty, and be paid" with scenarios {
-  output = output_of("--suspects 3 --seed 121", typed(["1", "1", "1", "1", "yes"]))
-  demand = text_after(text_after(output, "Crumb CONVICTED Clem"), "Clem leaned toward you")
-  rest = text_after(demand, "\nYour pocket is empty.\n\nDo you pay Clem 3 days? (yes or no)\n")
-  expect text_after(rest, "Hush  Tonight  Total\n  ").starts_with("""
-    You    motive, opportunity  free  -          0     3        1      1
-      Basil  means                free  Clem       3     0        1      1
-      Clem   CONVICTED            free  Basil      3    -3       19     19
-
-      You bought Clem's silence for 3 days.
-    """)
-}
-
-test "the player can't blackmail Clem twice in a night" with scenarios {
-  output = output_of("--suspects 3 --seed 10", typed(["b c 1", "s", "no", "no", "b c 1"]))
-  expect output.ends_with("""
-    You've tried that on them already tonight. What do you do?
-    You slipped out through the scullery window.
-
-    """)
 }
 
 test "the player may confess at the night's last turn, though they're safe" with scenarios {

@@ -1,6 +1,5 @@
 import ./clues { Kind }
-import ./helpers { Step, circle_night, close_case_of_seat_1, clue, dealt_night, keep_silent_until }
-import ./helpers { random_night }
+import ./helpers { Step, circle_night, clue, dealt_night, keep_silent_until, random_night }
 import ./scene { Event, Refusal }
 
 // --- Nights that other modules' tests set up, which only this module can reach into ---
@@ -80,60 +79,6 @@ test "a convict can't confess, but can still talk" {
   expect night.scene.events.has(:convicted(1))
   expect night.play(:confess) fails Refusal.nothing_to_confess
   night.play(:surrender(clue(2, :means)))
-}
-
-test "a demand has to be replied to, and uses up the whisper" {
-  var night = circle_night()
-  keep_silent_until(edit night, 0)
-  question = night.scene.question
-  expect night.play(:blackmail(each(0, 3), 1)) fails Refusal.no_such_suspect
-  night.play(:blackmail(1, 5))
-  expect night.scene.mover() == 1 and night.scene.board.days(1) == 7
-  expect night.play(each(:stay_silent, :blackmail(2, 1))) fails Refusal.pay_or_refuse_first
-
-  pays = each(true, false)
-  night.play(:reply(pays))
-  expect night.scene.board.days(1) == if pays { 12 } else { 7 }
-  expect night.scene.mover() == 0 and night.scene.question == question
-  expect not night.scene.board.has_pact(0)
-  expect night.play(each(:warn(2), :propose(2), :blackmail(2, 1))) fails Refusal.already_whispered
-}
-
-test "each suspect can be blackmailed once a night by each other, and still make a pact" {
-  var night = circle_night()
-  keep_silent_until(edit night, 0)
-  for move in [Move.blackmail(1, 2), :reply(each(true, false)), :stay_silent] { night.play(move) }
-  keep_silent_until(edit night, 2)
-  for move in [Move.blackmail(1, 2), :reply(true), :stay_silent] { night.play(move) }
-  keep_silent_until(edit night, 0)
-  expect night.play(:blackmail(1, 1)) fails Refusal.already_blackmailed
-  expect night.play(each(:blackmail(2, 1), :propose(1))) succeeds
-}
-
-test "a partner can't be blackmailed for as long as the pact lasts" {
-  var night = circle_night()
-  keep_silent_until(edit night, 0)
-  for move in [Move.propose(1), :reply(true), :stay_silent] { night.play(move) }
-  keep_silent_until(edit night, 0)
-  expect night.play(:blackmail(1, 3)) fails Refusal.other_is_partner
-  night.play(:surrender(clue(1, :means)))
-  expect night.play(:blackmail(0, 3)) succeeds
-}
-
-test "a suspect whose case is closed can't be blackmailed, but can blackmail" (seed: Int) {
-  var night = circle_night(seed)
-  close_case_of_seat_1(edit night, each(true, false))
-  var other = copy night
-  keep_silent_until(edit night, 2)
-  expect night.play(:blackmail(1, 3)) fails Refusal.case_is_closed
-  keep_silent_until(edit other, 1)
-  expect other.play(:blackmail(2, 3)) succeeds
-}
-
-test "a night without blackmail refuses it" {
-  var night = dealt_night(3, 1, allows_blackmail: false)
-  keep_silent_until(edit night, 0)
-  expect night.play(:blackmail(1, 3)) fails Refusal.no_blackmail
 }
 
 // The totals are kept here from the rules' own words, with none of the board's arithmetic.
