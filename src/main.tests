@@ -41,7 +41,7 @@ pub table Line | text: Str {
   nonsense     | "\u{1b}[2J pie"
 }
 
-fn anything(lines: [Line]) -> Text { lines.map(line => "{line.text}\n").join("") }
+pub fn anything(lines: [Line]) -> Text { lines.map(line => "{line.text}\n").join("") }
 
 pub fn text_after(output: Str, marker: Str) -> Str {
   output.cut_text(marker).1 else panic("never printed: {marker}")
@@ -284,92 +284,6 @@ test "the last table keeps its minus signs" with scenarios {
   )
 }
 
-const guide_opening = "  Likely to pay, at most: "
-
-fn guides(output: Str) -> List<Str> {
-  output.lines().filter(line => line.starts_with(guide_opening))
-}
-
-test "the guide comes under the offer of blackmail, and is the same when it's shown again"
-    with scenarios {
-  output = output_of("--suspects 3 --seed 10", typed(["", "table", "help"]))
-  menu_ending = """
-    DAYS (1 to 6)
-      Likely to pay, at most: Clem 3, Elspeth 2.
-    What do you do?
-    """
-  expect output.count("\n  Or whisper a price: blackmail Clem/Elspeth {menu_ending}\n") == 4
-  expect guides(output).size == 4
-}
-
-test "once Clem has paid, there's no guide until the next accusation, and he isn't in it"
-    with scenarios {
-  rest = after_first_menu(output_of("--suspects 3 --seed 10", typed(["b c 1", "s", "no", "no"])))
-  (meanwhile, some(accusation)) = rest.cut_text("Crumb accused you.") else panic("not accused")
-  expect meanwhile.contains("Clem PAID you 1 day") and meanwhile.count("(yes or no)") == 2
-  expect not meanwhile.contains("Or whisper a price") and guides(meanwhile).is_empty()
-  expect guides(accusation) == ["  Likely to pay, at most: Elspeth 2."]
-}
-
-test "at six seats, the guide names all five suspects on one line" with scenarios {
-  output = output_of("--suspects 6 --seed 1", "\n" + "no\n".repeat(9))
-  expect guides(output)
-    == ["  Likely to pay, at most: Agatha 2, Basil 2, Clem 2, Dudley 2, Elspeth 2."]
-}
-
-test "whatever is typed, there's a guide just under each offer of blackmail, to the same suspects" (
-  suspects: Headcount,
-  seed: Int,
-  lines: List<Line>,
-) with scenarios {
-  input = anything(lines) + quiet
-  output = output_of("--suspects {suspects} --seed {seed}", input)
-  rows = output.lines()
-  expect guides(output).size == output.count("Or whisper a price")
-  for at, row in rows {
-    offer = row.strip_prefix("  Or whisper a price: blackmail ") else continue
-    figures = rows[at + 1].strip_prefix(guide_opening)?.strip_suffix(".") else panic("no guide")
-    entries = figures.split_text(", ").list()
-    expect entries.map(entry => entry.cut(' ').0).join("/") == offer.cut(' ').0
-    expect entries.all(entry => entry.cut(' ').1?.to_int() is some(0..=6))
-  }
-}
-
-test "Clem won't pay at the night's last turn, when it would take two more clues to convict him"
-    with scenarios {
-  demand = "b Clem {each(1, 5)}"
-  lines = ["no", "b Dudley 2", "s", "b Agatha 1", "s", "s", "no", "no", demand[..], "s"]
-  output = output_of("--seed 0", typed(lines))
-  expect guides(output).last() == "  Likely to pay, at most: Clem 0."
-
-  rest = text_after(output, "You leaned toward Clem")
-  expect rest.lines()[1] == "  Clem refused to pay."
-  expect rest.contains("said nothing.\n  You had threatened to talk, and the table noticed the")
-  expect rest.contains("\n  Clem       7         0     4        -6    -2        3      3\n")
-}
-
-test "Basil still pays at the night's last turn, when one more clue would convict him"
-    with scenarios {
-  output = output_of("--seed 808", typed(["no", "s", "s", "b Basil 1"]))
-  expect guides(output).last() == "  Likely to pay, at most: Basil 6, Dudley 0."
-  expect output.contains("\n  Basil PAID you 1 day to keep quiet.\n")
-}
-
-test "the guide counts an extra turn that's under way, and not the suspect's own turns"
-    with scenarios {
-  output = output_of("--suspects 3 --seed 10", typed(["s", "no", "no", "s", "no", "s", "no"]))
-  expect guides(output).last_items(2) == [
-    "  Likely to pay, at most: Clem 2, Elspeth 0.",
-    "  Likely to pay, at most: Clem 0, Elspeth 0.",
-  ]
-}
-
-test "Clem doesn't confess with one turn left against him, and two clues to go" with scenarios {
-  output = output_of("--suspects 3 --seed 6816", typed(["s", "no", "no", "no", "s", "s"]))
-  rest = text_after(output, "Crumb filed Clem's means (a nosebag full of crumbs).")
-  expect rest.contains("Crumb wheeled on Clem.") and not rest.contains("Clem CONFESSED")
-}
-
 const pause = "Press Enter to go on.\n"
 
 test "between nights, the table is the night that has ended, and Enter begins the next"
@@ -477,13 +391,6 @@ test "once the player has confessed, they're offered no plea, and can't confess 
   expect rest.contains("\n  s  stay silent\n  1  ") and not rest.contains("\n  c  ")
   expect after_first_menu(rest)
     .starts_with("Your case is closed, so there's nothing left to confess. What do you do?\n")
-}
-
-test "the player may confess at the night's last turn, though they're safe" with scenarios {
-  output = output_of("--suspects 3 --seed 10", typed(["s", "no", "no", "s", "no", "s", "no", "c"]))
-  rest = text_after(output, "\n  You CONFESSED, and got 12 days. Case closed.\n")
-  expect rest.starts_with("\nCrumb put on somebody else's hat, and went home.")
-  expect rest.contains("\n  You         7        12     0         0     0       19     19\n")
 }
 
 test "between nights, a move acts as Enter does, and quit leaves" with scenarios {

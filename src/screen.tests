@@ -134,16 +134,6 @@ test "the menu offers no blackmail of a partner or a closed case" {
   expect not menu(narrator, view).any(line => line.contains("blackmail") or line.contains("Likely"))
 }
 
-test "the guide gives 0 for everybody once the player has no clues left" {
-  var view = view_after([:motive, :means])
-  for kind in [Kind.motive, :means] {
-    view.scene.board.surrender(Deal { informer: player, clue: clue(2, kind), leniency: 1 })
-  }
-
-  view.hand = []
-  expect menu(narrator, view).has("  Likely to pay, at most: Agatha 0, Basil 0.")
-}
-
 test "the menu says who is asking for how much" {
   var night = circle_night()
   keep_silent_until(edit night, 2)
