@@ -1,6 +1,13 @@
+import server/scenarios
 import ./clues { Headcount }
 import ./helpers { clue, random_night }
+import ./main { output_of, quiet, typed }
 import ./screen { narrator, view_after }
+
+// Joins each line that was too long for the screen back together.
+fn unwrapped(output: Str) -> Text { output.replace("\n    ", " ") }
+
+// --- The reveal ---
 
 test "the night closes with what was held against you, and the accounts" {
   var scene = view_after(Kind.all).scene
@@ -45,6 +52,12 @@ test "whatever was held against you is listed as it would be spoken" {
   expect night_closing(narrator, views)[2].starts_with("  Agatha was holding {wording}, and was ")
 }
 
+test "the reveal lists three clues with a comma, and two without" with scenarios {
+  output = unwrapped(output_of("--suspects 3 --seed 141", typed(["no", "s", "s", "s"])))
+  expect output.contains("Agatha was holding your means and opportunity, and was ")
+  expect output.contains("Clem was holding your motive, means and opportunity, and was 96% sure ")
+}
+
 test "all night, a hunch is the suspect's estimate to the nearest percent, but never above 99" (
   headcount: Headcount,
   seed: Int,
@@ -60,6 +73,14 @@ test "all night, a hunch is the suspect's estimate to the nearest percent, but n
     }
   }
 }
+
+test "Clem and Elspeth are 99% sure, and no more, that the player could hit back" with scenarios {
+  output =
+    output_of("--suspects 3 --seed 128", typed(["yes", "w Clem", "s", "w Elspeth", "s", "s"]))
+  expect unwrapped(output).count(", and was 99% sure you could hit back.\n") == 2
+}
+
+// --- The ending ---
 
 test "the ending names every winner" {
   expect ending(narrator, [9, 1, 20])[1] == "=== Agatha won, with 1 day of dishes ==="
@@ -81,6 +102,25 @@ test "a player who loses is sent to the sink only if they have dishes to wash" {
     "=== Basil won, with 5 days off ===",
     "You have 1 day to think about it. The sink is that way.",
   ]
+}
+
+test "a winning total below zero is announced as days off" with scenarios {
+  (suspects, seed, result, own) = each(
+    (3, 18, "Dudley won, with 4 days off", 61),
+    (3, 683, "Dudley won, with 1 day off", 41),
+    (4, 764, "Agatha and Clem won, with 3 days off", 41),
+    (3, 309, "Dudley won, with 0 days of dishes", 61),
+  )
+  output = output_of("--no-blackmail --suspects {suspects} --seed {seed}", quiet)
+  expect output.lines().last_items(2)
+    == ["=== {result} ===", "You have {own} days to think about it. The sink is that way."]
+}
+
+test "the last table keeps its minus signs" with scenarios {
+  output = output_of("--no-blackmail --suspects 3 --seed 18", quiet)
+  expect output.contains(
+    "\n  Dudley     7         0     4       -15       -4     -4\n\n=== Dudley won, "
+  )
 }
 
 type Total = Int where -9 <= it <= 9  // Close to zero, so that ties and both signs are common.

@@ -1,3 +1,5 @@
+// How the computer suspects answer. The rest of their judgment is tested with its rule, in
+// pacts.tests, bluffs.tests, paying.tests and safety.tests.
 import ./clues { Headcount, Kind }
 import ./helpers { Step, circle_night, clue, dealt_night, keep_silent_until, movers_view }
 import ./helpers { play_night }
@@ -14,6 +16,14 @@ pub fn computer_night(headcount: Headcount, who: Character, seed: Int) -> List<S
   play_night(headcount, seed, (night, edit rng) => choose(movers_view(night), who, edit rng))
 }
 
+// Says whether the target pays the accused this price.
+pub fn would_pay(take night: Night, target: Seat, price: Price, who: Character, seed: Int) -> Bool {
+  night.play(:blackmail(target, price))
+  choice(night.view(target), who, seed) == :reply(true)
+}
+
+// --- Any move ---
+
 test "computer suspects make only legal moves, to the end of the night" (
   headcount: Headcount,
   character: Character,
@@ -21,6 +31,18 @@ test "computer suspects make only legal moves, to the end of the night" (
 ) {
   expect computer_night(headcount, character, seed) succeeds
 }
+
+test "computer suspects offer pacts and give warnings of their own accord" {
+  var moves = List<Move>()
+  for seed in 0..20 {
+    night = dealt_night(4, seed)
+    for who in Character.all { moves.push(choice(movers_view(night), who, seed)) }
+  }
+
+  expect moves.any(move => move is :propose(_)) and moves.any(move => move is :warn(_))
+}
+
+// --- Answers ---
 
 test "nobody breaks the oath for a day, or confesses to an empty file" (who: Character, seed: Int) {
   night = dealt_night(4, seed)
@@ -43,6 +65,8 @@ test "one clue from conviction, a cheap plea is taken" (who: Character, seed: In
 
   expect choice(with_offer(night, 1, 1).view(1), who, seed) == :confess
 }
+
+// --- Grudges ---
 
 // Counts how often seat 1 informs on seat 0.
 fn reprisals(character: Character, past: [PastNight]) -> Int {
@@ -67,20 +91,4 @@ test "Agatha pays back last night's betrayal, and Basil takes nothing personally
   last_night = PastNight { board: board.Board.new(3), events: night.scene.events }
   expect reprisals(:agatha, [last_night]) > reprisals(:agatha, []) + 20
   expect reprisals(:basil, [last_night]) == reprisals(:basil, [])
-}
-
-test "computer suspects offer pacts and give warnings of their own accord" {
-  var moves = List<Move>()
-  for seed in 0..20 {
-    night = dealt_night(4, seed)
-    for who in Character.all { moves.push(choice(movers_view(night), who, seed)) }
-  }
-
-  expect moves.any(move => move is :propose(_)) and moves.any(move => move is :warn(_))
-}
-
-// Says whether the target pays the accused this price.
-pub fn would_pay(take night: Night, target: Seat, price: Price, who: Character, seed: Int) -> Bool {
-  night.play(:blackmail(target, price))
-  choice(night.view(target), who, seed) == :reply(true)
 }

@@ -1,4 +1,5 @@
-// These tests run the real main on a simulated machine.
+// These tests run the real main on a simulated machine. Those of a particular rule are with its
+// other tests, as in pacts.tests and bluffs.tests, which use the helpers here.
 import random
 import server/scenarios { CommandResult, becomes_true, run_command, start_command }
 import ./clues { Clue, Kind }
@@ -7,6 +8,8 @@ import ./helpers { finish_night, random_move }
 import ./scene { Move, View }
 import ./screen
 import ./story { Narrator }
+
+// --- Running the program, typing at it and reading what it prints ---
 
 fn with_machine(scene: fn()) { scenarios.run(main, autostart: false, scene) }
 
@@ -49,8 +52,57 @@ pub fn text_after(output: Str, marker: Str) -> Str {
 
 pub fn after_first_menu(output: Str) -> Text { text_after(output, "\nWhat do you do?\n") }
 
-// Joins each line that was too long for the screen back together.
-fn unwrapped(output: Str) -> Text { output.replace("\n    ", " ") }
+// --- Games that are played first with no terminal ---
+
+fn spelled(move: Move, view: View, narrator: Narrator) -> Text {
+  match move {
+    :stay_silent => "s"
+    :confess => "c"
+    :surrender(clue) => "{1 + (view.hand.find(clue) else panic("not in the hand"))}"
+    :propose(seat) => "pact {narrator.object(seat)}"
+    :warn(seat) => "warn {narrator.object(seat)}"
+    :blackmail(seat, price) => "blackmail {narrator.object(seat)} {price}"
+    :reply(accepts) => if accepts { "yes" } else { "no" }
+  }
+}
+
+// A night that was played with no terminal, and what to type to play it again.
+data Rehearsal { input: Text, pocket: List<Clue>, showdown: List<View> }
+
+// Plays a whole game at random.
+fn rehearse(take game: Game, seed: Int) -> List<Rehearsal> {
+  narrator = Narrator { rivals: game.rivals }
+  var rng = random.new(seed)
+  List.filled_by(3, number => {
+    if number > 0 { game.start_next_night() }
+    pocket = game.night.view(player).hand
+    var input = "\n"
+    finish_night(edit game, (edit now) => {
+      view = now.night.view(player)
+      move = random_move(view, edit rng)
+      input.add("table\n{spelled(move, view, narrator)}\n")
+      now.play(move)
+    })
+
+    showdown = game.night.scene.board.seats().map(seat => game.night.view(seat))
+    Rehearsal { input, pocket, showdown }
+  })
+}
+
+// --- Options and input ---
+
+test "the table seats three to six" with scenarios {
+  expect run_game("--suspects {each(3, 6)}").exit_code == 0
+  expect run_game("--suspects {each(2, 7)}").exit_code == 2
+}
+
+test "a seed may be negative, but has to be a number" with scenarios {
+  negative = run_game("--suspects 3 --seed -5")
+  expect negative.exit_code == 0 and negative.stdout.starts_with("WHO CRACKS FIRST (game -5)\n")
+
+  refused = run_game("--suspects 3 --seed pie")
+  expect refused.exit_code == 2 and refused.stdout == "" and refused.stderr.contains("--seed")
+}
 
 test "whatever is typed, the game reaches a winner, in lines that fit the screen" (
   suspects: Headcount,
@@ -81,20 +133,14 @@ test "quitting, or running out of input, ends the game politely" with scenarios 
   expect run.exit_code == 0 and run.stdout.ends_with("scullery window.\n")
 }
 
-test "a refused move is explained, and doesn't use up the turn" with scenarios {
-  plain = output_of("--seed 1", typed(["no", "no", "no", "c"]))
-  fumbled = output_of("--seed 1", typed(["no", "no", "no", "yes", "c"]))
-  refusal = "Nobody has offered you a pact. What do you do?\n"
-  expect plain.contains("You CONFESSED") and fumbled.count(refusal) == plain.count(refusal) + 1
-  expect fumbled.replace(refusal, "") == plain.replace(refusal, "")
-}
-
 test "help prints the rules again, and table shows four suspects by default" with scenarios {
   output = output_of("--seed 1", "help\ntable\n")
   expect output.count("All of you stole the pie") == 2
   expect output.lines().count(line => line.contains("nothing  sworn")) == 4
   expect not output.contains("=== Night")
 }
+
+// --- The player's turn ---
 
 test "the case files come before an answer, the pocket before a pact, and both before paying"
     with scenarios {
@@ -107,10 +153,36 @@ test "the case files come before an answer, the pocket before a pact, and both b
   for night in 1..=3 { expect output.count("=== Night {night} of 3") == 1 }
 }
 
-test "the table seats three to six" with scenarios {
-  expect run_game("--suspects {each(3, 6)}").exit_code == 0
-  expect run_game("--suspects {each(2, 7)}").exit_code == 2
+test "a refused move is explained, and doesn't use up the turn" with scenarios {
+  plain = output_of("--seed 1", typed(["no", "no", "no", "c"]))
+  fumbled = output_of("--seed 1", typed(["no", "no", "no", "yes", "c"]))
+  refusal = "Nobody has offered you a pact. What do you do?\n"
+  expect plain.contains("You CONFESSED") and fumbled.count(refusal) == plain.count(refusal) + 1
+  expect fumbled.replace(refusal, "") == plain.replace(refusal, "")
 }
+
+test "after a long reason for a refusal, the question has a line of its own" with scenarios {
+  expect output_of("--suspects 3 --seed 10", typed(["warn c", "warn e"])).ends_with("""
+    Crumb is looking at you, so there's no time for another whisper.
+    What do you do?
+    You slipped out through the scullery window.
+
+    """)
+}
+
+test "once the player has confessed, they're offered no plea, and can't confess again"
+    with scenarios {
+  rest = after_first_menu(output_of("--suspects 3 --seed 0", typed(["c", "c"])))
+  expect rest.count("Crumb accused you") == 1 and rest.contains("""
+    Crumb accused you again, and was reminded that he'd closed that case.
+      Crumb raised the offer: 4 days off for a clue.
+    """)
+  expect rest.contains("\n  s  stay silent\n  1  ") and not rest.contains("\n  c  ")
+  expect after_first_menu(rest)
+    .starts_with("Your case is closed, so there's nothing left to confess. What do you do?\n")
+}
+
+// --- Deals and totals ---
 
 // Returns the number just before this marker, as in "3 days off".
 fn number_before(line: Str, marker: Str) -> Int? {
@@ -193,40 +265,7 @@ test "every printed deal is the printed offer, the totals add up, and the fewest
   }
 }
 
-fn spelled(move: Move, view: View, narrator: Narrator) -> Text {
-  match move {
-    :stay_silent => "s"
-    :confess => "c"
-    :surrender(clue) => "{1 + (view.hand.find(clue) else panic("not in the hand"))}"
-    :propose(seat) => "pact {narrator.object(seat)}"
-    :warn(seat) => "warn {narrator.object(seat)}"
-    :blackmail(seat, price) => "blackmail {narrator.object(seat)} {price}"
-    :reply(accepts) => if accepts { "yes" } else { "no" }
-  }
-}
-
-// A night that was played with no terminal, and what to type to play it again.
-data Rehearsal { input: Text, pocket: List<Clue>, showdown: List<View> }
-
-// Plays a whole game at random.
-fn rehearse(take game: Game, seed: Int) -> List<Rehearsal> {
-  narrator = Narrator { rivals: game.rivals }
-  var rng = random.new(seed)
-  List.filled_by(3, number => {
-    if number > 0 { game.start_next_night() }
-    pocket = game.night.view(player).hand
-    var input = "\n"
-    finish_night(edit game, (edit now) => {
-      view = now.night.view(player)
-      move = random_move(view, edit rng)
-      input.add("table\n{spelled(move, view, narrator)}\n")
-      now.play(move)
-    })
-
-    showdown = game.night.scene.board.seats().map(seat => game.night.view(seat))
-    Rehearsal { input, pocket, showdown }
-  })
-}
+// --- Hidden hands ---
 
 fn check_clues_shown(output: Str, night: Rehearsal, narrator: Narrator) {
   board = night.showdown[player].scene.board
@@ -265,26 +304,43 @@ test "the player is shown their own clues, and no others until they're filed or 
   for at, night in rehearsals { check_clues_shown(nights[at + 1], night, narrator) }
 }
 
-test "a winning total below zero is announced as days off" with scenarios {
-  (suspects, seed, result, own) = each(
-    (3, 18, "Dudley won, with 4 days off", 61),
-    (3, 683, "Dudley won, with 1 day off", 41),
-    (4, 764, "Agatha and Clem won, with 3 days off", 41),
-    (3, 309, "Dudley won, with 0 days of dishes", 61),
-  )
-  output = output_of("--no-blackmail --suspects {suspects} --seed {seed}", quiet)
-  expect output.lines().last_items(2)
-    == ["=== {result} ===", "You have {own} days to think about it. The sink is that way."]
-}
+// --- The end of a night, and the pause after it ---
 
-test "the last table keeps its minus signs" with scenarios {
-  output = output_of("--no-blackmail --suspects 3 --seed 18", quiet)
-  expect output.contains(
-    "\n  Dudley     7         0     4       -15       -4     -4\n\n=== Dudley won, "
-  )
+test "the night ends in round 2 once every case is closed, and the reveal has no hunches"
+    with scenarios {
+  output = output_of("--suspects 3 --seed 7", typed(["c", "no", "no", "3"]))
+  (round_1, some(round_2)) = output.cut_text("--- Round 2") else panic("no second round")
+  expect round_1.contains("Clem CONFESSED") and not round_2.contains("--- Round 3")
+  expect text_after(round_2, "Crumb CONVICTED Dudley: 20 days.\n\n").starts_with("""
+    Crumb wheeled on Dudley. "Your turn, I believe."
+      Crumb lowered the offer: 4 days off for a clue.
+      Dudley brushed away a crumb, and said nothing.
+
+    Crumb put on somebody else's hat, and went home. Over the sink, it came out:
+      Clem was holding your opportunity.
+      Dudley was holding your motive.
+
+              Cook  Sentence  Gang  Leniency  Hush  Tonight  Total
+      You        7         9     4        -4     0       16     16
+      Clem       7         9     3       -11     0        8      8
+      Dudley     7        20     4       -10     0       21     21
+    """)
 }
 
 const pause = "Press Enter to go on.\n"
+
+test "between nights, a move acts as Enter does, and quit leaves" with scenarios {
+  options = "--suspects 3 --seed 10"
+  night_1 = ["s", "no", "no", "s", "no", "s", "no", "s"]
+  output = output_of(options, typed(night_1 + ["c"]))
+  expect output == output_of(options, typed(night_1 + [""]))
+  expect output.contains("{pause}\n=== Night 2 of 3: the treacle pie ===\n")
+  expect not output.contains("You CONFESSED")
+
+  run = run_game(options, typed(night_1 + ["quit"]))
+  expect run.exit_code == 0
+  expect run.stdout.split_text(pause).get(2) == "You slipped out through the scullery window.\n"
+}
 
 test "between nights, the table is the night that has ended, and Enter begins the next"
     with scenarios {
@@ -337,79 +393,4 @@ test "a table between any two nights shows how the first ended, and changes noth
     files = screen.case_files(narrator, rehearsals[at].showdown[player].scene)
     expect shown == "{files.flat_map(line => screen.wrap(line)).join("\n")}\n\n"
   }
-}
-
-test "Clem and Elspeth are 99% sure, and no more, that the player could hit back" with scenarios {
-  output =
-    output_of("--suspects 3 --seed 128", typed(["yes", "w Clem", "s", "w Elspeth", "s", "s"]))
-  expect unwrapped(output).count(", and was 99% sure you could hit back.\n") == 2
-}
-
-test "the reveal lists three clues with a comma, and two without" with scenarios {
-  output = unwrapped(output_of("--suspects 3 --seed 141", typed(["no", "s", "s", "s"])))
-  expect output.contains("Agatha was holding your means and opportunity, and was ")
-  expect output.contains("Clem was holding your motive, means and opportunity, and was 96% sure ")
-}
-
-test "after a long reason for a refusal, the question has a line of its own" with scenarios {
-  expect output_of("--suspects 3 --seed 10", typed(["warn c", "warn e"])).ends_with("""
-    Crumb is looking at you, so there's no time for another whisper.
-    What do you do?
-    You slipped out through the scullery window.
-
-    """)
-}
-
-test "the night ends in round 2 once every case is closed, and the reveal has no hunches"
-    with scenarios {
-  output = output_of("--suspects 3 --seed 7", typed(["c", "no", "no", "3"]))
-  (round_1, some(round_2)) = output.cut_text("--- Round 2") else panic("no second round")
-  expect round_1.contains("Clem CONFESSED") and not round_2.contains("--- Round 3")
-  expect text_after(round_2, "Crumb CONVICTED Dudley: 20 days.\n\n").starts_with("""
-    Crumb wheeled on Dudley. "Your turn, I believe."
-      Crumb lowered the offer: 4 days off for a clue.
-      Dudley brushed away a crumb, and said nothing.
-
-    Crumb put on somebody else's hat, and went home. Over the sink, it came out:
-      Clem was holding your opportunity.
-      Dudley was holding your motive.
-
-              Cook  Sentence  Gang  Leniency  Hush  Tonight  Total
-      You        7         9     4        -4     0       16     16
-      Clem       7         9     3       -11     0        8      8
-      Dudley     7        20     4       -10     0       21     21
-    """)
-}
-
-test "once the player has confessed, they're offered no plea, and can't confess again"
-    with scenarios {
-  rest = after_first_menu(output_of("--suspects 3 --seed 0", typed(["c", "c"])))
-  expect rest.count("Crumb accused you") == 1 and rest.contains("""
-    Crumb accused you again, and was reminded that he'd closed that case.
-      Crumb raised the offer: 4 days off for a clue.
-    """)
-  expect rest.contains("\n  s  stay silent\n  1  ") and not rest.contains("\n  c  ")
-  expect after_first_menu(rest)
-    .starts_with("Your case is closed, so there's nothing left to confess. What do you do?\n")
-}
-
-test "between nights, a move acts as Enter does, and quit leaves" with scenarios {
-  options = "--suspects 3 --seed 10"
-  night_1 = ["s", "no", "no", "s", "no", "s", "no", "s"]
-  output = output_of(options, typed(night_1 + ["c"]))
-  expect output == output_of(options, typed(night_1 + [""]))
-  expect output.contains("{pause}\n=== Night 2 of 3: the treacle pie ===\n")
-  expect not output.contains("You CONFESSED")
-
-  run = run_game(options, typed(night_1 + ["quit"]))
-  expect run.exit_code == 0
-  expect run.stdout.split_text(pause).get(2) == "You slipped out through the scullery window.\n"
-}
-
-test "a seed may be negative, but has to be a number" with scenarios {
-  negative = run_game("--suspects 3 --seed -5")
-  expect negative.exit_code == 0 and negative.stdout.starts_with("WHO CRACKS FIRST (game -5)\n")
-
-  refused = run_game("--suspects 3 --seed pie")
-  expect refused.exit_code == 2 and refused.stdout == "" and refused.stderr.contains("--seed")
 }

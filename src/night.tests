@@ -1,3 +1,5 @@
+// A night's turns and answers. Its whispers are tested in pacts.tests, bluffs.tests and
+// blackmail.tests.
 import ./clues { Kind }
 import ./helpers { Step, circle_night, clue, dealt_night, keep_silent_until, random_night }
 import ./scene { Event, Refusal }
@@ -30,6 +32,8 @@ pub fn night_with_history(seed: Int, last_night: [Event], on_file: [Kind]) -> Ni
   night
 }
 
+// --- Turns ---
+
 test "if nobody cracks, everybody gets only the cook's week" (headcount: Headcount, seed: Int) {
   var night = dealt_night(headcount, seed)
   for _ in 0..3 * headcount { night.play(:stay_silent) }
@@ -51,6 +55,32 @@ test "a betrayed suspect answers at once, and owes the gang nothing for it" (see
   expect night.scene.board.days(1) == 7 - offered
   expect night.scene.mover() == 2
 }
+
+test "whatever is played, everybody gets their three turns, unless no case is left open" (
+  headcount: Headcount,
+  seed: Int,
+) {
+  var turns = List<(Int, Int)>(), betrayer: Seat? = none
+  for step in random_night(headcount, seed) {
+    Step { before, move, after } = step
+    asked = before.scene.question
+    expect asked.betrayer == betrayer
+    expect before.scene.events.last_where(event => event is :asked(_)) == :asked(asked)
+    if move is :propose(_) | :reply(_) | :warn(_) | :blackmail(_, _) {
+      expect not after.scene.is_over
+      continue
+    }
+
+    if betrayer is none { turns.push((asked.round, asked.accused)) }
+    expect Set.of(turns).size == turns.size and asked.round == turns.size.ceil_div(headcount)
+
+    betrayer = if move is :surrender(_) { asked.accused } else { none }
+    is_solved = after.scene.board.standings.all(standing => standing.verdict is not :unproven)
+    expect after.scene.is_over == (betrayer is none and (is_solved or turns.size == 3 * headcount))
+  }
+}
+
+// --- Answers ---
 
 test "a clue that's spent, stale, useless or somebody else's is refused" {
   var night = circle_night()
@@ -80,6 +110,8 @@ test "a convict can't confess, but can still talk" {
   expect night.play(:confess) fails Refusal.nothing_to_confess
   night.play(:surrender(clue(2, :means)))
 }
+
+// --- The totals and the record, against tallies of their own ---
 
 // The totals are kept here from the rules' own words, with none of the board's arithmetic.
 test "any night ends, and its totals match a tally kept by hand" (headcount: Headcount, seed: Int) {
@@ -120,30 +152,6 @@ test "any night ends, and its totals match a tally kept by hand" (headcount: Hea
     }
 
     expect clues.seats(headcount).map(each => after.scene.board.days(each)) == days
-  }
-}
-
-test "whatever is played, everybody gets their three turns, unless no case is left open" (
-  headcount: Headcount,
-  seed: Int,
-) {
-  var turns = List<(Int, Int)>(), betrayer: Seat? = none
-  for step in random_night(headcount, seed) {
-    Step { before, move, after } = step
-    asked = before.scene.question
-    expect asked.betrayer == betrayer
-    expect before.scene.events.last_where(event => event is :asked(_)) == :asked(asked)
-    if move is :propose(_) | :reply(_) | :warn(_) | :blackmail(_, _) {
-      expect not after.scene.is_over
-      continue
-    }
-
-    if betrayer is none { turns.push((asked.round, asked.accused)) }
-    expect Set.of(turns).size == turns.size and asked.round == turns.size.ceil_div(headcount)
-
-    betrayer = if move is :surrender(_) { asked.accused } else { none }
-    is_solved = after.scene.board.standings.all(standing => standing.verdict is not :unproven)
-    expect after.scene.is_over == (betrayer is none and (is_solved or turns.size == 3 * headcount))
   }
 }
 
