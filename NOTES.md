@@ -52,8 +52,9 @@ Pacts and hush money:
   own clue convicts the payer repays double too.
 - A computer suspect blackmails only when no pact or warning is worth its whisper, and never with an
   empty hand. It asks 1 to 3 days, by character, plus 1 for each clue on file against its target.
-- Over many demands, the guide's price is paid at least two times in three, and one day more is paid
-  less than half the time. At a single question, there may be no figure of which both are true.
+- The guide uses no chance. Over many demands, its price is paid at least two times in three, and
+  one day more is paid less than half the time. At a single question, there may be no figure of
+  which both are true.
 
 Bluffs and broken words:
 - A warning counts as a bluff each time that its target betrays you afterward and you don't answer

@@ -140,6 +140,17 @@ test "help prints the rules again, and table shows four suspects by default" wit
   expect not output.contains("=== Night")
 }
 
+const readme: [u8] = embed "../README.md"
+
+test "the example in README.md runs as shown" with scenarios {
+  section = text_after(readme.utf8() else panic("not text"), "## An example")
+  options = text_after(section, "`tmp/main ").cut('`').0
+  example = text_after(section, "```text\n").cut_text("```").0.lines()
+  moves = example.filter_map(line => line.strip_prefix("> "))
+  shown = example.filter(line => not line.starts_with("> ")).join("\n")
+  expect not moves.is_empty() and output_of(options, typed(moves)).contains("\n{shown}\n")
+}
+
 // --- The player's turn ---
 
 test "the case files come before an answer, the pocket before a pact, and both before paying"
